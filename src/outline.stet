@@ -1,5 +1,9 @@
 // The outline: items, and the links that place them under each other. It knows nothing about the
 // screen.
+//
+// A mirror is just another link to the same item, so no appearance is the original.
+part proofs/outline
+
 import unicode
 
 // An item's position in the outline's list.
@@ -20,19 +24,129 @@ pub data Item { title: Title, children: List<Link> = [] }
 // A position among a parent's children.
 pub data Place { parent: Id, index: Size }
 
-pub type Outline { pub readonly items: List<Item> }
-  claim @items.size > root
+// The link would have put an item inside itself.
+pub data InsideItself {}
 
-pub fn Outline.new() -> Outline { Outline { items: [Item { title: "" }] } }
+// A number that's greater for a parent than for its children. Only proofs have these.
+spec data Height { value: Int }
+
+// Items are never dropped from the list, so an Id stays valid after its last link is removed.
+pub type Outline { pub readonly items: List<Item>, heights: ProofOnly<List<Height>> }
+  claim @items.size > root and @heights.size == @items.size
+  claim every height in @heights { height.value >= 0 }
+  // Every link leads to a real item, and downhill, so no chain of links comes back to its start.
+  claim every parent, item in @items {
+    every link in item.children {
+      link.item < @items.size and @heights[link.item].value < @heights[parent].value
+    }
+  }
+
+// Whether `inner` is `outer`, or can be reached from it by following links.
+pub spec fn Outline.contains(self, outer: Int, inner: Int) -> Bool {
+  decreases if 0 <= outer < @items.size { @heights[outer].value } else { 0 }
+
+  0 <= outer < @items.size
+    and (outer == inner or any link in @items[outer].children { @contains(link.item, inner) })
+}
+
+// **No item is inside itself,** at any depth, in any outline that the program can make.
+pub proof fn no_item_is_inside_itself(outline: Outline, id: Id) {
+  require id < outline.items.size
+
+  claim every link in outline.items[id].children { not outline.contains(link.item, id) } by {
+    contents_are_lower(outline, link.item, id)
+  }
+}
+
+pub fn Outline.new() -> Outline {
+  Outline { items: [Item { title: "" }], heights: proof_only([Height { value: 0 }]) }
+}
+
+// Returns this item and everything under it. Each is visited once, however often it appears.
+pub fn Outline.branch(self, top: Id) -> Set<Id> {
+  require top < @items.size
+
+  claim every id in result { id < @items.size }
+  claim every id in 0..@items.size { result.has(id) == @contains(top, id) }
+
+  var found = Set<Id>(), waiting: List<Id> = [top]
+  found.add(top)
+  while waiting.pop() is some(parent) {
+    invariant found.has(top) and every id in waiting { found.has(id) }
+    invariant every id in found { id < @items.size and @contains(top, id) }
+    invariant every id in found { waiting.has(id) or has_children_of(found, @items[id]) }
+
+    for at, link in @items[parent].children {
+      invariant found.has(top) and every id in waiting { found.has(id) }
+      invariant every id in found { id < @items.size and @contains(top, id) }
+      invariant every id in found {
+        id == parent or waiting.has(id) or has_children_of(found, @items[id])
+      }
+
+      invariant every i in 0..at { found.has(@items[parent].children[i].item) }
+
+      proof contains_child(self, top, parent, at)
+      if found.add(link.item) { waiting.push(link.item) }
+    }
+  }
+
+  prove every id in 0..@items.size {
+    if @contains(top, id) { found.has(id) }
+  } by {
+    closed_set_has_contents(self, found, top, id)
+  }
+
+  found
+}
 
 // Makes an item, which appears nowhere until it's inserted.
 pub fn Outline.create(edit self, take title: Title) -> Id {
+  claim result == old @items.size and @items == old @items + [Item { title: old title }]
+
   @items.push(Item { title })
+  @heights = proof_only(@heights + [Height { value: 0 }])
   @items.size - 1
 }
 
+// Adds an appearance of an item.
 pub fn Outline.insert(edit self, place: Place, link: Link) {
+  require place.parent < @items.size and link.item < @items.size
+  require place.index <= @items[place.parent].children.size
+
+  // It's refused only if it has to be.
+  claim fails == (old self).contains(link.item, place.parent)
+  claim if fails { @items == old @items }
+
+  spec parent = (old @items)[place.parent]
+  claim if succeeds {
+    @items == (old @items).with_item_at(place.parent, @items[place.parent])
+      and @items[place.parent].title == parent.title
+      and @items[place.parent].children
+        == parent.children[..place.index] + [link] + parent.children[place.index..]
+  }
+
+  inside = @branch(link.item)
+  if inside.has(place.parent) { fail InsideItself {} }
+
+  proof raising_keeps_links_downhill(self, link.item)
+  @heights = proof_only(raised_above(self, link.item))
   @items[place.parent].children.insert(place.index, link)
+}
+
+// Takes out one appearance, and returns its link.
+pub fn Outline.remove(edit self, place: Place) -> Link {
+  require place.parent < @items.size and place.index < @items[place.parent].children.size
+
+  spec parent = (old @items)[place.parent]
+  claim result == parent.children[place.index]
+
+  // **Every other appearance stays,** and so does all that's under the item.
+  claim @items == (old @items).with_item_at(place.parent, Item {
+    ..parent,
+    children: parent.children.without(place.index),
+  })
+
+  @items[place.parent].children.remove(place.index)
 }
 
 // Turns what was typed or pasted into a title, or returns none if it's blank.

@@ -1,0 +1,74 @@
+// The lemmas behind outline.stet's claims.
+part of outline
+
+proof fn contents_are_lower(outline: Outline, outer: Int, inner: Int) {
+  require 0 <= outer < outline.items.size
+  decreases outline.heights[outer].value
+
+  claim if outline.contains(outer, inner) {
+    0 <= inner < outline.items.size and outline.heights[inner].value <= outline.heights[outer].value
+  }
+
+  if outline.items[outer].children.first_where(link => outline.contains(link.item, inner))
+      is some(link) {
+    contents_are_lower(outline, link.item, inner)
+  }
+}
+
+proof fn contains_child(outline: Outline, outer: Int, parent: Int, index: Int) {
+  require 0 <= outer < outline.items.size and 0 <= parent < outline.items.size
+  require 0 <= index < outline.items[parent].children.size and outline.contains(outer, parent)
+  decreases outline.heights[outer].value
+
+  spec child = outline.items[parent].children[index].item
+  claim outline.contains(outer, child)
+
+  prove outline.contains(child, child)
+  if outline.items[outer].children.first_where(link => outline.contains(link.item, parent))
+      is some(link) {
+    contains_child(outline, link.item, parent, index)
+  }
+}
+
+spec fn has_children_of(ids: Set<Id>, item: Item) -> Bool {
+  every link in item.children { ids.has(link.item) }
+}
+
+proof fn closed_set_has_contents(outline: Outline, ids: Set<Id>, outer: Id, inner: Id) {
+  require every id in ids {
+    id < outline.items.size and has_children_of(ids, outline.items[id])
+  }
+
+  require outer < outline.items.size and ids.has(outer) and outline.contains(outer, inner)
+  decreases outline.heights[outer].value
+
+  claim ids.has(inner)
+
+  if outline.items[outer].children.first_where(link => outline.contains(link.item, inner))
+      is some(link) {
+    closed_set_has_contents(outline, ids, link.item, inner)
+  }
+}
+
+// Lifts every item outside the branch above its top, so that any of them can link to it.
+spec fn raised_above(outline: Outline, top: Int) -> [Height] {
+  require 0 <= top < outline.items.size
+
+  range_list(0, outline.items.size).map(id => Height {
+    value: outline.heights[id].value
+      + (if outline.contains(top, id) { 0 } else { outline.heights[top].value + 1 }),
+  })
+}
+
+proof fn raising_keeps_links_downhill(outline: Outline, top: Int) {
+  require 0 <= top < outline.items.size
+
+  spec raised = raised_above(outline, top)
+  claim every parent in 0..outline.items.size {
+    every index, link in outline.items[parent].children {
+      raised[link.item].value < raised[parent].value
+    }
+  } by {
+    if outline.contains(top, parent) { contains_child(outline, top, parent, index) }
+  }
+}
