@@ -19,7 +19,8 @@ pub type Title = Text
 // One appearance of an item under a parent.
 pub data Link { item: Id }
 
-pub data Item { title: Title, children: List<Link> = [] }
+// `is_done` counts only while the item has no children.
+pub data Item { title: Title, is_done: Bool = false, children: List<Link> = [] }
 
 // A position among a parent's children.
 pub data Place { parent: Id, index: Size }
@@ -121,6 +122,7 @@ pub fn Outline.insert(edit self, place: Place, link: Link) {
   claim if succeeds {
     @items == (old @items).with_item_at(place.parent, @items[place.parent])
       and @items[place.parent].title == parent.title
+      and @items[place.parent].is_done == parent.is_done
       and @items[place.parent].children
         == parent.children[..place.index] + [link] + parent.children[place.index..]
   }
@@ -147,6 +149,22 @@ pub fn Outline.remove(edit self, place: Place) -> Link {
   })
 
   @items[place.parent].children.remove(place.index)
+}
+
+pub fn Outline.rename(edit self, id: Id, take title: Title) {
+  require id < @items.size
+
+  claim @items == (old @items).with_item_at(id, Item { ..(old @items)[id], title: old title })
+
+  @items[id].title = title
+}
+
+pub fn Outline.set_done(edit self, id: Id, is_done: Bool) {
+  require id < @items.size
+
+  claim @items == (old @items).with_item_at(id, Item { ..(old @items)[id], is_done })
+
+  @items[id].is_done = is_done
 }
 
 // Turns what was typed or pasted into a title, or returns none if it's blank.

@@ -2,9 +2,10 @@
 import extra/term_ui as ui
 import ./app { App }
 import ./outline { root }
+import ./progress
 
 pub fn show(edit state: App) {
-  ui.label("Outline")
+  ui.label("Outline {progress.of(state.outline, root)}")
   for link in state.outline.items[root].children {
     ui.label("[ ] {state.outline.items[link.item].title}")
   }

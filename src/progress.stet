@@ -1,0 +1,75 @@
+// How much of a branch's work is done. A task is an item with nothing under it.
+import ./outline { Id, Outline, root }
+
+pub data Progress { done: Int, total: Int }
+
+pub Progress is Shown {
+  fn text(self) -> Text { "{@done}/{@total}" }
+}
+
+pub fn Progress.is_complete(self) -> Bool { @done == @total }
+
+pub fn Progress.checkbox(self) -> Str {
+  if @is_complete() { "[x]" } else if @done > 0 { "[-]" } else { "[ ]" }
+}
+
+spec fn is_task_in(outline: Outline, top: Int, id: Int) -> Bool {
+  outline.contains(top, id)
+    and root < id < outline.items.size
+    and outline.items[id].children.size == 0
+}
+
+spec fn is_done_in(outline: Outline, top: Int, id: Int) -> Bool {
+  is_task_in(outline, top, id) and outline.items[id].is_done
+}
+
+fn is_task(outline: Outline, id: Id) -> Bool {
+  id != root and outline.items[id].children.is_empty()
+}
+
+pub fn of(outline: Outline, top: Id) -> Progress {
+  require top < outline.items.size
+
+  // **Each distinct task counts once,** since these go through the items and not their appearances.
+  spec ids = range_list(0, outline.items.size)
+  claim result.total == ids.count(id => is_task_in(outline, top, id))
+  claim result.done == ids.count(id => is_done_in(outline, top, id))
+
+  // Nobody is shown more than 100%.
+  claim 0 <= result.done <= result.total
+
+  members = outline.branch(top).into_list()
+  var done = 0, total = 0
+  for at, member in members {
+    invariant 0 <= done <= total
+    invariant total == ids.count(id => members[..at].has(id) and is_task_in(outline, top, id))
+    invariant done == ids.count(id => members[..at].has(id) and is_done_in(outline, top, id))
+
+    proof count_differs_at(
+      ids,
+      member,
+      id => members[..at].has(id) and is_task_in(outline, top, id),
+      id => members[..at + 1].has(id) and is_task_in(outline, top, id),
+    )
+    proof count_differs_at(
+      ids,
+      member,
+      id => members[..at].has(id) and is_done_in(outline, top, id),
+      id => members[..at + 1].has(id) and is_done_in(outline, top, id),
+    )
+    if is_task(outline, member) {
+      total += 1
+      if outline.items[member].is_done { done += 1 }
+    }
+  }
+
+  Progress { done, total }
+}
+
+// Ticks every task in the branch, or clears them all if they were all done.
+pub fn toggle(edit outline: Outline, top: Id) {
+  is_done = not of(outline, top).is_complete()
+  for id in outline.branch(top) {
+    if is_task(outline, id) { outline.set_done(id, is_done) }
+  }
+}

@@ -1,0 +1,54 @@
+// Outlines for the tests to share.
+import ./outline { Id, Link, Outline, Place, Title, root }
+
+// Puts a new item last under a parent.
+pub fn add(edit outline: Outline, parent: Id, take title: Title) -> Id {
+  id = outline.create(title)
+  mirror(edit outline, parent, id)
+  id
+}
+
+pub fn mirror(edit outline: Outline, parent: Id, item: Id) {
+  outline.insert(Place { parent, index: outline.items[parent].children.size }, Link { item })
+}
+
+// Returns the id of the item with this title.
+pub fn id_of(outline: Outline, title: Str) -> Id {
+  outline.branch(root).keys().first_where(id => outline.items[id].title == title)
+    else panic("there's no {title}")
+}
+
+// House
+//   Paint
+//   Errands
+//     Brushes
+//     Bags
+// Garden
+//   Errands, again
+//   Bags, again
+//   Mow
+pub fn projects() -> Outline {
+  var outline = Outline.new()
+  house = add(edit outline, root, "House")
+  _ = add(edit outline, house, "Paint")
+  errands = add(edit outline, house, "Errands")
+  _ = add(edit outline, errands, "Brushes")
+  bags = add(edit outline, errands, "Bags")
+  garden = add(edit outline, root, "Garden")
+  mirror(edit outline, garden, errands)
+  mirror(edit outline, garden, bags)
+  _ = add(edit outline, garden, "Mow")
+  outline
+}
+
+// Each level holds the next one twice, so the one task appears 2^levels times.
+pub fn hall_of_mirrors(levels: Size) -> Outline {
+  var outline = Outline.new(), parent = root
+  for level in 1..=levels {
+    child = add(edit outline, parent, "Level {level}")
+    mirror(edit outline, parent, child)
+    parent = child
+  }
+
+  outline
+}
