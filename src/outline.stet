@@ -16,8 +16,8 @@ pub const root: Id = 0
 pub type Title = Text
   where it.chars.all(char => not char.is_unsafe_to_print()), "can't hold control characters"
 
-// One appearance of an item under a parent.
-pub data Link { item: Id }
+// One appearance of an item under a parent. Each appearance is folded by itself.
+pub data Link { item: Id, is_folded: Bool = false }
 
 // `is_done` counts only while the item has no children.
 pub data Item { title: Title, is_done: Bool = false, children: List<Link> = [] }
@@ -165,6 +165,12 @@ pub fn Outline.set_done(edit self, id: Id, is_done: Bool) {
   claim @items == (old @items).with_item_at(id, Item { ..(old @items)[id], is_done })
 
   @items[id].is_done = is_done
+}
+
+pub fn Outline.set_folded(edit self, place: Place, is_folded: Bool) {
+  require place.parent < @items.size and place.index < @items[place.parent].children.size
+
+  @items[place.parent].children[place.index].is_folded = is_folded
 }
 
 // Turns what was typed or pasted into a title, or returns none if it's blank.

@@ -52,3 +52,17 @@ pub fn hall_of_mirrors(levels: Size) -> Outline {
 
   outline
 }
+
+pub type Few = Int where 0 <= it <= 5
+
+// Joins six items by those of these (parent, child, is folded) links that make no cycle.
+pub fn tangle(links: [(Few, Few, Bool)]) -> Outline {
+  var outline = Outline.new()
+  for number in 1..=6 { _ = outline.create("Item {number}") }
+  mirror(edit outline, root, 1)
+  for (parent, child, is_folded) in links.first_items(14) {
+    outline.insert(Place { parent, index: 0 }, Link { item: child + 1, is_folded }) catch _ {}
+  }
+
+  outline
+}
