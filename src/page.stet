@@ -1,0 +1,69 @@
+// An outline, and where the user is in it.
+part editing
+
+import ./outline { Id, Link, Outline, Place, Title }
+import ./progress
+import ./rows { Route, child_count, item_at, link_at, parent_of, place_at }
+
+// The first `zoom` steps of the cursor lead to the branch that fills the screen. The cursor stops
+// there only if that branch is empty.
+pub type Page {
+  pub readonly outline: Outline,
+  pub readonly cursor: Route = [],
+  pub readonly zoom: Size = 0,
+  // The item that's been picked up, to be put in other places.
+  pub readonly held: Id? = none,
+}
+
+// These change what's in view, and not what the outline says.
+pub type Motion = up | down | first | last | left | right | toggle_fold | zoom_in | zoom_out
+
+pub fn Page.new(take outline: Outline) -> Page {
+  var page = Page { outline }
+  page.go(:first)
+  page
+}
+
+pub fn Page.zoomed_route(self) -> [Size] { @cursor[..@zoom] }
+
+pub fn Page.selected(self) -> Id? {
+  if @cursor.size > @zoom { item_at(@outline, @cursor) } else { none }
+}
+
+pub fn Page.hold_selected(edit self) { @held = @selected() else fail Refusal.nothing_selected }
+
+pub fn Page.go(edit self, motion: Motion) {
+  match motion {
+    :up => if rows.previous(@outline, @zoom, @cursor) is some(row) { @cursor = row }
+    :down => if rows.next(@outline, @zoom, @cursor) is some(row) { @cursor = row }
+    :first => @go_to_first()
+    :last => @cursor = rows.last_within(@outline, @zoom, @zoomed_route())
+    :left => if @is_open() { @fold(true) } else if @cursor.size > @zoom + 1 { _ = @cursor.pop() }
+    :right => if @is_open() { @cursor.push(0) } else { @fold(false) }
+    :toggle_fold => @fold(@is_open())
+    :zoom_in => {
+      @zoom = @cursor.size
+      @go_to_first()
+    }
+    :zoom_out => if @zoom > 0 {
+      @cursor.truncate(@zoom)
+      @zoom -= 1
+    }
+  }
+}
+
+fn Page.go_to_first(edit self) {
+  @cursor.truncate(@zoom)
+  if child_count(@outline, @cursor) > 0 { @cursor.push(0) }
+}
+
+// Whether the selected row has children on the screen.
+fn Page.is_open(self) -> Bool {
+  @selected() is not none
+    and child_count(@outline, @cursor) > 0
+    and not link_at(@outline, @cursor).is_folded
+}
+
+fn Page.fold(edit self, is_folded: Bool) {
+  if @selected() is not none { @outline.set_folded(place_at(@outline, @cursor), is_folded) }
+}
