@@ -1,17 +1,79 @@
 // The state of the interface, and what the user can do to it.
-import ./outline { Link, Outline, Place, root, title_of }
+import ./outline { Outline, title_of }
+import ./page { Edit, Motion, Page, Spot }
+import ./rows { Route }
 
-pub data App { outline: Outline, typed: Text = "" }
+pub type Action =
+  | go(Motion)
+  | page_up
+  | page_down
+  | change(Edit)
+  | type_new(Spot)
+  | type_title
+  | hold
+  | quit
 
-pub fn App.new(take outline: Outline) -> App { App { outline } }
+// A title that's being typed for the draft's selected row. A new item is only in the draft until
+// it has a title, so giving up leaves no trace.
+pub data Typing { draft: Page, text: Text, is_new: Bool }
 
-pub fn App.finish_typing(edit self) {
-  title = title_of(replace(edit @typed, "")) else return
-  item = @outline.create(title)
-  @outline.insert(
-    Place { parent: root, index: @outline.items[root].children.size },
-    Link { item },
-  ) catch _ {
-    panic("a new item contains nothing")
+pub data App {
+  page: Page,
+  typing: Typing? = none,
+  // Shown until the next key.
+  message: Text = "",
+  // The first row on the screen, and how many there's room for.
+  top: Route = [],
+  height: Size = 0,
+  has_quit: Bool = false,
+}
+
+pub fn App.new(take outline: Outline) -> App { App { page: Page.new(outline) } }
+
+pub fn App.shown_page(self) -> read Page {
+  if @typing is some(typing) { typing.draft } else { @page }
+}
+
+pub fn App.act(edit self, action: Action) {
+  @message.clear()
+  @try_action(action) catch refusal { @message = refusal.message }
+}
+
+fn App.try_action(edit self, action: Action) {
+  match action {
+    :go(motion) => @page.go(motion)
+    :page_up => for _ in 0..@height { @page.go(:up) }
+    :page_down => for _ in 0..@height { @page.go(:down) }
+    :change(change) => if edit @typing is some(typing) {
+      typing.draft = typing.draft.edited(change)
+    } else {
+      @page = @page.edited(change)
+    }
+    :type_new(spot) => @typing = Typing {
+      draft: @page.edited(:add(spot, "")),
+      text: "",
+      is_new: true,
+    }
+    :type_title => {
+      id = @page.selected() else fail page.Refusal.nothing_selected
+      @typing = Typing { draft: @page, text: @page.outline.items[id].title, is_new: false }
+    }
+    :hold => @page.hold_selected()
+    :quit => @has_quit = true
   }
+}
+
+// Keeps the title unless it's blank. After a new item it begins the next, so that a list can be
+// typed in one go.
+pub fn App.finish_typing(edit self) {
+  @message.clear()
+  typing = @typing.take() else return
+  title = title_of(typing.text) else return
+  @page = typing.draft.edited(:rename(title)) catch _ { panic("a draft has a selected row") }
+  if typing.is_new { @act(:type_new(:below)) }
+}
+
+pub fn App.cancel_typing(edit self) {
+  @message.clear()
+  @typing = none
 }

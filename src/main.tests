@@ -10,11 +10,11 @@ with Env = FakeEnv.new(),
   Stdout, Console = FakeStdout.new(),
   Terminal = FakeTerminal.new()
 
-test "Esc quits, and the terminal is put back" {
+test "q quits, and the terminal is put back" {
   // If the key were lost, the program would rightly keep running.
   run_as_written()
-  Stdin.after(1s, "Paint\r")
-  Stdin.after(2s, "\x1b")
+  Stdin.after(1s, "\rPaint\r\r")
+  Stdin.after(2s, "q")
   expect main() == 0 and Terminal.mode is :normal
   expect Stdout.out.contains("Paint")
 }

@@ -1,9 +1,68 @@
 // A Session runs the view with no terminal.
 import ./outline { Outline }
+import ./samples { hall_of_mirrors, projects }
 
-test "each title that's typed becomes an item" {
-  var state = App.new(Outline.new()), session = ui.Session.new((40, 10))
-  session.send_keys("Paint\r \rSweep\r")
-  frame = session.render((edit provider) => with ui.View = edit provider { show(edit state) })
-  expect frame.text().lines()[1..3] == ["[ ] Paint", "[ ] Sweep"]
+const escape = "\x1b"
+const shift_tab = "\x1b[Z"
+const page_down = "\x1b[6~"
+
+type Tester { state: App, session: ui.Session }
+
+fn Tester.new(take outline: Outline, size: (Int, Int) = (60, 16)) -> Tester {
+  Tester { state: App.new(outline), session: ui.Session.new(size) }
+}
+
+fn Tester.press(edit self, typed: Str) -> ignorable tui.Frame {
+  @session.send_keys(typed)
+  @session.render((edit provider) => with ui.View = edit provider { show(edit @state) })
+}
+
+// Returns the rows of the outline, with each run of spaces cut to one and without the bars.
+fn Tester.rows_after(edit self, typed: Str) -> List<Text> {
+  lines = @press(typed).text().lines()
+  lines[2..lines.size - 2]
+    .filter(line => not line.is_blank())
+    .map(line => line.replace("━", "").replace("─", "").words().list().join(" "))
+}
+
+test "a nested list is typed in one go" {
+  var tester = Tester.new(Outline.new())
+  expect tester.rows_after("") == ["Nothing here yet. Press Enter to add an item."]
+  expect tester.rows_after("\rHouse\r\tPaint\rSw{shift_tab}eep\r\r")
+    == ["▾ [ ] House 0/1", "│ [ ] Paint", "[ ] Sweep"]
+}
+
+test "Esc or a blank title leaves the outline as it was" {
+  var tester = Tester.new(projects())
+  tester.press(each("oquit\t{escape}", "a  \r", "exyz{escape}", "e\x15\r"))
+  expect tester.state.page.outline.items == projects().items
+  expect tester.state.typing is none and not tester.session.has_quit()
+}
+
+test "a title is edited in place, and changes in its mirrors" {
+  var tester = Tester.new(projects())
+  expect tester.press("jjjje x2\r").text().count("Bags x2") == 3
+}
+
+test "a zoom shows its trail and its own total" {
+  var tester = Tester.new(projects())
+  expect tester.press("jjz ").text().lines()[0].words().list().join(" ")
+    == "Outline › House › Errands 1/2 done"
+}
+
+test "a refusal is explained until the next key" {
+  var tester = Tester.new(projects())
+  expect tester.press("mi").text().contains("That would put an item inside itself.")
+  expect not tester.press("j").text().contains("inside itself")
+}
+
+test "the selected row stays in view, however far down or deep it is" {
+  var tester = Tester.new(hall_of_mirrors(100))
+  expect ui.highlighted_text(tester.press(page_down)).trim() == "Level 13"
+  expect ui.highlighted_text(tester.press("G")).trim() == "Level 100"
+}
+
+test "a screen of any size can be drawn" (columns: u8, height: u8) {
+  var tester = Tester.new(projects(), (Int(columns), Int(height)))
+  tester.press("jzjaA long title")
 }

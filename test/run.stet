@@ -30,9 +30,9 @@ fn main() {
   terminal = Exec.stream(child, :input) else panic("it has no terminal")
   var screen = tui.Pane.new(80, 24, 0)
   wait_for(terminal, edit screen, "Outline")
-  terminal.add("Paint\r".bytes)
+  terminal.add("\rPaint\r\r".bytes)
   wait_for(terminal, edit screen, "[ ] Paint")
-  terminal.add("\x1b".bytes)
+  terminal.add("q".bytes)
 
   // Read to the end, since it can't end while the terminal's buffer is full.
   while tasks.limit_waits(10s, () => terminal.next()) is not none {}

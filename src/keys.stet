@@ -1,0 +1,49 @@
+// What each key does.
+import extra/tui { Keystroke }
+import ./app { Action }
+
+pub data Binding { keys: Text, action: Action, help: Text }
+
+pub const bindings: List<Binding> = [
+  Binding { keys: "up k", action: :go(:up), help: "previous row" },
+  Binding { keys: "down j", action: :go(:down), help: "next row" },
+  Binding { keys: "left h", action: :go(:left), help: "fold, or go to parent" },
+  Binding { keys: "right l", action: :go(:right), help: "unfold, or go inside" },
+  Binding { keys: "home g", action: :go(:first), help: "first row" },
+  Binding { keys: "end G", action: :go(:last), help: "last row" },
+  Binding { keys: "pageup", action: :page_up, help: "a screen up" },
+  Binding { keys: "pagedown", action: :page_down, help: "a screen down" },
+  Binding { keys: "f", action: :go(:toggle_fold), help: "fold or unfold" },
+  Binding { keys: "z", action: :go(:zoom_in), help: "zoom in" },
+  Binding { keys: "Z esc", action: :go(:zoom_out), help: "zoom out" },
+  Binding { keys: "enter o", action: :type_new(:below), help: "add below" },
+  Binding { keys: "O", action: :type_new(:above), help: "add above" },
+  Binding { keys: "a", action: :type_new(:inside), help: "add inside" },
+  Binding { keys: "e", action: :type_title, help: "edit the title" },
+  Binding { keys: "space", action: :change(:toggle_done), help: "tick or untick" },
+  Binding { keys: "tab", action: :change(:indent), help: "indent" },
+  Binding { keys: "shift+tab", action: :change(:outdent), help: "outdent" },
+  Binding { keys: "K alt+up", action: :change(:move_up), help: "move up" },
+  Binding { keys: "J alt+down", action: :change(:move_down), help: "move down" },
+  Binding { keys: "m", action: :hold, help: "pick up, to mirror" },
+  Binding { keys: "x", action: :change(:cut), help: "cut, to move" },
+  Binding { keys: "p", action: :change(:put_held(:below)), help: "put it below" },
+  Binding { keys: "P", action: :change(:put_held(:above)), help: "put it above" },
+  Binding { keys: "i", action: :change(:put_held(:inside)), help: "put it inside" },
+  Binding { keys: "d delete", action: :change(:remove), help: "remove from here" },
+  Binding { keys: "q", action: :quit, help: "quit" },
+]
+
+pub fn action_for(stroke: Keystroke) -> Action? {
+  bindings.first_where(
+    binding => binding.keys.words().any(name => Keystroke.read(name) == stroke)
+  )?.action
+}
+
+test "every key has a valid name and one meaning" {
+  for binding in bindings {
+    for name in binding.keys.words() {
+      expect Keystroke.read(name) is some(stroke) and action_for(stroke) == binding.action
+    }
+  }
+}
