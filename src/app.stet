@@ -1,4 +1,5 @@
 // The state of the interface, and what the user can do to it.
+import ./history { History }
 import ./outline { Outline, title_of }
 import ./page { Edit, Motion, Page, Spot }
 import ./rows { Route }
@@ -11,6 +12,8 @@ pub type Action =
   | type_new(Spot)
   | type_title
   | hold
+  | undo
+  | redo
   | quit
 
 // A title that's being typed for the draft's selected row. A new item is only in the draft until
@@ -18,7 +21,7 @@ pub type Action =
 pub data Typing { draft: Page, text: Text, is_new: Bool }
 
 pub data App {
-  page: Page,
+  history: History,
   typing: Typing? = none,
   // Shown until the next key.
   message: Text = "",
@@ -28,10 +31,10 @@ pub data App {
   has_quit: Bool = false,
 }
 
-pub fn App.new(take outline: Outline) -> App { App { page: Page.new(outline) } }
+pub fn App.new(take outline: Outline) -> App { App { history: History.new(Page.new(outline)) } }
 
 pub fn App.shown_page(self) -> read Page {
-  if @typing is some(typing) { typing.draft } else { @page }
+  if @typing is some(typing) { typing.draft } else { @history.page }
 }
 
 pub fn App.act(edit self, action: Action) {
@@ -41,24 +44,30 @@ pub fn App.act(edit self, action: Action) {
 
 fn App.try_action(edit self, action: Action) {
   match action {
-    :go(motion) => @page.go(motion)
-    :page_up => for _ in 0..@height { @page.go(:up) }
-    :page_down => for _ in 0..@height { @page.go(:down) }
+    :go(motion) => @history.go(motion)
+    :page_up => for _ in 0..@height { @history.go(:up) }
+    :page_down => for _ in 0..@height { @history.go(:down) }
     :change(change) => if edit @typing is some(typing) {
       typing.draft = typing.draft.edited(change)
     } else {
-      @page = @page.edited(change)
+      @history.record(@history.page.edited(change))
     }
     :type_new(spot) => @typing = Typing {
-      draft: @page.edited(:add(spot, "")),
+      draft: @history.page.edited(:add(spot, "")),
       text: "",
       is_new: true,
     }
     :type_title => {
-      id = @page.selected() else fail page.Refusal.nothing_selected
-      @typing = Typing { draft: @page, text: @page.outline.items[id].title, is_new: false }
+      id = @history.page.selected() else fail page.Refusal.nothing_selected
+      @typing = Typing {
+        draft: @history.page,
+        text: @history.page.outline.items[id].title,
+        is_new: false,
+      }
     }
-    :hold => @page.hold_selected()
+    :hold => @history.hold_selected()
+    :undo => @message = if @history.undo() { "Undone." } else { "There's nothing to undo." }
+    :redo => @message = if @history.redo() { "Redone." } else { "There's nothing to redo." }
     :quit => @has_quit = true
   }
 }
@@ -69,7 +78,8 @@ pub fn App.finish_typing(edit self) {
   @message.clear()
   typing = @typing.take() else return
   title = title_of(typing.text) else return
-  @page = typing.draft.edited(:rename(title)) catch _ { panic("a draft has a selected row") }
+  edited = typing.draft.edited(:rename(title)) catch _ { panic("a draft has a selected row") }
+  @history.record(edited)
   if typing.is_new { @act(:type_new(:below)) }
 }
 

@@ -31,6 +31,8 @@ pub const bindings: List<Binding> = [
   Binding { keys: "P", action: :change(:put_held(:above)), help: "put it above" },
   Binding { keys: "i", action: :change(:put_held(:inside)), help: "put it inside" },
   Binding { keys: "d delete", action: :change(:remove), help: "remove from here" },
+  Binding { keys: "u", action: :undo, help: "undo" },
+  Binding { keys: "U ctrl+r", action: :redo, help: "redo" },
   Binding { keys: "q", action: :quit, help: "quit" },
 ]
 

@@ -51,7 +51,7 @@ fn hints(state: App) -> Str {
     return "enter keep · tab indent · shift+tab outdent · esc cancel"
   }
 
-  "enter add · space tick · tab indent · m mirror · z zoom · q quit"
+  "enter add · space tick · tab indent · m mirror · z zoom · u undo · q quit"
 }
 
 fn heading(page: Page) {

@@ -35,7 +35,7 @@ test "a nested list is typed in one go" {
 test "Esc or a blank title leaves the outline as it was" {
   var tester = Tester.new(projects())
   tester.press(each("oquit\t{escape}", "a  \r", "exyz{escape}", "e\x15\r"))
-  expect tester.state.page.outline.items == projects().items
+  expect tester.state.history.page.outline.items == projects().items
   expect tester.state.typing is none and not tester.session.has_quit()
 }
 
@@ -65,4 +65,31 @@ test "the selected row stays in view, however far down or deep it is" {
 test "a screen of any size can be drawn" (columns: u8, height: u8) {
   var tester = Tester.new(projects(), (Int(columns), Int(height)))
   tester.press("jzjaA long title")
+}
+
+test "undo puts a removed appearance back in its place, with its fold and the cursor" {
+  var tester = Tester.new(projects())
+  before = tester.rows_after("jjf")
+  expect tester.rows_after("dGz") != before
+  expect tester.rows_after("u") == before
+  expect ui.highlighted_text(tester.press("")).trim() == "Errands"
+}
+
+test "a new item, its title and its indent are one step" {
+  var tester = Tester.new(projects())
+  added = tester.rows_after("o\tTape\r\r")
+  tester.press("u")
+  expect tester.state.history.page.outline.items == projects().items
+  expect tester.press("u").text().contains("nothing to undo")
+  expect tester.rows_after("U") == added
+}
+
+test "a new edit ends what can be redone" {
+  var tester = Tester.new(projects())
+  expect tester.press("du U").text().contains("nothing to redo")
+}
+
+test "undoing an item's creation lets go of it too" {
+  var tester = Tester.new(projects())
+  expect tester.press("oTape\r\rmup").text().contains("Pick up an item first.")
 }
