@@ -25,6 +25,8 @@ pub data App {
   typing: Typing? = none,
   // Shown until the next key.
   message: Text = "",
+  // Shown until a save succeeds.
+  save_problem: Text? = none,
   // The first row on the screen, and how many there's room for.
   top: Route = [],
   height: Size = 0,

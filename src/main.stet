@@ -1,6 +1,6 @@
-// outliner
+// outliner FILE
 //
-// Shows the outline on the terminal until the user quits.
+// Edits the outline in FILE on the terminal, and saves it there as it changes.
 import cli
 import io
 import screen_io { ScreenIo }
@@ -8,22 +8,53 @@ import terminal
 import extra/term_ui as ui
 import ./app { App }
 import ./outline { Outline }
+import ./saved
+import ./storage { Stored }
 import ./view
 
-// A keyboard outliner.
-data Options is cli.Cli {}
+// A keyboard outliner in which an item can appear in several places. FILE is made if it's missing.
+data Options { file: cli.File }
+
+Options is cli.Cli { file as "FILE" }
 
 // How long the program has to finish after a signal such as SIGTERM.
 const time_to_stop = 5s
+const save_delay = 500ms
+
+type State { app: App, stored: Stored, is_save_due: Bool = false }
+
+// Saves soon after any key, and keeps trying if that fails. This has to come before the view, which
+// takes the keys.
+fn autosave(path: Path, edit state: State) {
+  ui.intercept_keys(_ => {
+    state.is_save_due = true
+    false
+  })
+
+  if state.is_save_due and ui.every("save", save_delay) {
+    state.stored.save(path, state.app.history.page.outline) catch e {
+      state.app.save_problem = if e.reason is :changed {
+        "Another program changed the file. Quit to keep yours in a new one."
+      } else {
+        "{e}"
+      }
+
+      return
+    }
+
+    state.app.save_problem = none
+    state.is_save_due = false
+  }
+}
 
 // Takes over the terminal, runs the view until it ends, and then puts the terminal back.
-fn run_on_screen(edit app: App) -> ui.Ending {
+fn run_on_screen(path: Path, edit state: State) -> ui.Ending {
+  options = ui.Options { uses_mouse: false }
   (ending, received) = terminal.full_screen(time_to_stop, screen => with ScreenIo = screen.io() {
-    ui.run(
-      edit app,
-      ui.Options { uses_mouse: false },
-      (edit draft, edit provider) => with ui.View = edit provider { view.show(edit draft) },
-    )
+    ui.run(edit state, options, (edit draft, edit provider) => with ui.View = edit provider {
+      autosave(path, edit draft)
+      view.show(edit draft.app)
+    })
   })
 
   // If a signal stopped the program, it exits by that signal once main has returned.
@@ -31,16 +62,37 @@ fn run_on_screen(edit app: App) -> ui.Ending {
   ending
 }
 
-fn main() -> u8 {
-  _ = cli.read<Options>("outliner") catch e { return cli.report(e) }
-  var app = App.new(Outline.new())
-  ending = run_on_screen(edit app) catch e {
-    return io.report(1, "outliner: can't use the terminal: {e}")
+// Puts the work somewhere else, and says where.
+fn report_unsaved(outline: Outline, problem: io.Error) -> u8 {
+  name = storage.rescue(outline) catch _ {
+    Console.print(saved.encode(outline))
+    return io.report(1, "outliner: can't save, so the outline is printed above: {problem}")
   }
 
-  // Save the user's work however it ended, but act on what they chose only after a quit.
-  match ending {
+  io.report(1, "outliner: can't save, so the outline is in {name}: {problem}")
+}
+
+fn edit_outline(path: Path, take stored: Stored) -> u8 {
+  var state = State { app: App.new(stored.outline), stored }
+  code: u8 = match run_on_screen(path, edit state) {
     :quit => 0
     :interrupted => 130  // as a shell reports Ctrl-C
+  } catch e {
+    io.report(1, "outliner: can't use the terminal: {e}")
   }
+
+  // The work is saved however the screen ended.
+  outline = state.app.history.page.outline
+  state.stored.save(path, outline) catch e { return report_unsaved(outline, e) }
+  code
+}
+
+fn main() -> u8 {
+  options = cli.read<Options>("outliner") catch e { return cli.report(e) }
+  path = options.file.path()
+  stored = storage.load(path) catch e {
+    return io.report(1, "outliner: can't open the outline: {e}")
+  }
+
+  edit_outline(path, stored)
 }

@@ -1,38 +1,141 @@
-// These tests run the real main on a fake terminal. Time is simulated, so waiting takes no time.
-import sockets { FakeSignals }
-import system { FakeEnv, FakeLog, FakeStdin, FakeStdout }
-import unix { FakeTerminal }
+// These tests run the real main on a simulated machine.
+import extra/tui
+import server/scenarios {
+  HostProcess, becomes_true, main_host, read_file, run_command, start_command, wait, write_file,
+}
+import ./outline { root }
 
-with Env = FakeEnv.new(),
-  Log = FakeLog.new(),
-  Signals = FakeSignals.new(),
-  Stdin = FakeStdin { input: [], stays_open: true },
-  Stdout, Console = FakeStdout.new(),
-  Terminal = FakeTerminal.new()
-
-test "q quits, and the terminal is put back" {
-  // If the key were lost, the program would rightly keep running.
-  run_as_written()
-  Stdin.after(1s, "\rPaint\r\r")
-  Stdin.after(2s, "q")
-  expect main() == 0 and Terminal.mode is :normal
-  expect Stdout.out.contains("Paint")
+fn screen(program: HostProcess) -> Text {
+  var pane = tui.Pane.new(80, 24, 0)
+  _ = pane.push(program.terminal_output().bytes)
+  pane.frame(0).text()
 }
 
-test "Ctrl-C isn't a success" {
-  run_as_written()
-  Stdin.after(1s, "\x03")
-  expect main() == 130
+// Types the keys, and waits for the screen to show the text.
+fn press(program: HostProcess, keys: Str, expected: Str) {
+  program.type_text(keys)
+  expect becomes_true(2s, () => screen(program).contains(expected))
 }
 
-test "the terminal is put back after SIGTERM" {
-  run_as_written()  // If the signal were lost, the program would rightly keep running.
-  Signals.after(1s, :term)
-  _ = main()
-  expect Terminal.mode is :normal and Signals.exit_signal == :term
+fn has_left_the_screen(program: HostProcess) -> Bool {
+  program.terminal_output().contains("\x1b[?1049l")
 }
 
-test "it says so if there's no terminal" {
-  Terminal.attached = false
-  expect main() == 1 and Log.lines.any(line => line.contains("can't use the terminal"))
+fn open() -> HostProcess {
+  program = start_command("plan.json", has_terminal: true)
+  press(program, "", "Outline")
+  program
+}
+
+// Returns the titles at the top level of a saved outline.
+fn titles_in(path: Str) -> List<Text> {
+  outline = saved.decode(read_file(path) else return [])
+  outline.items[root].children.map(link => copy outline.items[link.item].title)
+}
+
+test "a mirror is still live after a restart" with scenarios {
+  scenarios.run(main, autostart: false, () => {
+    first = open()
+    first.type_text("\rSweep\r\rmpq")
+    expect first.wait_for_exit(2s) == 0 and has_left_the_screen(first)
+
+    second = open()
+    press(second, " ", "1/1 done")
+    expect screen(second).count("[x] Sweep") == 2
+  })
+}
+
+test "the work is saved however the program ends" with scenarios {
+  scenarios.run(main, autostart: false, () => {
+    program = open()
+    press(program, "\rSweep\r\r", "Sweep")
+    ending = each("ctrl-c", "hangup", "term", "kill")
+    match ending {
+      "ctrl-c" => {
+        program.type_text("\x03")
+        expect program.wait_for_exit(2s) == 130
+      }
+      "hangup" => program.signal(:hup)
+      "term" => program.signal(:term)
+      else => {
+        wait(1s)
+        program.signal(:kill)
+      }
+    }
+
+    wait(1s)
+    expect titles_in("plan.json") == ["Sweep"]
+    expect has_left_the_screen(program) == (ending != "kill")
+  })
+}
+
+test "two copies that edit one file at once both keep their work" with scenarios {
+  scenarios.run(main, autostart: false, () => {
+    write_file("unsaved-outline-1.json", "from last week")
+    (first, second) = (open(), open())
+    first.type_text("\rPaint\r\r")
+    second.type_text("\rMow\r\r")
+    wait(1s)
+    expect (screen(first) + screen(second)).count("Not saved. Another program") == 1
+
+    first.type_text("q")
+    second.type_text("q")
+    expect Set.of([first.wait_for_exit(2s), second.wait_for_exit(2s)]) == Set.of([0, 1])
+    expect (titles_in("plan.json") + titles_in("unsaved-outline-2.json")).sorted()
+      == ["Mow", "Paint"]
+    expect read_file("unsaved-outline-1.json") == "from last week"
+  })
+}
+
+test "a full disk is shown, and the save happens once there's room" with scenarios {
+  scenarios.run(main, autostart: false, () => {
+    program = open()
+    main_host().edit_disk(disk => disk.free_bytes = 0)
+    press(program, "\rSweep\r\r", "Not saved")
+    main_host().edit_disk(disk => disk.free_bytes = 1 << 20)
+    wait(1s)
+    expect titles_in("plan.json") == ["Sweep"] and not screen(program).contains("Not saved")
+  })
+}
+
+test "an outline that can't be saved anywhere is printed" with scenarios {
+  scenarios.run(main, autostart: false, () => {
+    program = open()
+    main_host().edit_disk(disk => disk.free_bytes = 0)
+    program.type_text("\rSweep\r\rq")
+    expect program.wait_for_exit(2s) == 1
+    expect program.terminal_output().contains(`"title": "Sweep"`)
+  })
+}
+
+test "a file that isn't an outline is left alone" with scenarios {
+  scenarios.run(main, autostart: false, () => {
+    write_file("plan.json", "shopping list")
+    result = run_command("plan.json")
+    expect result.exit_code == 1 and result.stderr.contains("can't open the outline")
+    expect read_file("plan.json") == "shopping list"
+  })
+}
+
+test "it says so if there's no terminal" with scenarios {
+  scenarios.run(main, autostart: false, () => {
+    result = run_command("plan.json")
+    expect result.exit_code == 1 and result.stderr.contains("can't use the terminal")
+    expect read_file("plan.json") is none
+  })
+}
+
+test "whatever fails during a save, the file holds the old outline or the new one" with scenarios {
+  scenarios.run(main, autostart: false, () => {
+    write_file("plan.json", `{"top":[{"id":1}],"items":[{"id":1,"title":"Paint"}]}`)
+    program = open()
+    simulate(() => {
+      program.type_text("\rMow\r\rq")
+      wait(2s)
+    })
+
+    exit_code = program.wait_for_exit(1m)
+    titles = titles_in("plan.json")
+    expect titles == ["Paint", "Mow"] or (titles == ["Paint"] and exit_code != 0)
+  })
 }

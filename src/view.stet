@@ -22,6 +22,10 @@ pub fn show(edit state: App) {
     heading(state.shown_page())
     ui.separator()
     ui.with_size((columns, height) => outline_rows(edit state, columns, height))
+    if state.save_problem is some(problem) {
+      ui.text("Not saved. {problem}", style: Style { color: :red, bold: true })
+    }
+
     ui.label(state.message, style: Style { color: :yellow })
     ui.label(hints(state), style: muted)
   })

@@ -1,0 +1,62 @@
+// Reading and writing files, without ever overwriting work that this run hasn't seen.
+import file_changes { Snapshot }
+import io
+import ./outline { Outline }
+import ./saved
+
+// What the outline's file held when this run last read or wrote it. `is_in_doubt` is true after a
+// save that failed but still replaced the file, so that `outline` is no longer what's there.
+pub type Stored {
+  pub readonly outline: Outline,
+  snapshot: Frozen<Snapshot>,
+  is_in_doubt: Bool = false,
+}
+
+// A file that's missing or has no bytes starts a new outline.
+pub fn load(path: Path) -> Stored {
+  snapshot = file_changes.snapshot(path)
+  outline = if snapshot.bytes is some(contents) and not contents.is_empty() {
+    saved.decode(contents)
+  } else {
+    Outline.new()
+  }
+
+  Stored { outline, snapshot: Frozen.of(snapshot) }
+}
+
+// Does nothing if the outline is already saved. Fails with `changed` if another program has written
+// the file.
+pub fn Stored.save(edit self, path: Path, outline: Outline) {
+  if outline.items == @outline.items and not @is_in_doubt { return }
+  contents = saved.encode(outline).into_bytes()
+  written = Snapshot { bytes: contents }
+  @snapshot.value.replace_if_unchanged(path, contents) catch e {
+    // A save can fail after its rename. The next try mustn't take that for someone else's work.
+    if file_changes.snapshot(path).bytes == written.bytes {
+      @snapshot = Frozen.of(written)
+      @is_in_doubt = true
+    }
+
+    fail e
+  }
+
+  self = Stored { outline, snapshot: Frozen.of(written) }
+}
+
+// Saves an outline that can't go in its own file, and returns the new file's name.
+pub fn rescue(outline: Outline) -> Text {
+  contents = saved.encode(outline)
+  save_numbered(number => {
+    io.save_new("unsaved-outline-{number}.json", contents)
+    "unsaved-outline-{number}.json"
+  })
+}
+
+// Tries 1, 2, 3 and so on, until the name is free.
+fn save_numbered(save: fn(Int) -> Text fails io.Error) -> Text {
+  var number = 0
+  loop {
+    number += 1
+    return save(number) catch io.Error { reason: :exists, .. } { continue }
+  }
+}
