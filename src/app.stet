@@ -14,6 +14,7 @@ pub type Action =
   | hold
   | undo
   | redo
+  | export
   | quit
 
 // A title that's being typed for the draft's selected row. A new item is only in the draft until
@@ -30,6 +31,8 @@ pub data App {
   // The first row on the screen, and how many there's room for.
   top: Route = [],
   height: Size = 0,
+  // This is for main, which has the files.
+  wants_export: Bool = false,
   has_quit: Bool = false,
 }
 
@@ -70,6 +73,7 @@ fn App.try_action(edit self, action: Action) {
     :hold => @history.hold_selected()
     :undo => @message = if @history.undo() { "Undone." } else { "There's nothing to undo." }
     :redo => @message = if @history.redo() { "Redone." } else { "There's nothing to redo." }
+    :export => @wants_export = true
     :quit => @has_quit = true
   }
 }

@@ -33,6 +33,7 @@ pub const bindings: List<Binding> = [
   Binding { keys: "d delete", action: :change(:remove), help: "remove from here" },
   Binding { keys: "u", action: :undo, help: "undo" },
   Binding { keys: "U ctrl+r", action: :redo, help: "redo" },
+  Binding { keys: "E", action: :export, help: "export as text" },
   Binding { keys: "q", action: :quit, help: "quit" },
 ]
 

@@ -1,4 +1,4 @@
-// outliner FILE
+// outliner FILE [--export]
 //
 // Edits the outline in FILE on the terminal, and saves it there as it changes.
 import cli
@@ -7,13 +7,17 @@ import screen_io { ScreenIo }
 import terminal
 import extra/term_ui as ui
 import ./app { App }
-import ./outline { Outline }
+import ./export
+import ./outline { Outline, root }
 import ./saved
 import ./storage { Stored }
 import ./view
 
 // A keyboard outliner in which an item can appear in several places. FILE is made if it's missing.
-data Options { file: cli.File }
+data Options {
+  file: cli.File,
+  export: Bool,  // print the outline as indented text, and exit
+}
 
 Options is cli.Cli { file as "FILE" }
 
@@ -47,6 +51,14 @@ fn autosave(path: Path, edit state: State) {
   }
 }
 
+fn export_if_wanted(edit app: App) {
+  if not replace(edit app.wants_export, false) { return }
+  page = app.history.page
+  app.message = "Exported to {storage.save_export(export.text_of(page.outline, page.zoomed_item()))}" catch e {
+    "Not exported. {e}"
+  }
+}
+
 // Takes over the terminal, runs the view until it ends, and then puts the terminal back.
 fn run_on_screen(path: Path, edit state: State) -> ui.Ending {
   options = ui.Options { uses_mouse: false }
@@ -54,6 +66,7 @@ fn run_on_screen(path: Path, edit state: State) -> ui.Ending {
     ui.run(edit state, options, (edit draft, edit provider) => with ui.View = edit provider {
       autosave(path, edit draft)
       view.show(edit draft.app)
+      export_if_wanted(edit draft.app)
     })
   })
 
@@ -87,9 +100,22 @@ fn edit_outline(path: Path, take stored: Stored) -> u8 {
   code
 }
 
+fn print_export(path: Path) -> u8 {
+  outline = saved.decode(io.read(path)) catch e {
+    return io.report(1, "outliner: can't open the outline: {e}")
+  }
+
+  io.write_stdout(export.text_of(outline, root)) catch e {
+    return io.report(1, "outliner: can't write the text: {e}")
+  }
+
+  0
+}
+
 fn main() -> u8 {
   options = cli.read<Options>("outliner") catch e { return cli.report(e) }
   path = options.file.path()
+  if options.export { return print_export(path) }
   stored = storage.load(path) catch e {
     return io.report(1, "outliner: can't open the outline: {e}")
   }

@@ -139,3 +139,23 @@ test "whatever fails during a save, the file holds the old outline or the new on
     expect titles == ["Paint", "Mow"] or (titles == ["Paint"] and exit_code != 0)
   })
 }
+
+test "E exports the zoomed branch to a new file, and --export prints it all" with scenarios {
+  scenarios.run(main, autostart: false, () => {
+    expect run_command("plan.json --export").exit_code == 1
+
+    write_file("outline-1.txt", "from last week")
+    program = open()
+    press(program, "\rMow\rHouse\r\tPaint\r\rhzE", "Exported to outline-2.txt")
+    expect read_file("outline-1.txt") == "from last week"
+    expect read_file("outline-2.txt") == "- [ ] House (0/1)\n  - [ ] Paint\n"
+
+    wait(1s)
+    expect run_command("plan.json --export").stdout
+      == "- [ ] Mow\n- [ ] House (0/1)\n  - [ ] Paint\n"
+    expect read_file("outline-3.txt") is none
+
+    main_host().edit_disk(disk => disk.free_bytes = 0)
+    press(program, "E", "Not exported")
+  })
+}

@@ -26,6 +26,8 @@ pub fn Page.new(take outline: Outline) -> Page {
 
 pub fn Page.zoomed_route(self) -> [Size] { @cursor[..@zoom] }
 
+pub fn Page.zoomed_item(self) -> Id { item_at(@outline, @zoomed_route()) }
+
 pub fn Page.selected(self) -> Id? {
   if @cursor.size > @zoom { item_at(@outline, @cursor) } else { none }
 }

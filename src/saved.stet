@@ -43,6 +43,7 @@ pub fn encode(outline: Outline) -> Text {
 // Refuses a file if the next save would drop any of it, such as an unknown field or an item that
 // has no place.
 pub fn decode(contents: [u8]) -> Outline {
+  if contents.is_empty() { return Outline.new() }
   file = json.decode_saved<SavedOutline>(contents)
   var outline = Outline.new(), ids = Map<Int, Id>()
   for item in file.items {

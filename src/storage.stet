@@ -12,15 +12,10 @@ pub type Stored {
   is_in_doubt: Bool = false,
 }
 
-// A file that's missing or has no bytes starts a new outline.
+// A missing file starts a new outline.
 pub fn load(path: Path) -> Stored {
   snapshot = file_changes.snapshot(path)
-  outline = if snapshot.bytes is some(contents) and not contents.is_empty() {
-    saved.decode(contents)
-  } else {
-    Outline.new()
-  }
-
+  outline = saved.decode(snapshot.bytes else [])
   Stored { outline, snapshot: Frozen.of(snapshot) }
 }
 
@@ -49,6 +44,14 @@ pub fn rescue(outline: Outline) -> Text {
   save_numbered(number => {
     io.save_new("unsaved-outline-{number}.json", contents)
     "unsaved-outline-{number}.json"
+  })
+}
+
+// Returns the new file's name.
+pub fn save_export(text: Str) -> Text {
+  save_numbered(number => {
+    io.save_new("outline-{number}.txt", text)
+    "outline-{number}.txt"
   })
 }
 
