@@ -4,6 +4,8 @@ import ./outline { Outline, title_of }
 import ./page { Edit, Motion, Page, Spot }
 import ./rows { Route }
 
+const how_to_put = "Press p to put it below a row, P above it, or i inside it."
+
 pub type Action =
   | go(Motion)
   | page_up
@@ -15,6 +17,7 @@ pub type Action =
   | undo
   | redo
   | export
+  | show_help
   | quit
 
 // A title that's being typed for the draft's selected row. A new item is only in the draft until
@@ -31,6 +34,7 @@ pub data App {
   // The first row on the screen, and how many there's room for.
   top: Route = [],
   height: Size = 0,
+  is_showing_help: Bool = false,
   // This is for main, which has the files.
   wants_export: Bool = false,
   has_quit: Bool = false,
@@ -55,7 +59,9 @@ fn App.try_action(edit self, action: Action) {
     :change(change) => if edit @typing is some(typing) {
       typing.draft = typing.draft.edited(change)
     } else {
-      @history.record(@history.page.edited(change))
+      edited = @history.page.edited(change)
+      @message = describe(change, @history.page)
+      @history.record(edited)
     }
     :type_new(spot) => @typing = Typing {
       draft: @history.page.edited(:add(spot, "")),
@@ -70,12 +76,24 @@ fn App.try_action(edit self, action: Action) {
         is_new: false,
       }
     }
-    :hold => @history.hold_selected()
+    :hold => {
+      @history.hold_selected()
+      @message = "Picked up. {how_to_put}"
+    }
     :undo => @message = if @history.undo() { "Undone." } else { "There's nothing to undo." }
     :redo => @message = if @history.redo() { "Redone." } else { "There's nothing to redo." }
     :export => @wants_export = true
+    :show_help => @is_showing_help = true
     :quit => @has_quit = true
   }
+}
+
+// Most edits speak for themselves, but one that takes something off the screen doesn't.
+fn describe(change: Edit, before: Page) -> Text {
+  if change is :cut { return "Cut. {how_to_put}" }
+  if change is not :remove { return "" }
+  parent = before.name_of(rows.place_at(before.outline, before.cursor).parent)
+  "Removed {before.name_of(rows.item_at(before.outline, before.cursor))} from {parent}. Press u to undo."
 }
 
 // Keeps the title unless it's blank. After a new item it begins the next, so that a list can be

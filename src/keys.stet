@@ -34,6 +34,7 @@ pub const bindings: List<Binding> = [
   Binding { keys: "u", action: :undo, help: "undo" },
   Binding { keys: "U ctrl+r", action: :redo, help: "redo" },
   Binding { keys: "E", action: :export, help: "export as text" },
+  Binding { keys: "?", action: :show_help, help: "these keys" },
   Binding { keys: "q", action: :quit, help: "quit" },
 ]
 

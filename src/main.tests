@@ -41,7 +41,7 @@ test "a mirror is still live after a restart" with scenarios {
 
     second = open()
     press(second, " ", "1/1 done")
-    expect screen(second).count("[x] Sweep") == 2
+    expect screen(second).count("[x] ◇ Sweep") == 2
   })
 }
 

@@ -1,7 +1,7 @@
 // An outline, and where the user is in it.
 part editing
 
-import ./outline { Id, Link, Outline, Place, Title }
+import ./outline { Id, Link, Outline, Place, Title, root }
 import ./progress
 import ./rows { Route, child_count, item_at, link_at, parent_of, place_at }
 
@@ -30,6 +30,11 @@ pub fn Page.zoomed_item(self) -> Id { item_at(@outline, @zoomed_route()) }
 
 pub fn Page.selected(self) -> Id? {
   if @cursor.size > @zoom { item_at(@outline, @cursor) } else { none }
+}
+
+// What a message calls an item.
+pub fn Page.name_of(self, id: Id) -> Text {
+  if id == root { "the top level" } else { "“{@outline.items[id].title}”" }
 }
 
 pub fn Page.hold_selected(edit self) { @held = @selected() else fail Refusal.nothing_selected }

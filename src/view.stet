@@ -3,12 +3,14 @@ import extra/term_ui as ui
 import extra/tui { Event, Keystroke, Run, Style }
 import ./app { App }
 import ./keys
+import ./mirrors
 import ./outline { root }
 import ./page { Page }
 import ./progress { Progress }
 import ./rows
 
 const muted = Style { dim: true }
+const mirror_style = Style { color: :magenta }
 const bar_cells = 10
 
 // Below this width there's only room for the numbers.
@@ -26,13 +28,16 @@ pub fn show(edit state: App) {
       ui.text("Not saved. {problem}", style: Style { color: :red, bold: true })
     }
 
-    ui.label(state.message, style: Style { color: :yellow })
+    status_line(state)
     ui.label(hints(state), style: muted)
   })
+
+  if state.is_showing_help { help_dialog(edit state) }
 }
 
 // Returns false to leave the key to the title's input, or to the event loop.
 fn handle_key(edit state: App, event: Event) -> Bool {
+  if state.is_showing_help { return false }
   if state.typing is none {
     stroke = Keystroke.from_event(event) else return false
     state.act(keys.action_for(stroke) else return false)
@@ -55,7 +60,56 @@ fn hints(state: App) -> Str {
     return "enter keep · tab indent · shift+tab outdent · esc cancel"
   }
 
-  "enter add · space tick · tab indent · m mirror · z zoom · u undo · q quit"
+  "? keys · enter add · space tick · tab indent · m mirror · u undo · q quit"
+}
+
+fn status_line(state: App) {
+  if not state.message.is_empty() {
+    return ui.label(state.message, style: Style { color: :yellow })
+  }
+
+  page = state.shown_page()
+  ui.row(gap: 2, () => {
+    ui.label(other_places(page), style: mirror_style, width: :fill)
+    if page.held is some(id) { ui.label("Holding {page.name_of(id)}", width: :at_most(30)) }
+  })
+}
+
+fn other_places(page: Page) -> Text {
+  id = page.selected() else return ""
+  here = rows.place_at(page.outline, page.cursor)
+  others = mirrors.places_of(page.outline, id).filter(place => place != here)
+  if others.is_empty() { return "" }
+  "◇ Also in {others.map(place => page.name_of(place.parent)).join(", ")}"
+}
+
+fn help_dialog(edit state: App) {
+  half = keys.bindings.size.ceil_div(2)
+  ui.dialog("help", "Keys (Esc closes this)", width: :fixed(76), () => {
+    ui.row(gap: 2, () => {
+      help_column(keys.bindings[..half])
+      help_column(keys.bindings[half..])
+    })
+
+    if ui.is_pressed(:escape) or ui.is_pressed(:char('?')) or ui.is_pressed(:char('q')) {
+      state.is_showing_help = false
+    }
+  })
+}
+
+fn help_column(bindings: [keys.Binding]) {
+  ui.column(
+    width: :fill,
+    () => for binding in bindings {
+      ui.styled_text(
+        [
+          Run { text: binding.keys.pad_end(12), style: Style { color: :cyan } },
+          Run { text: binding.help },
+        ],
+        wraps: false,
+      )
+    },
+  )
 }
 
 fn heading(page: Page) {
@@ -85,8 +139,9 @@ fn outline_rows(edit state: App, columns: Size, height: Size) {
 
   // Deep rows slide left, so that the selected one starts in the first third of the screen.
   first_level = max(page.zoom + 1, page.cursor.size - columns / 6)
+  place_counts = mirrors.place_counts(page.outline)
   for route in shown {
-    outline_row(edit state, route, route.size - first_level, columns)
+    outline_row(edit state, route, route.size - first_level, columns, place_counts)
   }
 
   if shown.first() is some(first) { state.top = first }
@@ -94,7 +149,7 @@ fn outline_rows(edit state: App, columns: Size, height: Size) {
 }
 
 // `level` is negative for a row that has slid off the left edge.
-fn outline_row(edit state: App, route: [Size], level: Int, columns: Size) {
+fn outline_row(edit state: App, route: [Size], level: Int, columns: Size, place_counts: [Int]) {
   page = state.shown_page()
   link = rows.link_at(page.outline, route)
   item = page.outline.items[link.item]
@@ -103,7 +158,7 @@ fn outline_row(edit state: App, route: [Size], level: Int, columns: Size) {
   is_selected = route == page.cursor
   arrow = if not is_branch { " " } else if link.is_folded { "▸" } else { "▾" }
   style = Style { bold: is_branch, dim: work.is_complete(), reverse: is_selected }
-  margin = [
+  var margin: List<Run> = [
     Run { text: if level < 0 { "‹" } else { "│ ".repeat(level) }, style: muted },
     Run { text: "{arrow} " },
     Run {
@@ -111,6 +166,8 @@ fn outline_row(edit state: App, route: [Size], level: Int, columns: Size) {
       style: Style { color: if work.done > 0 { :green } else { :usual } },
     },
   ]
+
+  if place_counts[link.item] > 1 { margin.push(Run { text: "◇ ", style: mirror_style }) }
 
   title = copy item.title
   ui.row(height: :fixed(1), () => {

@@ -93,3 +93,30 @@ test "undoing an item's creation lets go of it too" {
   var tester = Tester.new(projects())
   expect tester.press("oTape\r\rmup").text().contains("Pick up an item first.")
 }
+
+test "a mirror is marked, and the status line names its other places" {
+  var tester = Tester.new(projects())
+  expect tester.rows_after("jj")[2..5]
+    == ["│ ▾ [ ] ◇ Errands 0/2", "│ │ [ ] Brushes", "│ │ [ ] ◇ Bags"]
+  expect tester.press("").text().contains("◇ Also in “Garden”")
+  expect not tester.press("k").text().contains("Also in")
+}
+
+test "a place in a removed branch doesn't make a mirror" {
+  var tester = Tester.new(projects())
+  expect tester.press("Ghd").text().contains("Removed “Garden” from the top level.")
+  expect not tester.press("jj").text().contains("◇")
+}
+
+test "the status line shows what's held" {
+  var tester = Tester.new(projects())
+  expect tester.press("jxj").text().contains("Holding “Paint”")
+}
+
+test "the help lists every key, and none of them acts while it's open" {
+  var tester = Tester.new(projects(), (80, 24))
+  text = tester.press("?d").text()
+  expect keys.bindings.all(binding => text.contains(binding.help))
+  expect not tester.press(escape).text().contains("zoom in")
+  expect tester.state.history.page.outline.items == projects().items
+}
