@@ -72,7 +72,7 @@ fn App.try_action(edit self, action: Action) {
       id = @history.page.selected() else fail page.Refusal.nothing_selected
       @typing = Typing {
         draft: @history.page,
-        text: @history.page.outline.items[id].title,
+        text: @history.page.outline.items.at(id).title,
         is_new: false,
       }
     }

@@ -12,7 +12,7 @@ pub fn text_of(outline: Outline, top: Id) -> Text {
   if top == root { push_children(edit waiting, outline, root, 0) } else { waiting.push((top, 0)) }
   while waiting.pop() is some((id, level)) {
     line_number += 1
-    item = outline.items[id]
+    item = outline.items.at(id)
     work = progress.of(outline, id)
     text.add("{"  ".repeat(level)}- {work.checkbox()} {item.title}")
     if not item.children.is_empty() { text.add(" ({work})") }
@@ -30,5 +30,5 @@ pub fn text_of(outline: Outline, top: Id) -> Text {
 }
 
 fn push_children(edit waiting: List<(Id, Size)>, outline: Outline, parent: Id, level: Size) {
-  for _, link in reverse outline.items[parent].children { waiting.push((link.item, level)) }
+  for _, link in reverse outline.items.at(parent).children { waiting.push((link.item, level)) }
 }

@@ -30,7 +30,7 @@ fn open() -> HostProcess {
 // Returns the titles at the top level of a saved outline.
 fn titles_in(path: Str) -> List<Text> {
   outline = saved.decode(read_file(path) else return [])
-  outline.items[root].children.map(link => copy outline.items[link.item].title)
+  outline.items.at(root).children.map(link => copy outline.items.at(link.item).title)
 }
 
 test "a mirror is still live after a restart" with scenarios {

@@ -6,7 +6,7 @@ import ./outline { Id, Outline, Place, root }
 pub fn place_counts(outline: Outline) -> List<Int> {
   var counts = List.filled(outline.items.size, 0)
   for parent in outline.branch(root) {
-    for link in outline.items[parent].children { counts[link.item] += 1 }
+    for link in outline.items.at(parent).children { counts[link.item] += 1 }
   }
 
   counts
@@ -15,7 +15,7 @@ pub fn place_counts(outline: Outline) -> List<Int> {
 pub fn places_of(outline: Outline, item: Id) -> List<Place> {
   var places = List<Place>()
   for parent in outline.branch(root) {
-    for index, link in outline.items[parent].children {
+    for index, link in outline.items.at(parent).children {
       if link.item == item { places.push(Place { parent, index }) }
     }
   }

@@ -5,6 +5,7 @@
 part proofs/outline
 
 import unicode
+import ./shared_list { SharedList }
 
 // An item's position in the outline's list.
 pub type Id = Size
@@ -32,11 +33,11 @@ pub data InsideItself {}
 spec data Height { value: Int }
 
 // Items are never dropped from the list, so an Id stays valid after its last link is removed.
-pub type Outline { pub readonly items: List<Item>, heights: ProofOnly<List<Height>> }
+pub type Outline { pub readonly items: SharedList<Item>, heights: ProofOnly<List<Height>> }
   claim @items.size > root and @heights.size == @items.size
   claim every height in @heights { height.value >= 0 }
   // Every link leads to a real item, and downhill, so no chain of links comes back to its start.
-  claim every parent, item in @items {
+  claim every parent, item in @items.all() {
     every link in item.children {
       link.item < @items.size and @heights[link.item].value < @heights[parent].value
     }
@@ -47,20 +48,22 @@ pub spec fn Outline.contains(self, outer: Int, inner: Int) -> Bool {
   decreases if 0 <= outer < @items.size { @heights[outer].value } else { 0 }
 
   0 <= outer < @items.size
-    and (outer == inner or any link in @items[outer].children { @contains(link.item, inner) })
+    and (outer == inner or any link in @items.all()[outer].children { @contains(link.item, inner) })
 }
 
 // **No item is inside itself,** at any depth, in any outline that the program can make.
 pub proof fn no_item_is_inside_itself(outline: Outline, id: Id) {
   require id < outline.items.size
 
-  claim every link in outline.items[id].children { not outline.contains(link.item, id) } by {
+  claim every link in outline.items.all()[id].children { not outline.contains(link.item, id) } by {
     contents_are_lower(outline, link.item, id)
   }
 }
 
 pub fn Outline.new() -> Outline {
-  Outline { items: [Item { title: "" }], heights: proof_only([Height { value: 0 }]) }
+  var items = SharedList.new<Item>()
+  items.push(Item { title: "" })
+  Outline { items, heights: proof_only([Height { value: 0 }]) }
 }
 
 // Returns this item and everything under it. Each is visited once, however often it appears.
@@ -75,16 +78,16 @@ pub fn Outline.branch(self, top: Id) -> Set<Id> {
   while waiting.pop() is some(parent) {
     invariant found.has(top) and every id in waiting { found.has(id) }
     invariant every id in found { id < @items.size and @contains(top, id) }
-    invariant every id in found { waiting.has(id) or has_children_of(found, @items[id]) }
+    invariant every id in found { waiting.has(id) or has_children_of(found, @items.all()[id]) }
 
-    for at, link in @items[parent].children {
+    for at, link in @items.at(parent).children {
       invariant found.has(top) and every id in waiting { found.has(id) }
       invariant every id in found { id < @items.size and @contains(top, id) }
       invariant every id in found {
-        id == parent or waiting.has(id) or has_children_of(found, @items[id])
+        id == parent or waiting.has(id) or has_children_of(found, @items.all()[id])
       }
 
-      invariant every i in 0..at { found.has(@items[parent].children[i].item) }
+      invariant every i in 0..at { found.has(@items.all()[parent].children[i].item) }
 
       proof contains_child(self, top, parent, at)
       if found.add(link.item) { waiting.push(link.item) }
@@ -102,7 +105,8 @@ pub fn Outline.branch(self, top: Id) -> Set<Id> {
 
 // Makes an item, which appears nowhere until it's inserted.
 pub fn Outline.create(edit self, take title: Title) -> Id {
-  claim result == old @items.size and @items == old @items + [Item { title: old title }]
+  claim result == old @items.size
+    and @items.all() == (old @items).all() + [Item { title: old title }]
 
   @items.push(Item { title })
   @heights = proof_only(@heights + [Height { value: 0 }])
@@ -112,18 +116,18 @@ pub fn Outline.create(edit self, take title: Title) -> Id {
 // Adds an appearance of an item.
 pub fn Outline.insert(edit self, place: Place, link: Link) {
   require place.parent < @items.size and link.item < @items.size
-  require place.index <= @items[place.parent].children.size
+  require place.index <= @items.at(place.parent).children.size
 
   // It's refused only if it has to be.
   claim fails == (old self).contains(link.item, place.parent)
-  claim if fails { @items == old @items }
+  claim if fails { @items.all() == (old @items).all() }
 
-  spec parent = (old @items)[place.parent]
+  spec parent = (old @items).all()[place.parent]
   claim if succeeds {
-    @items == (old @items).with_item_at(place.parent, @items[place.parent])
-      and @items[place.parent].title == parent.title
-      and @items[place.parent].is_done == parent.is_done
-      and @items[place.parent].children
+    @items.all() == (old @items).all().with_item_at(place.parent, @items.all()[place.parent])
+      and @items.all()[place.parent].title == parent.title
+      and @items.all()[place.parent].is_done == parent.is_done
+      and @items.all()[place.parent].children
         == parent.children[..place.index] + [link] + parent.children[place.index..]
   }
 
@@ -132,45 +136,54 @@ pub fn Outline.insert(edit self, place: Place, link: Link) {
 
   proof raising_keeps_links_downhill(self, link.item)
   @heights = proof_only(raised_above(self, link.item))
-  @items[place.parent].children.insert(place.index, link)
+  edit_item(edit @items, place.parent, item => item.children.insert(place.index, link))
 }
 
 // Takes out one appearance, and returns its link.
 pub fn Outline.remove(edit self, place: Place) -> Link {
-  require place.parent < @items.size and place.index < @items[place.parent].children.size
+  require place.parent < @items.size and place.index < @items.at(place.parent).children.size
 
-  spec parent = (old @items)[place.parent]
+  spec parent = (old @items).all()[place.parent]
   claim result == parent.children[place.index]
 
   // **Every other appearance stays,** and so does all that's under the item.
-  claim @items == (old @items).with_item_at(place.parent, Item {
-    ..parent,
-    children: parent.children.without(place.index),
-  })
+  claim @items.all() == (old @items).all()
+    .with_item_at(place.parent, Item { ..parent, children: parent.children.without(place.index) })
 
-  @items[place.parent].children.remove(place.index)
+  link = @items.at(place.parent).children[place.index]
+  edit_item(edit @items, place.parent, item => _ = item.children.remove(place.index))
+  link
 }
 
 pub fn Outline.rename(edit self, id: Id, take title: Title) {
   require id < @items.size
 
-  claim @items == (old @items).with_item_at(id, Item { ..(old @items)[id], title: old title })
+  claim @items.all()
+    == (old @items).all().with_item_at(id, Item { ..(old @items).all()[id], title: old title })
 
-  @items[id].title = title
+  edit_item(edit @items, id, item => item.title = title)
 }
 
 pub fn Outline.set_done(edit self, id: Id, is_done: Bool) {
   require id < @items.size
 
-  claim @items == (old @items).with_item_at(id, Item { ..(old @items)[id], is_done })
+  claim @items.all()
+    == (old @items).all().with_item_at(id, Item { ..(old @items).all()[id], is_done })
 
-  @items[id].is_done = is_done
+  edit_item(edit @items, id, item => item.is_done = is_done)
 }
 
 pub fn Outline.set_folded(edit self, place: Place, is_folded: Bool) {
-  require place.parent < @items.size and place.index < @items[place.parent].children.size
+  require place.parent < @items.size and place.index < @items.at(place.parent).children.size
 
-  @items[place.parent].children[place.index].is_folded = is_folded
+  edit_item(edit @items, place.parent, item => item.children[place.index].is_folded = is_folded)
+}
+
+// Takes the item out to change it, so that a long list of children isn't copied.
+fn edit_item(edit items: SharedList<Item>, id: Id, change: fn(edit Item)) {
+  var item = items.exchange(id, Item { title: "" })
+  change(edit item)
+  _ = items.exchange(id, item)
 }
 
 // Turns what was typed or pasted into a title, or returns none if it's blank.

@@ -34,7 +34,7 @@ pub fn Page.selected(self) -> Id? {
 
 // What a message calls an item.
 pub fn Page.name_of(self, id: Id) -> Text {
-  if id == root { "the top level" } else { "“{@outline.items[id].title}”" }
+  if id == root { "the top level" } else { "“{@outline.items.at(id).title}”" }
 }
 
 pub fn Page.hold_selected(edit self) { @held = @selected() else fail Refusal.nothing_selected }

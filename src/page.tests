@@ -1,12 +1,12 @@
 import ./samples { projects }
 
-fn Page.selected_title(self) -> Text { @outline.items[@selected() else return ""].title }
+fn Page.selected_title(self) -> Text { @outline.items.at(@selected() else return "").title }
 
 // Returns the rows that are shown, with a dot for each level and a * on the selected one.
 fn Page.sketch(self) -> Text {
   rows.window(@outline, @zoom, @cursor, [], 100)
     .map(row => {
-      title = @outline.items[item_at(@outline, row)].title
+      title = @outline.items.at(item_at(@outline, row)).title
       "{".".repeat(row.size - @zoom - 1)}{title}{if row == @cursor { "*" } else { "" }}"
     })
     .join(" ")

@@ -16,15 +16,15 @@ pub fn Progress.checkbox(self) -> Str {
 spec fn is_task_in(outline: Outline, top: Int, id: Int) -> Bool {
   outline.contains(top, id)
     and root < id < outline.items.size
-    and outline.items[id].children.size == 0
+    and outline.items.all()[id].children.size == 0
 }
 
 spec fn is_done_in(outline: Outline, top: Int, id: Int) -> Bool {
-  is_task_in(outline, top, id) and outline.items[id].is_done
+  is_task_in(outline, top, id) and outline.items.all()[id].is_done
 }
 
 fn is_task(outline: Outline, id: Id) -> Bool {
-  id != root and outline.items[id].children.is_empty()
+  id != root and outline.items.at(id).children.is_empty()
 }
 
 pub fn of(outline: Outline, top: Id) -> Progress {
@@ -59,7 +59,7 @@ pub fn of(outline: Outline, top: Id) -> Progress {
     )
     if is_task(outline, member) {
       total += 1
-      if outline.items[member].is_done { done += 1 }
+      if outline.items.at(member).is_done { done += 1 }
     }
   }
 

@@ -11,7 +11,7 @@ pub type Route = List<Size>
 
 pub fn item_at(outline: Outline, route: [Size]) -> Id {
   var id = root
-  for index in route { id = outline.items[id].children[index].item }
+  for index in route { id = outline.items.at(id).children[index].item }
   id
 }
 
@@ -23,11 +23,11 @@ pub fn place_at(outline: Outline, route: [Size]) -> Place {
 
 pub fn link_at(outline: Outline, route: [Size]) -> Link {
   place = place_at(outline, route)
-  outline.items[place.parent].children[place.index]
+  outline.items.at(place.parent).children[place.index]
 }
 
 pub fn child_count(outline: Outline, route: [Size]) -> Size {
-  outline.items[item_at(outline, route)].children.size
+  outline.items.at(item_at(outline, route)).children.size
 }
 
 fn shown_child_count(outline: Outline, zoom: Size, route: [Size]) -> Size {
@@ -41,7 +41,7 @@ pub fn next(outline: Outline, zoom: Size, route: [Size]) -> Route? {
   // The next row is the next sibling at the deepest level that has one.
   var id = root, level: Size? = none
   for depth, index in route {
-    siblings = outline.items[id].children
+    siblings = outline.items.at(id).children
     if depth >= zoom and index + 1 < siblings.size { level = depth }
     id = siblings[index].item
   }
@@ -64,8 +64,8 @@ pub fn previous(outline: Outline, zoom: Size, route: [Size]) -> Route? {
 pub fn last_within(outline: Outline, zoom: Size, take route: Route) -> Route {
   if shown_child_count(outline, zoom, route) == 0 { return route }
   var id = item_at(outline, route)
-  while outline.items[id].children.last() is some(link) {
-    route.push(outline.items[id].children.size - 1)
+  while outline.items.at(id).children.last() is some(link) {
+    route.push(outline.items.at(id).children.size - 1)
     if link.is_folded { break }
     id = link.item
   }

@@ -3,7 +3,7 @@ import ./samples { Few, hall_of_mirrors, projects, tangle }
 // The slow, plain way to list the rows under a route.
 fn all_rows(outline: Outline, id: Id, route: [Size]) -> List<Route> {
   var found = List<Route>()
-  for index, link in outline.items[id].children {
+  for index, link in outline.items.at(id).children {
     found.push(route + [index])
     if not link.is_folded { found.append(all_rows(outline, link.item, route + [index])) }
   }

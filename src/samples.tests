@@ -9,12 +9,12 @@ pub fn add(edit outline: Outline, parent: Id, take title: Title) -> Id {
 }
 
 pub fn mirror(edit outline: Outline, parent: Id, item: Id) {
-  outline.insert(Place { parent, index: outline.items[parent].children.size }, Link { item })
+  outline.insert(Place { parent, index: outline.items.at(parent).children.size }, Link { item })
 }
 
 // Returns the id of the item with this title.
 pub fn id_of(outline: Outline, title: Str) -> Id {
-  outline.branch(root).keys().first_where(id => outline.items[id].title == title)
+  outline.branch(root).keys().first_where(id => outline.items.at(id).title == title)
     else panic("there's no {title}")
 }
 

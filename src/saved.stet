@@ -32,12 +32,14 @@ fn saved_links(links: [Link]) -> List<SavedLink> {
 // Items that no longer appear anywhere are left out.
 pub fn encode(outline: Outline) -> Text {
   items = outline.branch(root).keys().sorted().filter(id => id != root).map(id => {
-    item = outline.items[id]
+    item = outline.items.at(id)
     SavedItem { id, title: item.title, done: item.is_done, children: saved_links(item.children) }
   })
 
-  json.pretty(json.encode(SavedOutline { top: saved_links(outline.items[root].children), items }))
-    + "\n"
+  json.pretty(json.encode(SavedOutline {
+    top: saved_links(outline.items.at(root).children),
+    items,
+  })) + "\n"
 }
 
 // Refuses a file if the next save would drop any of it, such as an unknown field or an item that

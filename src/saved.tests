@@ -5,7 +5,7 @@ import ./samples { Few, hall_of_mirrors, tangle }
 // shared, whatever their ids.
 fn describe(outline: Outline, id: Id, edit met: List<Id>) -> Text {
   met.push_unique(id)
-  item = outline.items[id]
+  item = outline.items.at(id)
   inside = item.children.map(link => "{link.is_folded} {describe(outline, link.item, edit met)}")
   "#{met.find(id) else -1} {item.title} {item.is_done} ({inside.join(", ")})"
 }

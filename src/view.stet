@@ -115,8 +115,8 @@ fn help_column(bindings: [keys.Binding]) {
 fn heading(page: Page) {
   var id = root, trail = "Outline"
   for index in page.zoomed_route() {
-    id = page.outline.items[id].children[index].item
-    trail.add(" › {page.outline.items[id].title}")
+    id = page.outline.items.at(id).children[index].item
+    trail.add(" › {page.outline.items.at(id).title}")
   }
 
   ui.row(gap: 1, () => {
@@ -152,7 +152,7 @@ fn outline_rows(edit state: App, columns: Size, height: Size) {
 fn outline_row(edit state: App, route: [Size], level: Int, columns: Size, place_counts: [Int]) {
   page = state.shown_page()
   link = rows.link_at(page.outline, route)
-  item = page.outline.items[link.item]
+  item = page.outline.items.at(link.item)
   work = progress.of(page.outline, link.item)
   is_branch = not item.children.is_empty()
   is_selected = route == page.cursor

@@ -9,7 +9,7 @@ proof fn contents_are_lower(outline: Outline, outer: Int, inner: Int) {
     0 <= inner < outline.items.size and outline.heights[inner].value <= outline.heights[outer].value
   }
 
-  if outline.items[outer].children.first_where(link => outline.contains(link.item, inner))
+  if outline.items.all()[outer].children.first_where(link => outline.contains(link.item, inner))
       is some(link) {
     contents_are_lower(outline, link.item, inner)
   }
@@ -17,14 +17,14 @@ proof fn contents_are_lower(outline: Outline, outer: Int, inner: Int) {
 
 proof fn contains_child(outline: Outline, outer: Int, parent: Int, index: Int) {
   require 0 <= outer < outline.items.size and 0 <= parent < outline.items.size
-  require 0 <= index < outline.items[parent].children.size and outline.contains(outer, parent)
+  require 0 <= index < outline.items.all()[parent].children.size and outline.contains(outer, parent)
   decreases outline.heights[outer].value
 
-  spec child = outline.items[parent].children[index].item
+  spec child = outline.items.all()[parent].children[index].item
   claim outline.contains(outer, child)
 
   prove outline.contains(child, child)
-  if outline.items[outer].children.first_where(link => outline.contains(link.item, parent))
+  if outline.items.all()[outer].children.first_where(link => outline.contains(link.item, parent))
       is some(link) {
     contains_child(outline, link.item, parent, index)
   }
@@ -36,7 +36,7 @@ spec fn has_children_of(ids: Set<Id>, item: Item) -> Bool {
 
 proof fn closed_set_has_contents(outline: Outline, ids: Set<Id>, outer: Id, inner: Id) {
   require every id in ids {
-    id < outline.items.size and has_children_of(ids, outline.items[id])
+    id < outline.items.size and has_children_of(ids, outline.items.all()[id])
   }
 
   require outer < outline.items.size and ids.has(outer) and outline.contains(outer, inner)
@@ -44,7 +44,7 @@ proof fn closed_set_has_contents(outline: Outline, ids: Set<Id>, outer: Id, inne
 
   claim ids.has(inner)
 
-  if outline.items[outer].children.first_where(link => outline.contains(link.item, inner))
+  if outline.items.all()[outer].children.first_where(link => outline.contains(link.item, inner))
       is some(link) {
     closed_set_has_contents(outline, ids, link.item, inner)
   }
@@ -65,7 +65,7 @@ proof fn raising_keeps_links_downhill(outline: Outline, top: Int) {
 
   spec raised = raised_above(outline, top)
   claim every parent in 0..outline.items.size {
-    every index, link in outline.items[parent].children {
+    every index, link in outline.items.all()[parent].children {
       raised[link.item].value < raised[parent].value
     }
   } by {

@@ -1,0 +1,59 @@
+// A list whose copies share what they have in common. It's stored in chunks, and a change copies
+// only its own chunk, so undo can keep every version of a large outline.
+
+const chunk_size = 64
+
+pub type SharedList<T: Copy + Owned> {
+  pub readonly size: Size = 0,
+  chunks: List<Frozen<List<T>>> = [],
+}
+  claim @chunks.size == (@size + chunk_size - 1) / chunk_size
+  claim every at, chunk in @chunks { chunk.value.size == min(@size - at * chunk_size, chunk_size) }
+
+// The plain list that this stands for.
+pub spec fn SharedList.all(self) -> [T] {
+  opaque
+
+  claim result.size == @size
+
+  range_list(0, @size).map(index => @chunks[index / chunk_size].value[index % chunk_size])
+}
+
+pub fn SharedList.new<T: Copy + Owned>() -> SharedList<T> { SharedList {} }
+
+pub fn SharedList.at(self, index: Size) -> read T {
+  require index < @size
+  claim identical(result, @all()[index])
+
+  @chunks[index / chunk_size].value[index % chunk_size]
+}
+
+pub fn SharedList.push(edit self, take value: T) {
+  claim identical(@all(), (old self).all() + [old value])
+
+  if @size % chunk_size == 0 { @chunks.push(Frozen.of(List<T>())) }
+  @chunks[@size / chunk_size].edit_value(chunk => chunk.push(value))
+  @size += 1
+}
+
+// Stores a value, and returns the one that was there.
+pub fn SharedList.exchange(edit self, index: Size, take value: T) -> T {
+  require index < @size
+  claim identical(result, (old self).all()[index])
+  claim identical(@all(), (old self).all().with_item_at(index, old value))
+
+  @chunks[index / chunk_size].edit_value(chunk => replace(edit chunk[index % chunk_size], value))
+}
+
+test "a change to a copy leaves the original alone" (size: u8, index: u8) {
+  var original = SharedList.new<Int>()
+  for number in 0..=Int(size) { original.push(number) }
+  changed = Int(index) % original.size
+  var later = copy original
+  expect later.exchange(changed, -1) == changed
+  later.push(-2)
+  expect later.at(original.size) == -2
+  for at in 0..original.size {
+    expect original.at(at) == at and later.at(at) == if at == changed { -1 } else { at }
+  }
+}
