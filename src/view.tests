@@ -120,3 +120,13 @@ test "the help lists every key, and none of them acts while it's open" {
   expect not tester.press(escape).text().contains("zoom in")
   expect tester.state.history.page.outline.items == projects().items
 }
+
+test "no keys break the screen" (choices: List<u8>) {
+  names = keys.bindings.map(binding => binding.keys.cut(' ').0)
+  var tester = Tester.new(projects(), (40, 10))
+  for choice in choices {
+    stroke = Keystroke.read(names[choice % names.size]) else panic("the keys have valid names")
+    tester.session.send_event(:key(stroke.key, stroke.mods))
+    expect tester.press("").text().contains("done") or tester.state.is_showing_help
+  }
+}
