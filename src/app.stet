@@ -103,7 +103,7 @@ pub fn App.finish_typing(edit self) {
   typing = @typing.take() else return
   title = title_of(typing.text) else return
   edited = typing.draft.edited(:rename(title)) catch _ { panic("a draft has a selected row") }
-  @history.record(edited)
+  if edited.outline.items != @history.page.outline.items { @history.record(edited) }
   if typing.is_new { @act(:type_new(:below)) }
 }
 

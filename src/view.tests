@@ -84,6 +84,11 @@ test "a new item, its title and its indent are one step" {
   expect tester.rows_after("U") == added
 }
 
+test "keeping a title as it was isn't a step" {
+  var tester = Tester.new(projects())
+  expect tester.press("due\rU").text().contains("Redone.")
+}
+
 test "a new edit ends what can be redone" {
   var tester = Tester.new(projects())
   expect tester.press("du U").text().contains("nothing to redo")
