@@ -12,3 +12,18 @@
 4. Removing one appearance leaves the others.
 5. Undo puts back exactly what I had, in its exact position.
 6. My outline comes back from its file as I left it, with its mirrors intact, and a save never destroys other work.
+
+## Other rules
+- No appearance is the original, and an item may appear twice under one parent.
+- An item keeps its own tick while it has children, and shows it again if they're all removed.
+- Space on a branch ticks all of its tasks, or clears them if they were all done.
+- Each appearance has its own fold. The rows inside a mirrored branch are shared, and so are their folds.
+- Folds are saved. The cursor, the zoom, the held item and the undo history aren't, so an item that's cut and never put is gone after a quit.
+- Folding, zooming and picking up aren't undo steps, but undo and redo put them back as they were at that edit. Undo has no limit.
+- An item can't be outdented out of the zoomed branch, and moving up or down stops at the ends of its branch.
+- A title is one line. It's trimmed, and each control character or direction mark becomes a space.
+- Esc, a blank title or the end of the program discards a title that's being typed, along with any indenting done meanwhile.
+- A change is saved within about half a second, and at the end. A file that's missing or empty starts a new outline, and isn't written until there's a change.
+- A file is refused, and left alone, if it has a loop, an unknown field, a repeated or missing id, an item with no place or a control character in a title.
+- The export includes what's folded. Each repeat of an item is one line that ends with `(mirror of line N)`.
+- The exit code is 0 after `q`, 130 after Ctrl-C, 2 for a wrong command line, and 1 if there's no terminal or the file can't be read or saved.
