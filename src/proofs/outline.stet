@@ -23,7 +23,6 @@ proof fn contains_child(outline: Outline, outer: Int, parent: Int, index: Int) {
   spec child = outline.items.all()[parent].children[index].item
   claim outline.contains(outer, child)
 
-  prove outline.contains(child, child)
   if outline.items.all()[outer].children.first_where(link => outline.contains(link.item, parent))
       is some(link) {
     contains_child(outline, link.item, parent, index)
