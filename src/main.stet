@@ -54,9 +54,8 @@ fn autosave(path: Path, edit state: State) {
 fn export_if_wanted(edit app: App) {
   if not replace(edit app.wants_export, false) { return }
   page = app.history.page
-  app.message = "Exported to {storage.save_export(export.text_of(page.outline, page.zoomed_item()))}" catch e {
-    "Not exported. {e}"
-  }
+  text = export.text_of(page.outline, page.zoomed_item())
+  app.message = "Exported to {storage.save_export(text)}" catch e { "Not exported. {e}" }
 }
 
 // Takes over the terminal, runs the view until it ends, and then puts the terminal back.
