@@ -1,0 +1,228 @@
+// A slow, plain outliner for the tests to compare with. It's written from SPEC.md and NOTES.md, and
+// keeps its own folds, cursor, zoom and history. It takes only its first outline from the real
+// code.
+import random
+import ./outline { Outline }
+import ./page { Motion, Spot }
+
+pub data Child { id: Int, is_folded: Bool = false }
+pub data Node { title: Text, is_done: Bool = false, children: List<Child> = [] }
+
+// `zoom` and `cursor` are routes from the root, and are equal if the screen has no rows.
+pub data Sheet {
+  nodes: List<Node>,
+  zoom: List<Int> = [],
+  cursor: List<Int> = [],
+  held: Int? = none,
+}
+
+pub data Model { sheet: Sheet, past: List<(Sheet, Sheet)> = [], future: List<(Sheet, Sheet)> = [] }
+
+// `add` types "New", and `rename` types "!" at the end of the title.
+pub type Step =
+  | go(Motion)
+  | add(Spot)
+  | put(Spot)
+  | rename
+  | tick
+  | indent
+  | outdent
+  | move_up
+  | move_down
+  | remove
+  | cut
+  | hold
+  | undo
+  | redo
+
+pub fn all_steps() -> List<Step> {
+  var steps: List<Step> = [:rename, :tick, :indent, :outdent, :move_up, :move_down, :remove, :cut]
+  steps.append([:hold, :undo, :redo])
+  for motion in Motion.all { steps.push(:go(motion)) }
+  for spot in Spot.all { steps.append([:add(spot), :put(spot)]) }
+  steps
+}
+
+// A generated list is too short to wander far. This one is long, and often moves down.
+pub fn random_steps(seed: u32, count: Size) -> List<Step> {
+  choices = all_steps() + List.filled(6, Step.go(:down))
+  var rng = random.new(seed)
+  List.filled_by(count, _ => choices[rng.below(choices.size)])
+}
+
+pub fn nodes_of(outline: Outline) -> List<Node> {
+  List.filled_by(outline.items.size, id => {
+    item = outline.items.at(id)
+    children = item.children.map(link => Child { id: link.item, is_folded: link.is_folded })
+    Node { title: item.title, is_done: item.is_done, children }
+  })
+}
+
+pub fn Model.new(outline: Outline) -> Model {
+  Model { sheet: Sheet { nodes: nodes_of(outline) }.moved(:first) }
+}
+
+// Returns false if the step is refused, and then changes nothing.
+pub fn Model.take_step(edit self, step: Step) -> Bool {
+  match step {
+    :go(motion) => @sheet = @sheet.moved(motion)
+    :hold => @sheet.held = @sheet.selected() else return false
+    :undo => {
+      pair = @past.pop() else return false
+      @sheet = pair.0
+      @future.push(pair)
+    }
+    :redo => {
+      pair = @future.pop() else return false
+      @sheet = pair.1
+      @past.push(pair)
+    }
+    else => {
+      edited = @sheet.edited(step) else return false
+      @past.push((@sheet, edited))
+      @future.clear()
+      @sheet = edited
+    }
+  }
+
+  true
+}
+
+fn up(route: [Int]) -> List<Int> { copy route[..route.size - 1] }
+fn last(route: [Int]) -> Int { route[route.size - 1] }
+
+pub fn Sheet.child_at(self, route: [Int]) -> Child {
+  if route.is_empty() { return Child { id: 0 } }
+  @nodes[@child_at(up(route)).id].children[last(route)]
+}
+
+pub fn Sheet.selected(self) -> Int? {
+  if @cursor == @zoom { none } else { @child_at(@cursor).id }
+}
+
+fn Sheet.child_count(self, route: [Int]) -> Int { @nodes[@child_at(route).id].children.size }
+
+// Lists the rows that are shown under a route.
+pub fn Sheet.rows_under(self, route: [Int]) -> List<List<Int>> {
+  var found = List<List<Int>>()
+  for index, child in @nodes[@child_at(route).id].children {
+    found.push(route + [index])
+    if not child.is_folded { found.append(@rows_under(route + [index])) }
+  }
+
+  found
+}
+
+// Returns every appearance of a task in a branch, repeats and all.
+fn Sheet.tasks(self, id: Int) -> List<Int> {
+  children = @nodes[id].children
+  if children.is_empty() and id != 0 { [id] } else { children.flat_map(child => @tasks(child.id)) }
+}
+
+// Returns how many of a branch's tasks are done, and how many it has.
+pub fn Sheet.totals(self, id: Int) -> (Int, Int) {
+  tasks = Set.of(@tasks(id))
+  (tasks.count(task => @nodes[task].is_done), tasks.size)
+}
+
+fn Sheet.holds(self, outer: Int, inner: Int) -> Bool {
+  @nodes[outer].children.any(child => child.id == inner or @holds(child.id, inner))
+}
+
+// The zoomed branch has no row, so its fold stays as it is.
+fn Sheet.fold(edit self, route: [Int], is_folded: Bool) {
+  if route == @zoom { return }
+  parent = @child_at(up(route)).id
+  @nodes[parent].children[last(route)].is_folded = is_folded
+}
+
+fn Sheet.moved(self, motion: Motion) -> Sheet {
+  var next = copy self
+  rows = @rows_under(@zoom)
+  at = rows.find(@cursor) else 0
+  is_open = rows.has(@cursor + [0]) and @cursor != @zoom
+  match motion {
+    :up => next.cursor = rows.get(at - 1) else @cursor
+    :down => next.cursor = rows.get(at + 1) else @cursor
+    :first => next.cursor = rows.first() else @zoom
+    :last => next.cursor = rows.last() else @zoom
+    :left => if is_open {
+      next.fold(@cursor, true)
+    } else if @cursor != @zoom and rows.has(up(@cursor)) {
+      next.cursor = up(@cursor)
+    }
+    :right => if is_open { next.cursor = rows[at + 1] } else { next.fold(@cursor, false) }
+    :toggle_fold => next.fold(@cursor, is_open)
+    :zoom_in => return Sheet { ..next, zoom: @cursor }.moved(:first)
+    :zoom_out => if not @zoom.is_empty() { (next.zoom, next.cursor) = (up(@zoom), @zoom) }
+  }
+
+  next
+}
+
+// Returns the sheet after an edit, or none if that has to be refused.
+fn Sheet.edited(self, step: Step) -> Sheet? {
+  var next = copy self
+  if step is :add(spot) | :put(spot) {
+    if step is :add(_) { next.nodes.push(Node { title: "New" }) }
+    child = Child { id: if step is :add(_) { @nodes.size } else { try @held } }
+    if spot is :inside or @cursor == @zoom {
+      return next.with_child(@cursor, @child_count(@cursor), child)
+    }
+
+    return next.with_child(up(@cursor), last(@cursor) + Int(spot is :below), child)
+  }
+
+  here = try @selected()
+  (child, parent, index) = (@child_at(@cursor), up(@cursor), last(@cursor))
+  if step is :rename {
+    next.nodes[here].title.add("!")
+    return next
+  }
+
+  if step is :tick {
+    (done, total) = @totals(here)
+    for task in @tasks(here) { next.nodes[task].is_done = done < total }
+    return next
+  }
+
+  // Each of the other edits begins by taking the row out.
+  next.nodes[@child_at(parent).id].children.remove(index)
+  match step {
+    :indent => {
+      if index == 0 { return none }
+      sibling = parent + [index - 1]
+      next.with_child(sibling, @child_count(sibling), child)
+    }
+    :outdent => if parent == @zoom {
+      none
+    } else {
+      next.with_child(up(parent), last(parent) + 1, child)
+    }
+    :move_up => next.with_child(parent, index - 1, child)
+    :move_down => next.with_child(parent, index + 1, child)
+    else => {
+      if step is :cut { next.held = here }
+
+      // The cursor goes to the next sibling, or else the one before, or else the parent.
+      if index == next.child_count(parent) {
+        next.cursor = if index > 0 { parent + [index - 1] } else { parent }
+      }
+
+      next
+    }
+  }
+}
+
+// Puts a child under a row, opens that row and moves the cursor to the child.
+fn Sheet.with_child(self, parent: [Int], index: Int, child: Child) -> Sheet? {
+  id = @child_at(parent).id
+  if not 0 <= index <= @child_count(parent) or child.id == id or @holds(child.id, id) {
+    return none
+  }
+
+  var next = Sheet { ..self, cursor: parent + [index] }
+  next.nodes[id].children.insert(index, child)
+  next.fold(parent, false)
+  next
+}
