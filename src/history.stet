@@ -15,12 +15,14 @@ pub fn History.new(take page: Page) -> History { History { page } }
 // Moving around and picking up an item aren't steps.
 pub fn History.go(edit self, motion: Motion) {
   claim identical(@past, old @past) and identical(@future, old @future)
+  claim @page.outline.has_contents_of(old @page.outline) and @page.held == old @page.held
 
   @page.go(motion)
 }
 
 pub fn History.hold_selected(edit self) {
   claim identical(@past, old @past) and identical(@future, old @future)
+  claim identical(@page.outline, old @page.outline)
 
   @page.hold_selected()
 }

@@ -51,6 +51,23 @@ pub spec fn Outline.contains(self, outer: Int, inner: Int) -> Bool {
     and (outer == inner or any link in @items.all()[outer].children { @contains(link.item, inner) })
 }
 
+// Whether two outlines have the same items, with the same titles and ticks.
+pub spec fn Outline.has_text_of(self, other: Outline) -> Bool {
+  @items.size == other.items.size and every id, item in @items.all() {
+    item.title == other.items.all()[id].title and item.is_done == other.items.all()[id].is_done
+  }
+}
+
+// Whether two outlines are the same but for their folds.
+pub spec fn Outline.has_contents_of(self, other: Outline) -> Bool {
+  @has_text_of(other) and every id, item in @items.all() {
+    item.children.size == other.items.all()[id].children.size
+      and every index, link in item.children {
+        link.item == other.items.all()[id].children[index].item
+      }
+  }
+}
+
 // **No item is inside itself,** at any depth, in any outline that the program can make.
 pub proof fn no_item_is_inside_itself(outline: Outline, id: Id) {
   require id < outline.items.size
@@ -175,6 +192,13 @@ pub fn Outline.set_done(edit self, id: Id, is_done: Bool) {
 
 pub fn Outline.set_folded(edit self, place: Place, is_folded: Bool) {
   require place.parent < @items.size and place.index < @items.at(place.parent).children.size
+
+  spec parent = (old @items).all()[place.parent]
+  spec link = Link { item: parent.children[place.index].item, is_folded }
+  claim @items.all() == (old @items).all().with_item_at(place.parent, Item {
+    ..parent,
+    children: parent.children.with_item_at(place.index, link),
+  })
 
   edit_item(edit @items, place.parent, item => item.children[place.index].is_folded = is_folded)
 }

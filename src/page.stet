@@ -40,6 +40,8 @@ pub fn Page.name_of(self, id: Id) -> Text {
 pub fn Page.hold_selected(edit self) { @held = @selected() else fail Refusal.nothing_selected }
 
 pub fn Page.go(edit self, motion: Motion) {
+  claim @outline.has_contents_of(old @outline) and @held == old @held
+
   match motion {
     :up => if rows.previous(@outline, @zoom, @cursor) is some(row) { @cursor = row }
     :down => if rows.next(@outline, @zoom, @cursor) is some(row) { @cursor = row }

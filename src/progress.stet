@@ -1,5 +1,5 @@
 // How much of a branch's work is done. A task is an item with nothing under it.
-import ./outline { Id, Outline, root }
+import ./outline { Id, Item, Outline, root }
 
 pub data Progress { done: Int, total: Int }
 
@@ -38,10 +38,19 @@ pub fn of(outline: Outline, top: Id) -> Progress {
   // Nobody is shown more than 100%.
   claim 0 <= result.done <= result.total
 
+  // A branch is shown as done just when it has no work left.
+  claim result.is_complete() == every id in 0..outline.items.size {
+    if is_task_in(outline, top, id) { outline.items.all()[id].is_done }
+  }
+
   members = outline.branch(top).into_list()
   var done = 0, total = 0
   for at, member in members {
     invariant 0 <= done <= total
+    invariant (done == total) == every id in members[..at] {
+      if is_task_in(outline, top, id) { outline.items.all()[id].is_done }
+    }
+
     invariant total == ids.count(id => members[..at].has(id) and is_task_in(outline, top, id))
     invariant done == ids.count(id => members[..at].has(id) and is_done_in(outline, top, id))
 
@@ -66,10 +75,37 @@ pub fn of(outline: Outline, top: Id) -> Progress {
   Progress { done, total }
 }
 
-// Ticks every task in the branch, or clears them all if they were all done.
+// Whether every task in the branch was ticked, or else cleared if they were all done, and nothing
+// else changed.
+pub spec fn is_toggled(before: Outline, after: Outline, top: Int) -> Bool {
+  is_done = any id in 0..before.items.size {
+    is_task_in(before, top, id) and not is_done_in(before, top, id)
+  }
+
+  after.items.size == before.items.size and every id, item in before.items.all() {
+    after.items.all()[id]
+      == if is_task_in(before, top, id) { Item { ..item, is_done } } else { item }
+  }
+}
+
 pub fn toggle(edit outline: Outline, top: Id) {
+  require top < outline.items.size
+
+  claim is_toggled(old outline, outline, top)
+
   is_done = not of(outline, top).is_complete()
-  for id in outline.branch(top) {
+  members = outline.branch(top).into_list()
+  for at, id in members {
+    invariant outline.items.size == (old outline).items.size
+    invariant every other, item in (old outline).items.all() {
+      outline.items.all()[other]
+        == if members[..at].has(other) and is_task_in(old outline, top, other) {
+          Item { ..item, is_done }
+        } else {
+          item
+        }
+    }
+
     if is_task(outline, id) { outline.set_done(id, is_done) }
   }
 }
