@@ -40,10 +40,10 @@ pub fn Page.edited(self, change: Edit) -> Page {
     :outdent => page.outdent()
     :move_up => page.move_up()
     :move_down => page.move_down()
-    :remove => page.remove()
+    :remove => _ = page.lift()
     :cut => {
       page.hold_selected()
-      page.remove()
+      _ = page.lift()
     }
     :put_held(spot) => page.put(spot, @held else fail Refusal.nothing_held)
   }
@@ -56,67 +56,62 @@ fn Page.selected_place(self) -> Place {
   place_at(@outline, @cursor)
 }
 
-// Inserts a link under the row at the cursor, and moves the cursor to it.
-fn Page.insert_child(edit self, index: Size, link: Link) {
-  @outline.insert(Place { parent: item_at(@outline, @cursor), index }, link) catch _ {
+// Inserts a link under a row or the zoomed branch, opens that row, and moves the cursor to the
+// link.
+fn Page.insert(edit self, take parent: Route, index: Size, link: Link) {
+  @outline.insert(Place { parent: item_at(@outline, parent), index }, link) catch _ {
     fail Refusal.inside_itself
   }
 
-  @fold(false)
-  @cursor.push(index)
+  if parent.size > @zoom { @outline.set_folded(place_at(@outline, parent), false) }
+  @cursor = parent + [index]
 }
 
-fn Page.append_child(edit self, link: Link) { @insert_child(child_count(@outline, @cursor), link) }
-
-// Moves the cursor to its parent's row, and returns which child it was on.
-fn Page.climb(edit self) -> Size { @cursor.pop() else panic("the root has no parent") }
-
-// Takes out the selected link, and leaves the cursor on its parent.
+// Takes out the selected link. The cursor goes to the next sibling, or else the one before, or else
+// the parent.
 fn Page.lift(edit self) -> Link {
-  link = @outline.remove(@selected_place())
-  _ = @climb()
+  place = @selected_place()
+  link = @outline.remove(place)
+  remaining = @outline.items.at(place.parent).children.size
+  _ = @cursor.pop()
+  if remaining > 0 { @cursor.push(min(place.index, remaining - 1)) }
   link
 }
 
 fn Page.put(edit self, spot: Spot, item: Id) {
   link = Link { item }
-  if @selected() is none { return @append_child(link) }
-  match spot {
-    :below => @insert_child(@climb() + 1, link)
-    :above => @insert_child(@climb(), link)
-    :inside => @append_child(link)
+  if spot is :inside or @selected() is none {
+    return @insert(@cursor, child_count(@outline, @cursor), link)
   }
+
+  @insert(parent_of(@cursor), index_of(@cursor) + Int(spot is :below), link)
 }
+
+// Moves the selected link. `parent` and `index` are as they'll be once it has been taken out.
+fn Page.move(edit self, take parent: Route, index: Size) { @insert(parent, index, @lift()) }
 
 fn Page.indent(edit self) {
   index = @selected_place().index
   if index == 0 { fail Refusal.nothing_above }
-  link = @lift()
-  @cursor.push(index - 1)
-  @append_child(link)
+  sibling = parent_of(@cursor) + [index - 1]
+  @move(sibling, child_count(@outline, sibling))
 }
 
 fn Page.outdent(edit self) {
+  if @selected() is none { fail Refusal.nothing_selected }
   if @cursor.size == @zoom + 1 { fail Refusal.outermost }
-  link = @lift()
-  @insert_child(@climb() + 1, link)
+  parent = parent_of(@cursor)
+  @move(parent_of(parent), index_of(parent) + 1)
 }
 
 fn Page.move_up(edit self) {
   index = @selected_place().index
   if index == 0 { fail Refusal.nothing_above }
-  @insert_child(index - 1, @lift())
+  @move(parent_of(@cursor), index - 1)
 }
 
 fn Page.move_down(edit self) {
   index = @selected_place().index
   if index + 1 == child_count(@outline, parent_of(@cursor)) { fail Refusal.nothing_below }
-  @insert_child(index + 1, @lift())
-}
-
-fn Page.remove(edit self) {
-  index = @selected_place().index
-  _ = @lift()
-  remaining = child_count(@outline, @cursor)
-  if remaining > 0 { @cursor.push(min(index, remaining - 1)) }
+  @move(parent_of(@cursor), index + 1)
 }

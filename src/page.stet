@@ -3,7 +3,7 @@ part editing
 
 import ./outline { Id, Link, Outline, Place, Title, root }
 import ./progress
-import ./rows { Route, child_count, item_at, link_at, parent_of, place_at }
+import ./rows { Route, child_count, index_of, item_at, link_at, parent_of, place_at }
 
 // The first `zoom` steps of the cursor lead to the branch that fills the screen. The cursor stops
 // there only if that branch is empty.

@@ -17,8 +17,11 @@ pub fn item_at(outline: Outline, route: [Size]) -> Id {
 
 pub fn parent_of(route: [Size]) -> [Size] { route[..route.size - 1] }
 
+// Which of its parent's children a row is.
+pub fn index_of(route: [Size]) -> Size { route[route.size - 1] }
+
 pub fn place_at(outline: Outline, route: [Size]) -> Place {
-  Place { parent: item_at(outline, parent_of(route)), index: route[route.size - 1] }
+  Place { parent: item_at(outline, parent_of(route)), index: index_of(route) }
 }
 
 pub fn link_at(outline: Outline, route: [Size]) -> Link {
@@ -52,7 +55,7 @@ pub fn next(outline: Outline, zoom: Size, route: [Size]) -> Route? {
 
 pub fn previous(outline: Outline, zoom: Size, route: [Size]) -> Route? {
   if route.size == zoom { return none }
-  index = route[route.size - 1]
+  index = index_of(route)
   if index > 0 {
     return last_within(outline, zoom, parent_of(route) + [index - 1])
   }
