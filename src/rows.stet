@@ -3,15 +3,54 @@
 //
 // `zoom` is the length of the route to the branch that fills the screen, and is 0 for the whole
 // outline.
-import ./outline { Id, Link, Outline, Place, root }
+part proofs/rows
+
+import ./outline { Id, Link, Outline, Place, contains_child, no_item_is_inside_itself, root }
 
 // Names a row by the child to take at each level, from the root down. Of two rows, the one that's
 // higher on the screen has the lesser route.
 pub type Route = List<Size>
 
+// The item that a route leads to. It means nothing unless `is_route` holds.
+pub spec fn item_of(outline: Outline, route: [Size]) -> Id {
+  claim result < outline.items.size
+
+  index = route.last() else return root
+  siblings = outline.items.all()[item_of(outline, route[..route.size - 1])].children
+  if index < siblings.size { siblings[index].item } else { root }
+}
+
+pub spec fn children_of(outline: Outline, route: [Size]) -> [Link] {
+  outline.items.all()[item_of(outline, route)].children
+}
+
+// Whether each step takes a child that's there.
+pub spec fn is_route(outline: Outline, route: [Size]) -> Bool {
+  every depth, index in route { index < children_of(outline, route[..depth]).size }
+}
+
+// Whether a route names the zoomed branch, or a row in it that no fold hides.
+pub spec fn is_shown(outline: Outline, zoom: Int, route: [Size]) -> Bool {
+  0 <= zoom <= route.size and is_route(outline, route) and every depth in zoom..route.size - 1 {
+    not children_of(outline, route[..depth])[route[depth]].is_folded
+  }
+}
+
+// Whether the cursor may rest here. It's on a row that's shown, unless the zoomed branch has none.
+pub spec fn is_cursor(outline: Outline, zoom: Int, route: [Size]) -> Bool {
+  is_shown(outline, zoom, route) and (route.size > zoom or children_of(outline, route).size == 0)
+}
+
 pub fn item_at(outline: Outline, route: [Size]) -> Id {
+  claim is_route(outline, route) and result == item_of(outline, route)
+
   var id = root
-  for index in route { id = outline.items.at(id).children[index].item }
+  for depth, index in route {
+    invariant is_route(outline, route[..depth]) and id == item_of(outline, route[..depth])
+
+    id = outline.items.at(id).children[index].item
+  }
+
   id
 }
 
@@ -39,11 +78,20 @@ fn shown_child_count(outline: Outline, zoom: Size, route: [Size]) -> Size {
 }
 
 pub fn next(outline: Outline, zoom: Size, route: [Size]) -> Route? {
+  claim if is_shown(outline, zoom, route) and result is some(row) {
+    is_shown(outline, zoom, row) and row.size > zoom and row[..zoom] == route[..zoom]
+  }
+
   if shown_child_count(outline, zoom, route) > 0 { return route + [0] }
 
   // The next row is the next sibling at the deepest level that has one.
   var id = root, level: Size? = none
   for depth, index in route {
+    invariant id == item_of(outline, route[..depth])
+    invariant if level is some(at) {
+      zoom <= at < depth and route[at] + 1 < children_of(outline, route[..at]).size
+    }
+
     siblings = outline.items.at(id).children
     if depth >= zoom and index + 1 < siblings.size { level = depth }
     id = siblings[index].item
@@ -54,6 +102,10 @@ pub fn next(outline: Outline, zoom: Size, route: [Size]) -> Route? {
 }
 
 pub fn previous(outline: Outline, zoom: Size, route: [Size]) -> Route? {
+  claim if is_shown(outline, zoom, route) and result is some(row) {
+    is_shown(outline, zoom, row) and row.size > zoom and row[..zoom] == route[..zoom]
+  }
+
   if route.size == zoom { return none }
   index = index_of(route)
   if index > 0 {
@@ -65,9 +117,20 @@ pub fn previous(outline: Outline, zoom: Size, route: [Size]) -> Route? {
 
 // Returns the lowest row that's shown of this one and what's under it.
 pub fn last_within(outline: Outline, zoom: Size, take route: Route) -> Route {
+  claim if is_shown(outline, zoom, old route) {
+    is_cursor(outline, zoom, result) and (old route).is_prefix_of(result)
+  }
+
   if shown_child_count(outline, zoom, route) == 0 { return route }
   var id = item_at(outline, route)
   while outline.items.at(id).children.last() is some(link) {
+    invariant (old route).is_prefix_of(route) and id == item_of(outline, route)
+    invariant if is_shown(outline, zoom, old route) {
+      is_shown(outline, zoom, route)
+        and (route.size == zoom
+          or not children_of(outline, route[..route.size - 1])[route[route.size - 1]].is_folded)
+    }
+
     route.push(outline.items.at(id).children.size - 1)
     if link.is_folded { break }
     id = link.item

@@ -15,7 +15,7 @@ proof fn contents_are_lower(outline: Outline, outer: Int, inner: Int) {
   }
 }
 
-proof fn contains_child(outline: Outline, outer: Int, parent: Int, index: Int) {
+pub proof fn contains_child(outline: Outline, outer: Int, parent: Int, index: Int) {
   require 0 <= outer < outline.items.size and 0 <= parent < outline.items.size
   require 0 <= index < outline.items.all()[parent].children.size and outline.contains(outer, parent)
   decreases outline.heights[outer].value

@@ -1,0 +1,45 @@
+// The lemmas behind the claims about routes.
+part of rows
+
+// The branch at the start of a route contains the item at its end.
+pub proof fn route_stays_inside(outline: Outline, route: [Size], depth: Int) {
+  require is_route(outline, route) and 0 <= depth <= route.size
+  decreases route.size
+
+  claim outline.contains(item_of(outline, route[..depth]), item_of(outline, route))
+
+  if depth < route.size {
+    parent = route[..route.size - 1]
+    route_stays_inside(outline, parent, depth)
+    contains_child(
+      outline,
+      item_of(outline, route[..depth]),
+      item_of(outline, parent),
+      route[route.size - 1],
+    )
+  }
+}
+
+// No item is twice on one route, so changing the children of items in a row's branch leaves the way
+// to that row as it was, whatever mirrors they have.
+pub proof fn route_survives(before: Outline, after: Outline, route: [Size]) {
+  require is_route(before, route) and before.items.size <= after.items.size
+  require every id in 0..before.items.size {
+    before.contains(item_of(before, route), id)
+      or after.items.all()[id].children == before.items.all()[id].children
+  }
+
+  decreases route.size
+
+  claim is_route(after, route) and item_of(after, route) == item_of(before, route)
+  claim every depth in 0..route.size {
+    item_of(after, route[..depth]) == item_of(before, route[..depth])
+      and children_of(after, route[..depth]) == children_of(before, route[..depth])
+  }
+
+  if route.size > 0 {
+    parent = route[..route.size - 1]
+    no_item_is_inside_itself(before, item_of(before, parent))
+    route_survives(before, after, parent)
+  }
+}
