@@ -32,10 +32,19 @@ pub table Refusal  | message: Str {
 pub fn Page.edited(self, change: Edit) -> Page {
   var page = copy self
   match change {
-    :add(spot, title) => page.put(spot, page.outline.create(title))
-    :rename(title) => page.outline.rename(@selected() else fail Refusal.nothing_selected, title)
-    :toggle_done =>
+    :add(spot, title) => {
+      id = page.outline.create(title)
+      proof rows.route_survives(@outline, page.outline, @cursor)
+      page.put(spot, id)
+    }
+    :rename(title) => {
+      page.outline.rename(@selected() else fail Refusal.nothing_selected, title)
+      proof rows.route_survives(@outline, page.outline, @cursor)
+    }
+    :toggle_done => {
       progress.toggle(edit page.outline, @selected() else fail Refusal.nothing_selected)
+      proof rows.route_survives(@outline, page.outline, @cursor)
+    }
     :indent => page.indent()
     :outdent => page.outdent()
     :move_up => page.move_up()
@@ -59,11 +68,21 @@ fn Page.selected_place(self) -> Place {
 // Inserts a link under a row or the zoomed branch, opens that row, and moves the cursor to the
 // link.
 fn Page.insert(edit self, take parent: Route, index: Size, link: Link) {
+  proved require rows.is_shown(@outline, @zoom, parent)
+
+  spec before = @outline
   @outline.insert(Place { parent: item_at(@outline, parent), index }, link) catch _ {
     fail Refusal.inside_itself
   }
 
-  if parent.size > @zoom { @outline.set_folded(place_at(@outline, parent), false) }
+  proof rows.route_survives(before, @outline, parent)
+  if parent.size > @zoom {
+    spec linked = @outline
+    @outline.set_folded(place_at(@outline, parent), false)
+    proof rows.route_survives(linked, @outline, parent[..parent.size - 1])
+    proof outline.no_item_is_inside_itself(linked, rows.item_of(linked, parent))
+  }
+
   @cursor = parent + [index]
 }
 
@@ -72,6 +91,7 @@ fn Page.insert(edit self, take parent: Route, index: Size, link: Link) {
 fn Page.lift(edit self) -> Link {
   place = @selected_place()
   link = @outline.remove(place)
+  proof rows.route_survives(old @outline, @outline, @cursor[..@cursor.size - 1])
   remaining = @outline.items.at(place.parent).children.size
   _ = @cursor.pop()
   if remaining > 0 { @cursor.push(min(place.index, remaining - 1)) }
@@ -88,7 +108,15 @@ fn Page.put(edit self, spot: Spot, item: Id) {
 }
 
 // Moves the selected link. `parent` and `index` are as they'll be once it has been taken out.
-fn Page.move(edit self, take parent: Route, index: Size) { @insert(parent, index, @lift()) }
+fn Page.move(edit self, take parent: Route, index: Size) {
+  // Taking the link out mustn't shift or hide the new parent's row.
+  proved require @cursor.size > @zoom and rows.is_shown(@outline, @zoom, parent)
+  proved require parent.is_prefix_of(parent_of(@cursor))
+    or (index_of(@cursor) > 0 and parent == parent_of(@cursor) + [index_of(@cursor) - 1])
+
+  link = @lift()
+  @insert(parent, index, link)
+}
 
 fn Page.indent(edit self) {
   index = @selected_place().index

@@ -14,14 +14,17 @@ pub type Page {
   // The item that's been picked up, to be put in other places.
   pub readonly held: Id? = none,
 }
+  // **The cursor is always on a real row,** which no fold hides.
+  claim rows.is_cursor(@outline, @zoom, @cursor)
+  claim if @held is some(id) { id < @outline.items.size }
 
 // These change what's in view, and not what the outline says.
 pub type Motion = up | down | first | last | left | right | toggle_fold | zoom_in | zoom_out
 
 pub fn Page.new(take outline: Outline) -> Page {
-  var page = Page { outline }
-  page.go(:first)
-  page
+  claim identical(result.outline, old outline)
+
+  Page { cursor: first_row(outline, []), outline }
 }
 
 pub fn Page.zoomed_route(self) -> [Size] { @cursor[..@zoom] }
@@ -45,14 +48,14 @@ pub fn Page.go(edit self, motion: Motion) {
   match motion {
     :up => if rows.previous(@outline, @zoom, @cursor) is some(row) { @cursor = row }
     :down => if rows.next(@outline, @zoom, @cursor) is some(row) { @cursor = row }
-    :first => @go_to_first()
+    :first => @cursor = first_row(@outline, @zoomed_route())
     :last => @cursor = rows.last_within(@outline, @zoom, @zoomed_route())
     :left => if @is_open() { @fold(true) } else if @cursor.size > @zoom + 1 { _ = @cursor.pop() }
     :right => if @is_open() { @cursor.push(0) } else { @fold(false) }
     :toggle_fold => @fold(@is_open())
     :zoom_in => {
       @zoom = @cursor.size
-      @go_to_first()
+      @cursor = first_row(@outline, @cursor)
     }
     :zoom_out => if @zoom > 0 {
       @cursor.truncate(@zoom)
@@ -61,9 +64,9 @@ pub fn Page.go(edit self, motion: Motion) {
   }
 }
 
-fn Page.go_to_first(edit self) {
-  @cursor.truncate(@zoom)
-  if child_count(@outline, @cursor) > 0 { @cursor.push(0) }
+// Where the cursor starts in a zoomed branch.
+fn first_row(outline: Outline, zoomed: [Size]) -> Route {
+  if child_count(outline, zoomed) > 0 { zoomed + [0] } else { copy zoomed }
 }
 
 // Whether the selected row has children on the screen.
@@ -74,5 +77,8 @@ fn Page.is_open(self) -> Bool {
 }
 
 fn Page.fold(edit self, is_folded: Bool) {
-  if @selected() is not none { @outline.set_folded(place_at(@outline, @cursor), is_folded) }
+  if @selected() is none { return }
+  spec before = @outline
+  @outline.set_folded(place_at(@outline, @cursor), is_folded)
+  proof rows.route_survives(before, @outline, @cursor[..@cursor.size - 1])
 }
