@@ -30,6 +30,9 @@ pub table Refusal  | message: Str {
 
 // This works on a copy, so a move that's refused halfway loses nothing.
 pub fn Page.edited(self, change: Edit) -> Page {
+  claim succeeds == @allows(change)
+  claim if succeeds { @becomes(result, change) }
+
   var page = copy self
   match change {
     :add(spot, title) => {
@@ -70,6 +73,12 @@ fn Page.selected_place(self) -> Place {
 fn Page.insert(edit self, take parent: Route, index: Size, link: Link) {
   proved require rows.is_shown(@outline, @zoom, parent)
 
+  claim fails == (old @outline).contains(link.item, item_of(old @outline, old parent))
+  claim @zoom == old @zoom and @held == old @held and @outline.texts() == (old @outline).texts()
+  claim if succeeds {
+    (old self).has_put(self, (old @outline).links(), link, Target { parent: old parent, index })
+  }
+
   spec before = @outline
   @outline.insert(Place { parent: item_at(@outline, parent), index }, link) catch _ {
     fail Refusal.inside_itself
@@ -89,6 +98,14 @@ fn Page.insert(edit self, take parent: Route, index: Size, link: Link) {
 // Takes out the selected link. The cursor goes to the next sibling, or else the one before, or else
 // the parent.
 fn Page.lift(edit self) -> Link {
+  claim succeeds == (old self).has_selection()
+  claim @zoom == old @zoom and @held == old @held and @outline.texts() == (old @outline).texts()
+  claim if succeeds {
+    result == (old self).selected_link()
+      and @outline.links() == (old self).other_links()
+      and @cursor == (old self).cursor_after_removal()
+  }
+
   place = @selected_place()
   link = @outline.remove(place)
   proof rows.route_survives(old @outline, @outline, @cursor[..@cursor.size - 1])
@@ -113,6 +130,13 @@ fn Page.move(edit self, take parent: Route, index: Size) {
   proved require @cursor.size > @zoom and rows.is_shown(@outline, @zoom, parent)
   proved require parent.is_prefix_of(parent_of(@cursor))
     or (index_of(@cursor) > 0 and parent == parent_of(@cursor) + [index_of(@cursor) - 1])
+
+  spec moved = (old self).selected_link()
+  claim fails == (old @outline).contains(moved.item, item_of(old @outline, old parent))
+  claim @zoom == old @zoom and @held == old @held and @outline.texts() == (old @outline).texts()
+  claim if succeeds {
+    (old self).has_put(self, (old self).other_links(), moved, Target { parent: old parent, index })
+  }
 
   link = @lift()
   @insert(parent, index, link)

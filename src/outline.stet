@@ -51,17 +51,20 @@ pub spec fn Outline.contains(self, outer: Int, inner: Int) -> Bool {
     and (outer == inner or any link in @items.all()[outer].children { @contains(link.item, inner) })
 }
 
-// Whether two outlines have the same items, with the same titles and ticks.
-pub spec fn Outline.has_text_of(self, other: Outline) -> Bool {
-  @items.size == other.items.size and every id, item in @items.all() {
-    item.title == other.items.all()[id].title and item.is_done == other.items.all()[id].is_done
-  }
+// Each item's title and tick, by its Id.
+pub spec fn Outline.texts(self) -> [(Title, Bool)] {
+  @items.all().map(item => (item.title, item.is_done))
 }
+
+// Each item's children, by its Id.
+pub spec fn Outline.links(self) -> [[Link]] { @items.all().map(item => item.children[..]) }
 
 // Whether two outlines are the same but for their folds.
 pub spec fn Outline.has_contents_of(self, other: Outline) -> Bool {
-  @has_text_of(other) and every id, item in @items.all() {
-    item.children.size == other.items.all()[id].children.size
+  @items.size == other.items.size and every id, item in @items.all() {
+    item.title == other.items.all()[id].title
+      and item.is_done == other.items.all()[id].is_done
+      and item.children.size == other.items.all()[id].children.size
       and every index, link in item.children {
         link.item == other.items.all()[id].children[index].item
       }

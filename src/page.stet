@@ -1,9 +1,11 @@
 // An outline, and where the user is in it.
-part editing
+part editing, edit_rules
 
-import ./outline { Id, Link, Outline, Place, Title, root }
+import ./outline { Id, Item, Link, Outline, Place, Title, root }
 import ./progress
-import ./rows { Route, child_count, index_of, item_at, link_at, parent_of, place_at }
+import ./rows {
+  Route, child_count, children_of, index_of, item_at, item_of, link_at, parent_of, place_at,
+}
 
 // The first `zoom` steps of the cursor lead to the branch that fills the screen. The cursor stops
 // there only if that branch is empty.

@@ -1,0 +1,127 @@
+// What each edit at the cursor has to do. Page.edited is proved against these, so they don't call
+// its helpers.
+part of page
+
+// The rows that the rules speak of are named by their routes before the edit.
+spec data Target { parent: List<Size>, index: Int }
+
+pub spec fn Page.has_selection(self) -> Bool { @cursor.size > @zoom }
+
+// The appearance that a row stands for.
+spec fn place_of(outline: Outline, route: [Size]) -> Place {
+  index = route.last() else return Place { parent: root, index: 0 }
+  Place { parent: item_of(outline, route[..route.size - 1]), index }
+}
+
+pub spec fn Page.selected_link(self) -> Link {
+  place = place_of(@outline, @cursor)
+  @outline.links()[place.parent].get(place.index) else Link { item: root }
+}
+
+// Returns where an edit puts a link, or none if it puts none or there's no such place.
+spec fn Page.target(self, change: Edit) -> Target? {
+  if change is :add(spot, _) | :put_held(spot) and (spot is :inside or not @has_selection()) {
+    return Target { parent: @cursor, index: children_of(@outline, @cursor).size }
+  }
+
+  if not @has_selection() { return none }
+  (parent, index) = (@cursor[..@cursor.size - 1], @cursor[@cursor.size - 1])
+  match change {
+    :add(:above, _) | :put_held(:above) => Target { parent, index }
+    :add(_, _) | :put_held(_) => Target { parent, index: index + 1 }
+    :move_up if index > 0 => Target { parent, index: index - 1 }
+    :move_down if index + 1 < children_of(@outline, parent).size => Target {
+      parent,
+      index: index + 1,
+    }
+    :indent if index > 0 => {
+      sibling = parent + [Size(index - 1)]
+      Target { parent: sibling, index: children_of(@outline, sibling).size }
+    }
+    :outdent if parent.size > @zoom => Target {
+      parent: parent[..parent.size - 1],
+      index: parent[parent.size - 1] + 1,
+    }
+    else => none
+  }
+}
+
+pub spec fn Page.allows(self, change: Edit) -> Bool {
+  match change {
+    :add(_, _) => true
+    :rename(_) | :toggle_done | :remove | :cut => @has_selection()
+    :put_held(_) => @held is some(item) and @has_room_for(item, change)
+    :indent | :outdent | :move_up | :move_down => @has_room_for(@selected_link().item, change)
+  }
+}
+
+spec fn Page.has_room_for(self, item: Int, change: Edit) -> Bool {
+  @target(change) is some(target) and not @outline.contains(item, item_of(@outline, target.parent))
+}
+
+// Every item's links, without the one that's selected.
+spec fn Page.other_links(self) -> [[Link]] {
+  place = place_of(@outline, @cursor)
+  links = @outline.links()
+  if place.index >= links[place.parent].size { return links }
+  links.with_item_at(place.parent, links[place.parent].without(place.index))
+}
+
+// Whether `after` has just these links and one more at the target, and its cursor is on that one.
+// The target's parent row is opened, so that the link can be seen.
+spec fn Page.has_put(self, after: Page, others: [[Link]], link: Link, target: Target) -> Bool {
+  parent = item_of(@outline, target.parent)
+  row = place_of(@outline, target.parent)
+  if parent >= others.size or not 0 <= target.index <= others[parent].size { return false }
+  var links = others.with_item_at(
+    parent,
+    others[parent][..target.index] + [link] + others[parent][target.index..],
+  )
+
+  if target.parent.size > @zoom {
+    if row.parent >= links.size or row.index >= links[row.parent].size { return false }
+    links = links.with_item_at(row.parent, links[row.parent].with_item_at(row.index, Link {
+      item: parent,
+    }))
+  }
+
+  after.outline.links() == links
+    and after.cursor == target.parent + [target.index]
+    and after.selected_link() == link
+}
+
+// Whether `after` is exactly what this edit has to make of the page.
+pub spec fn Page.becomes(self, after: Page, change: Edit) -> Bool {
+  items = @outline.items.all()
+  selected = @selected_link()
+  after.zoom == @zoom
+    and after.held == (if change is :cut { selected.item } else { @held })
+    and match change {
+      :add(_, title) => @target(change) is some(target)
+        and @has_put(after, @outline.links() + [[]], Link { item: items.size }, target)
+        and after.outline.texts() == @outline.texts() + [(title, false)]
+      :put_held(_) => @target(change) is some(target)
+        and @held is some(item)
+        and @has_put(after, @outline.links(), Link { item }, target)
+        and after.outline.texts() == @outline.texts()
+      :indent | :outdent | :move_up | :move_down => @target(change) is some(target)
+        and @has_put(after, @other_links(), selected, target)
+        and after.outline.texts() == @outline.texts()
+      :remove | :cut => after.outline.links() == @other_links()
+        and after.outline.texts() == @outline.texts()
+        and after.cursor == @cursor_after_removal()
+      :rename(title) => after.cursor == @cursor
+        and after.outline.items.all()
+          == items.with_item_at(selected.item, Item { ..items[selected.item], title })
+      :toggle_done =>
+        after.cursor == @cursor and progress.is_toggled(@outline, after.outline, selected.item)
+    }
+}
+
+// The next sibling takes the removed row's route. Failing that, it's the one before, or the parent.
+spec fn Page.cursor_after_removal(self) -> [Size] {
+  index = @cursor.last() else return []
+  parent = @cursor[..@cursor.size - 1]
+  if index + 1 < children_of(@outline, parent).size { return @cursor }
+  if index > 0 { parent + [Size(index - 1)] } else { parent }
+}
