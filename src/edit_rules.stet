@@ -67,25 +67,26 @@ spec fn Page.other_links(self) -> [[Link]] {
   links.with_item_at(place.parent, links[place.parent].without(place.index))
 }
 
+spec fn with_link(links: [[Link]], parent: Int, index: Int, link: Link) -> [[Link]] {
+  if not (0 <= parent < links.size and 0 <= index <= links[parent].size) { return links }
+  links.with_item_at(parent, links[parent][..index] + [link] + links[parent][index..])
+}
+
+spec fn with_open(links: [[Link]], place: Place) -> [[Link]] {
+  if not (place.parent < links.size and place.index < links[place.parent].size) { return links }
+  opened = Link { item: links[place.parent][place.index].item, is_folded: false }
+  links.with_item_at(place.parent, links[place.parent].with_item_at(place.index, opened))
+}
+
 // Whether `after` has just these links and one more at the target, and its cursor is on that one.
 // The target's parent row is opened, so that the link can be seen.
 spec fn Page.has_put(self, after: Page, others: [[Link]], link: Link, target: Target) -> Bool {
   parent = item_of(@outline, target.parent)
-  row = place_of(@outline, target.parent)
-  if parent >= others.size or not 0 <= target.index <= others[parent].size { return false }
-  var links = others.with_item_at(
-    parent,
-    others[parent][..target.index] + [link] + others[parent][target.index..],
-  )
-
-  if target.parent.size > @zoom {
-    if row.parent >= links.size or row.index >= links[row.parent].size { return false }
-    links = links.with_item_at(row.parent, links[row.parent].with_item_at(row.index, Link {
-      item: parent,
-    }))
-  }
-
-  after.outline.links() == links
+  var links = with_link(others, parent, target.index, link)
+  if target.parent.size > @zoom { links = with_open(links, place_of(@outline, target.parent)) }
+  parent < others.size
+    and 0 <= target.index <= others[parent].size
+    and after.outline.links() == links
     and after.cursor == target.parent + [target.index]
     and after.selected_link() == link
 }
@@ -124,4 +125,68 @@ spec fn Page.cursor_after_removal(self) -> [Size] {
   parent = @cursor[..@cursor.size - 1]
   if index + 1 < children_of(@outline, parent).size { return @cursor }
   if index > 0 { parent + [Size(index - 1)] } else { parent }
+}
+
+// The rest are the harms that no edit may do, whatever the rules above say.
+
+// How many places an item has.
+pub spec fn place_count(links: [[Link]], id: Int) -> Int {
+  links.sum(children => children.count(link => link.item == id))
+}
+
+// **A move neither loses nor copies an appearance,** and a removal takes just one.
+pub proof fn edits_keep_count(page: Page, change: Edit, after: Page, id: Id) {
+  require page.allows(change) and page.becomes(after, change)
+
+  claim place_count(after.outline.links(), id) - place_count(page.outline.links(), id)
+    == match change {
+      :add(_, _) => Int(id == page.outline.items.size)
+      :put_held(_) => Int(page.held == id)
+      :remove | :cut => -Int(id == page.selected_link().item)
+      :rename(_) | :toggle_done | :indent | :outdent | :move_up | :move_down => 0
+    }
+
+  if page.target(change) is some(target) {
+    (others, link) = match change {
+      :add(_, _) => (page.outline.links() + [[]], Link { item: page.outline.items.size })
+      :put_held(_) => (page.outline.links(), Link { item: page.held else root })
+      else => (page.other_links(), page.selected_link())
+    }
+
+    putting_adds_one(page, after, others, link, target, id)
+  }
+
+  if page.has_selection() { lifting_takes_one(page, id) }
+}
+
+// **Nothing drops out of the outline** unless it was in a branch that the user removed, and that
+// branch has no other place.
+pub proof fn edits_lose_nothing(page: Page, change: Edit, after: Page, id: Id) {
+  require page.allows(change) and page.becomes(after, change)
+  require page.outline.contains(root, id) and not after.outline.contains(root, id)
+
+  spec selected = page.selected_link().item
+  claim change is :remove | :cut and page.outline.contains(selected, id)
+  claim every parent, links in page.other_links() {
+    not (page.outline.contains(root, parent) and links.any(link => link.item == selected))
+  } by {
+    links_survive(page, change, after)
+    contents_survive(page.outline, after.outline, selected, root, parent)
+    contents_survive(page.outline, after.outline, selected, root, id)
+    no_item_is_inside_itself(page.outline, parent)
+    if links.find_where(link => link.item == selected) is some(index)
+        and after.outline.contains(root, parent) {
+      contains_child(after.outline, root, parent, index)
+      contains_chain(after.outline, root, selected, id)
+    }
+  }
+
+  links_survive(page, change, after)
+  contents_survive(page.outline, after.outline, selected, root, id)
+  if change is not :remove | :cut | :indent | :outdent | :move_up | :move_down {
+    contents_survive(page.outline, after.outline, -1, root, id)
+  }
+
+  rows.route_stays_inside(after.outline, after.cursor, 0)
+  contains_chain(after.outline, root, selected, id)
 }

@@ -1,7 +1,10 @@
 // An outline, and where the user is in it.
-part editing, edit_rules
+part editing, edit_rules, proofs/page
 
-import ./outline { Id, Item, Link, Outline, Place, Title, root }
+import ./outline {
+  Id, Item, Link, Outline, Place, Title, contains_chain, contains_child, contents_survive,
+  no_item_is_inside_itself, root,
+}
 import ./progress
 import ./rows {
   Route, child_count, children_of, index_of, item_at, item_of, link_at, parent_of, place_at,

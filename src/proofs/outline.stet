@@ -71,3 +71,49 @@ proof fn raising_keeps_links_downhill(outline: Outline, top: Int) {
     if outline.contains(top, parent) { contains_child(outline, top, parent, index) }
   }
 }
+
+pub proof fn contains_chain(outline: Outline, outer: Int, middle: Int, inner: Int) {
+  decreases if 0 <= outer < outline.items.size { outline.heights[outer].value } else { 0 }
+
+  claim if outline.contains(outer, middle) and outline.contains(middle, inner) {
+    outline.contains(outer, inner)
+  }
+
+  if 0 <= outer < outline.items.size
+      and outline.items.all()[outer].children
+          .first_where(link => outline.contains(link.item, middle))
+        is some(link) {
+    contains_chain(outline, link.item, middle, inner)
+  }
+}
+
+// If a change drops only links to one item, all that a branch loses is still under that item.
+pub proof fn contents_survive(
+  before: Outline,
+  after: Outline,
+  dropped: Int,
+  outer: Int,
+  inner: Int,
+) {
+  require before.items.size <= after.items.size and 0 <= outer < before.items.size
+  require every parent, links in before.links() {
+    every link in links {
+      link.item == dropped or after.links()[parent].any(kept => kept.item == link.item)
+    }
+  }
+
+  decreases before.heights[outer].value
+
+  claim if before.contains(outer, inner) and not after.contains(outer, inner) {
+    outer != dropped
+      and before.contains(outer, dropped)
+      and before.contains(dropped, inner)
+      and after.contains(dropped, inner)
+  }
+
+  if before.items.all()[outer].children.first_where(link => before.contains(link.item, inner))
+      is some(link) {
+    contents_survive(before, after, dropped, link.item, inner)
+    no_item_is_inside_itself(before, outer)
+  }
+}
