@@ -3,6 +3,7 @@ import ./history { History }
 import ./outline { Outline, title_of }
 import ./page { Edit, Motion, Page, Spot }
 import ./rows { Route }
+import ./shared_list
 
 const how_to_put = "Press p to put it below a row, P above it, or i inside it."
 
@@ -46,7 +47,43 @@ pub fn App.shown_page(self) -> read Page {
   if @typing is some(typing) { typing.draft } else { @history.page }
 }
 
+// What an action has to do to the history, and to the title that's being typed.
+spec fn App.is_after(self, before: App, action: Action) -> Bool {
+  page = before.history.page
+  match action {
+    // **An edit is one undo step,** and one that's refused changes nothing. While a title is being
+    // typed, only its draft is edited.
+    :change(change) => if before.typing is some(was) {
+      identical(@history, before.history)
+        and @typing is some(now)
+        and (now.text, now.is_new) == (was.text, was.is_new)
+        and if was.draft.allows(change) {
+          was.draft.becomes(now.draft, change)
+        } else {
+          identical(now.draft, was.draft)
+        }
+    } else if page.allows(change) {
+      page.becomes(@history.page, change)
+        and @history.is_one_step_after(before.history)
+        and @typing is none
+    } else {
+      identical(@history, before.history) and @typing is none
+    }
+    :type_new(spot) => identical(@history, before.history)
+      and @typing is some(now)
+      and page.becomes(now.draft, :add(spot, ""))
+    :type_title => identical(@history, before.history)
+      and (not page.has_selection() or (@typing is some(now) and identical(now.draft, page)))
+    :undo => @history.is_undo_of(before.history) and identical(@typing, before.typing)
+    :redo => @history.is_redo_of(before.history) and identical(@typing, before.typing)
+    :go(_) | :page_up | :page_down | :hold | :export | :show_help | :quit =>
+      @history.is_no_step_after(before.history) and identical(@typing, before.typing)
+  }
+}
+
 pub fn App.act(edit self, action: Action) {
+  claim @is_after(old self, action)
+
   @message.clear()
   @try_action(action) catch refusal { @message = refusal.message }
 }
@@ -99,15 +136,57 @@ fn describe(change: Edit, before: Page) -> Text {
 // Keeps the title unless it's blank. After a new item it begins the next, so that a list can be
 // typed in one go.
 pub fn App.finish_typing(edit self) {
+  // The draft and its title are one undo step, unless they change nothing.
+  claim if old @typing is some(typing) and title_of(typing.text) is some(title) {
+    if typing.draft.renamed_items(title) == (old @history).page.outline.items.all() {
+      identical(@history, old @history)
+    } else {
+      typing.draft.becomes(@history.page, :rename(title))
+        and @history.is_one_step_after(old @history)
+    }
+  } else {
+    identical(@history, old @history) and @typing is none
+  }
+
+  // The next draft starts from what was just kept, so it can't bring back an older outline.
+  claim if @typing is some(next) { @history.page.becomes(next.draft, :add(:below, "")) }
+
   @message.clear()
   typing = @typing.take() else return
   title = title_of(typing.text) else return
   edited = typing.draft.edited(:rename(title)) catch _ { panic("a draft has a selected row") }
+  proof if edited.outline.items.all() == @history.page.outline.items.all() {
+    shared_list.same_items_are_equal(edited.outline.items, @history.page.outline.items)
+  }
+
   if edited.outline.items != @history.page.outline.items { @history.record(edited) }
   if typing.is_new { @act(:type_new(:below)) }
 }
 
 pub fn App.cancel_typing(edit self) {
+  claim identical(@history, old @history) and @typing is none
+
   @message.clear()
   @typing = none
+}
+
+// **Undo takes back an edit exactly,** wherever the user has gone since, and redo makes it again.
+// This is only here to be proved.
+pub fn undo_takes_back_an_edit(take app: App, change: Edit, motions: [Motion]) -> ProofOnly<Bool> {
+  proved require app.typing is none and app.history.page.allows(change)
+
+  claim result
+
+  before = copy app.history
+  app.act(:change(change))
+  edited = copy app.history
+  for motion in motions { app.act(:go(motion)) }
+  app.act(:undo)
+  undone = copy app.history
+  app.act(:redo)
+  proof_only(
+    identical(undone.page, before.page)
+      and identical(undone.past, before.past)
+      and identical(app.history, edited)
+  )
 }

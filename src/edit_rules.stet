@@ -91,15 +91,19 @@ spec fn Page.has_put(self, after: Page, others: [[Link]], link: Link, target: Ta
     and after.selected_link() == link
 }
 
+pub spec fn Page.renamed_items(self, title: Title) -> [Item] {
+  (items, id) = (@outline.items.all(), @selected_link().item)
+  items.with_item_at(id, Item { ..items[id], title })
+}
+
 // Whether `after` is exactly what this edit has to make of the page.
 pub spec fn Page.becomes(self, after: Page, change: Edit) -> Bool {
-  items = @outline.items.all()
   selected = @selected_link()
   after.zoom == @zoom
     and after.held == (if change is :cut { selected.item } else { @held })
     and match change {
       :add(_, title) => @target(change) is some(target)
-        and @has_put(after, @outline.links() + [[]], Link { item: items.size }, target)
+        and @has_put(after, @outline.links() + [[]], Link { item: @outline.items.size }, target)
         and after.outline.texts() == @outline.texts() + [(title, false)]
       :put_held(_) => @target(change) is some(target)
         and @held is some(item)
@@ -111,9 +115,8 @@ pub spec fn Page.becomes(self, after: Page, change: Edit) -> Bool {
       :remove | :cut => after.outline.links() == @other_links()
         and after.outline.texts() == @outline.texts()
         and after.cursor == @cursor_after_removal()
-      :rename(title) => after.cursor == @cursor
-        and after.outline.items.all()
-          == items.with_item_at(selected.item, Item { ..items[selected.item], title })
+      :rename(title) =>
+        after.cursor == @cursor and after.outline.items.all() == @renamed_items(title)
       :toggle_done =>
         after.cursor == @cursor and progress.is_toggled(@outline, after.outline, selected.item)
     }

@@ -2,51 +2,62 @@
 // get wrong.
 import ./page { Motion, Page }
 
-data Step { before: Page, after: Page }
+pub data Step { before: Page, after: Page }
 
 pub type History {
   pub readonly page: Page,
-  past: List<Frozen<Step>> = [],
-  future: List<Frozen<Step>> = [],
+  pub readonly past: List<Frozen<Step>> = [],
+  pub readonly future: List<Frozen<Step>> = [],
+}
+
+// Whether the page got here from the earlier history's by just one step, which ends any redoing.
+pub spec fn History.is_one_step_after(self, earlier: History) -> Bool {
+  identical(@past, earlier.past + [Frozen.of(Step { before: earlier.page, after: @page })])
+    and @future.is_empty()
+}
+
+// Whether nothing has changed but the cursor, the zoom, the folds and what's held.
+pub spec fn History.is_no_step_after(self, earlier: History) -> Bool {
+  identical(@past, earlier.past)
+    and identical(@future, earlier.future)
+    and @page.outline.has_contents_of(earlier.page.outline)
 }
 
 pub fn History.new(take page: Page) -> History { History { page } }
 
 // Moving around and picking up an item aren't steps.
 pub fn History.go(edit self, motion: Motion) {
-  claim identical(@past, old @past) and identical(@future, old @future)
-  claim @page.outline.has_contents_of(old @page.outline) and @page.held == old @page.held
+  claim @is_no_step_after(old self) and @page.held == old @page.held
 
   @page.go(motion)
 }
 
 pub fn History.hold_selected(edit self) {
-  claim identical(@past, old @past) and identical(@future, old @future)
-  claim identical(@page.outline, old @page.outline)
+  claim @is_no_step_after(old self) and identical(@page.outline, old @page.outline)
+  claim if succeeds { @page.held == (old @page).selected_link().item }
 
   @page.hold_selected()
 }
 
 // Replaces the page with an edited one, as one step.
 pub fn History.record(edit self, take after: Page) {
-  claim identical(@page, old after) and @future.is_empty()
-  claim identical(@past, old @past + [Frozen.of(Step { before: old @page, after: @page })])
+  claim identical(@page, old after) and @is_one_step_after(old self)
 
   @past.push(Frozen.of(Step { before: @page, after }))
   @future.clear()
   @page = after
 }
 
+pub spec fn History.is_undo_of(self, earlier: History) -> Bool {
+  step = earlier.past.last() else return identical(self, earlier)
+  identical(@page, step.before)
+    and identical(@past + [step], earlier.past)
+    and identical(@future, earlier.future + [step])
+}
+
 // Returns false if there's nothing to undo.
 pub fn History.undo(edit self) -> Bool {
-  claim result == not (old @past).is_empty()
-  claim if (old @past).last() is some(step) {
-    identical(@page, step.before)
-      and identical(@past + [step], old @past)
-      and identical(@future, old @future + [step])
-  } else {
-    identical(self, old self)
-  }
+  claim result == not (old @past).is_empty() and @is_undo_of(old self)
 
   step = @past.pop() else return false
   @page = step.before
@@ -54,16 +65,16 @@ pub fn History.undo(edit self) -> Bool {
   true
 }
 
+pub spec fn History.is_redo_of(self, earlier: History) -> Bool {
+  step = earlier.future.last() else return identical(self, earlier)
+  identical(@page, step.after)
+    and identical(@future + [step], earlier.future)
+    and identical(@past, earlier.past + [step])
+}
+
 // Returns false if there's nothing to redo.
 pub fn History.redo(edit self) -> Bool {
-  claim result == not (old @future).is_empty()
-  claim if (old @future).last() is some(step) {
-    identical(@page, step.after)
-      and identical(@future + [step], old @future)
-      and identical(@past, old @past + [step])
-  } else {
-    identical(self, old self)
-  }
+  claim result == not (old @future).is_empty() and @is_redo_of(old self)
 
   step = @future.pop() else return false
   @page = step.after

@@ -19,6 +19,19 @@ pub spec fn SharedList.all(self) -> [T] {
   range_list(0, @size).map(index => @chunks[index / chunk_size].value[index % chunk_size])
 }
 
+// How a list is cut into chunks depends only on its size.
+pub proof fn same_items_are_equal<T: Copy + Owned + Equal>(a: SharedList<T>, b: SharedList<T>) {
+  require a.all() == b.all()
+
+  claim a == b
+
+  prove every at, chunk in a.chunks {
+    every index, value in chunk.value { value == b.chunks[at].value[index] }
+  } by {
+    prove a.all()[at * chunk_size + index] == b.all()[at * chunk_size + index]
+  }
+}
+
 pub fn SharedList.new<T: Copy + Owned>() -> SharedList<T> { SharedList {} }
 
 pub fn SharedList.at(self, index: Size) -> read T {
