@@ -82,6 +82,7 @@ spec fn App.is_after(self, before: App, action: Action) -> Bool {
 }
 
 pub fn App.act(edit self, action: Action) {
+  claim never panics
   claim @is_after(old self, action)
 
   @message.clear()
@@ -127,6 +128,10 @@ fn App.try_action(edit self, action: Action) {
 
 // Most edits speak for themselves, but one that takes something off the screen doesn't.
 fn describe(change: Edit, before: Page) -> Text {
+  proved require before.allows(change)
+
+  claim never panics
+
   if change is :cut { return "Cut. {how_to_put}" }
   if change is not :remove { return "" }
   parent = before.name_of(rows.place_at(before.outline, before.cursor).parent)

@@ -30,6 +30,7 @@ pub table Refusal  | message: Str {
 
 // This works on a copy, so a move that's refused halfway loses nothing.
 pub fn Page.edited(self, change: Edit) -> Page {
+  claim never panics
   claim succeeds == @allows(change)
   claim if succeeds { @becomes(result, change) }
 
@@ -72,7 +73,9 @@ fn Page.selected_place(self) -> Place {
 // link.
 fn Page.insert(edit self, take parent: Route, index: Size, link: Link) {
   proved require rows.is_shown(@outline, @zoom, parent)
+  proved require index <= children_of(@outline, parent).size and link.item < @outline.items.size
 
+  claim never panics
   claim fails == (old @outline).contains(link.item, item_of(old @outline, old parent))
   claim @zoom == old @zoom and @held == old @held and @outline.texts() == (old @outline).texts()
   claim if succeeds {
@@ -98,6 +101,7 @@ fn Page.insert(edit self, take parent: Route, index: Size, link: Link) {
 // Takes out the selected link. The cursor goes to the next sibling, or else the one before, or else
 // the parent.
 fn Page.lift(edit self) -> Link {
+  claim never panics
   claim succeeds == (old self).has_selection()
   claim @zoom == old @zoom and @held == old @held and @outline.texts() == (old @outline).texts()
   claim if succeeds {
@@ -116,6 +120,8 @@ fn Page.lift(edit self) -> Link {
 }
 
 fn Page.put(edit self, spot: Spot, item: Id) {
+  require item < @outline.items.size
+
   link = Link { item }
   if spot is :inside or @selected() is none {
     return @insert(@cursor, child_count(@outline, @cursor), link)
@@ -130,8 +136,10 @@ fn Page.move(edit self, take parent: Route, index: Size) {
   proved require @cursor.size > @zoom and rows.is_shown(@outline, @zoom, parent)
   proved require parent.is_prefix_of(parent_of(@cursor))
     or (index_of(@cursor) > 0 and parent == parent_of(@cursor) + [index_of(@cursor) - 1])
+  proved require index <= @other_links()[item_of(@outline, parent)].size
 
   spec moved = (old self).selected_link()
+  claim never panics
   claim fails == (old @outline).contains(moved.item, item_of(old @outline, old parent))
   claim @zoom == old @zoom and @held == old @held and @outline.texts() == (old @outline).texts()
   claim if succeeds {

@@ -48,6 +48,7 @@ pub fn Page.name_of(self, id: Id) -> Text {
 pub fn Page.hold_selected(edit self) { @held = @selected() else fail Refusal.nothing_selected }
 
 pub fn Page.go(edit self, motion: Motion) {
+  claim never panics
   claim @outline.has_contents_of(old @outline) and @held == old @held
 
   match motion {
@@ -71,6 +72,8 @@ pub fn Page.go(edit self, motion: Motion) {
 
 // Where the cursor starts in a zoomed branch.
 fn first_row(outline: Outline, zoomed: [Size]) -> Route {
+  proved require rows.is_route(outline, zoomed)
+
   if child_count(outline, zoomed) > 0 { zoomed + [0] } else { copy zoomed }
 }
 

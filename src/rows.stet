@@ -42,11 +42,14 @@ pub spec fn is_cursor(outline: Outline, zoom: Int, route: [Size]) -> Bool {
 }
 
 pub fn item_at(outline: Outline, route: [Size]) -> Id {
-  claim is_route(outline, route) and result == item_of(outline, route)
+  proved require is_route(outline, route)
+
+  claim never panics
+  claim result == item_of(outline, route)
 
   var id = root
   for depth, index in route {
-    invariant is_route(outline, route[..depth]) and id == item_of(outline, route[..depth])
+    invariant id == item_of(outline, route[..depth])
 
     id = outline.items.at(id).children[index].item
   }
@@ -60,25 +63,35 @@ pub fn parent_of(route: [Size]) -> [Size] { route[..route.size - 1] }
 pub fn index_of(route: [Size]) -> Size { route[route.size - 1] }
 
 pub fn place_at(outline: Outline, route: [Size]) -> Place {
+  proved require is_route(outline, route)
+
   Place { parent: item_at(outline, parent_of(route)), index: index_of(route) }
 }
 
 pub fn link_at(outline: Outline, route: [Size]) -> Link {
+  proved require is_route(outline, route)
+
   place = place_at(outline, route)
   outline.items.at(place.parent).children[place.index]
 }
 
 pub fn child_count(outline: Outline, route: [Size]) -> Size {
+  proved require is_route(outline, route)
+
   outline.items.at(item_at(outline, route)).children.size
 }
 
 fn shown_child_count(outline: Outline, zoom: Size, route: [Size]) -> Size {
+  proved require is_route(outline, route)
+
   if route.size > zoom and link_at(outline, route).is_folded { return 0 }
   child_count(outline, route)
 }
 
 pub fn next(outline: Outline, zoom: Size, route: [Size]) -> Route? {
-  claim if is_shown(outline, zoom, route) and result is some(row) {
+  proved require is_shown(outline, zoom, route)
+
+  claim if result is some(row) {
     is_shown(outline, zoom, row) and row.size > zoom and row[..zoom] == route[..zoom]
   }
 
@@ -102,7 +115,9 @@ pub fn next(outline: Outline, zoom: Size, route: [Size]) -> Route? {
 }
 
 pub fn previous(outline: Outline, zoom: Size, route: [Size]) -> Route? {
-  claim if is_shown(outline, zoom, route) and result is some(row) {
+  proved require is_shown(outline, zoom, route)
+
+  claim if result is some(row) {
     is_shown(outline, zoom, row) and row.size > zoom and row[..zoom] == route[..zoom]
   }
 
@@ -117,19 +132,17 @@ pub fn previous(outline: Outline, zoom: Size, route: [Size]) -> Route? {
 
 // Returns the lowest row that's shown of this one and what's under it.
 pub fn last_within(outline: Outline, zoom: Size, take route: Route) -> Route {
-  claim if is_shown(outline, zoom, old route) {
-    is_cursor(outline, zoom, result) and (old route).is_prefix_of(result)
-  }
+  proved require is_shown(outline, zoom, route)
+
+  claim is_cursor(outline, zoom, result) and (old route).is_prefix_of(result)
 
   if shown_child_count(outline, zoom, route) == 0 { return route }
   var id = item_at(outline, route)
   while outline.items.at(id).children.last() is some(link) {
     invariant (old route).is_prefix_of(route) and id == item_of(outline, route)
-    invariant if is_shown(outline, zoom, old route) {
-      is_shown(outline, zoom, route)
-        and (route.size == zoom
-          or not children_of(outline, route[..route.size - 1])[route[route.size - 1]].is_folded)
-    }
+    invariant is_shown(outline, zoom, route)
+    invariant route.size == zoom
+      or not children_of(outline, route[..route.size - 1])[route[route.size - 1]].is_folded
 
     route.push(outline.items.at(id).children.size - 1)
     if link.is_folded { break }
@@ -148,6 +161,12 @@ pub fn window(
   top: [Size],
   height: Size,
 ) -> List<Route> {
+  proved require is_shown(outline, zoom, cursor)
+
+  claim every row in result { is_shown(outline, zoom, row) and row.size > zoom }
+  claim cursor.size == zoom or height == 0 or result.any(row => row == cursor)
+  claim result.size <= height
+
   if cursor.size == zoom or height == 0 { return [] }
   var shown = Deque<Route>()
   shown.push_back(copy cursor)

@@ -150,6 +150,10 @@ fn outline_rows(edit state: App, columns: Size, height: Size) {
 
 // `level` is negative for a row that has slid off the left edge.
 fn outline_row(edit state: App, route: [Size], level: Int, columns: Size, place_counts: [Int]) {
+  proved require rows.is_route(state.shown_page().outline, route)
+
+  claim identical(state.shown_page(), (old state).shown_page())
+
   page = state.shown_page()
   link = rows.link_at(page.outline, route)
   item = page.outline.items.at(link.item)
