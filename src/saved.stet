@@ -1,7 +1,7 @@
 // The outline's file, which is JSON. Each item is written once, and its appearances name its id.
 import graph
 import json { Json }
-import ./outline { Id, Link, Outline, Place, Title, root }
+import ./outline { Id, Item, Link, Outline, Place, Title, root }
 
 data SavedLink { id: Int, folded: Bool = false }
 data SavedItem { id: Int, title: Title, done: Bool = false, children: List<SavedLink> = [] }
@@ -25,21 +25,85 @@ pub Damage is Shown {
   }
 }
 
+// The Ids of the items that appear somewhere, in order.
+pub spec fn placed_ids(outline: Outline) -> [Int] {
+  range_list(1, outline.items.size).filter(id => outline.contains(root, id))
+}
+
+spec fn are_written(saved: [SavedLink], links: [Link]) -> Bool {
+  saved.size == links.size and every index, link in links {
+    saved[index].id == link.item and saved[index].folded == link.is_folded
+  }
+}
+
+// Whether the file has the top level and each placed item, under the outline's own Ids.
+spec fn is_written(file: SavedOutline, outline: Outline) -> Bool {
+  are_written(file.top, outline.items.all()[root].children)
+    and file.items.size == placed_ids(outline).size
+    and every at, id in placed_ids(outline) {
+      file.items[at].id == id
+        and file.items[at].title == outline.items.all()[id].title
+        and file.items[at].done == outline.items.all()[id].is_done
+        and are_written(file.items[at].children, outline.items.all()[id].children)
+    }
+}
+
 fn saved_links(links: [Link]) -> List<SavedLink> {
+  claim are_written(result, links)
+
   links.map(link => SavedLink { id: link.item, folded: link.is_folded })
 }
 
 // Items that no longer appear anywhere are left out.
-pub fn encode(outline: Outline) -> Text {
-  items = outline.branch(root).keys().sorted().filter(id => id != root).map(id => {
-    item = outline.items.at(id)
-    SavedItem { id, title: item.title, done: item.is_done, children: saved_links(item.children) }
-  })
+fn file_of(outline: Outline) -> SavedOutline {
+  claim is_written(result, outline)
 
-  json.pretty(json.encode(SavedOutline {
-    top: saved_links(outline.items.at(root).children),
-    items,
-  })) + "\n"
+  placed = outline.branch(root)
+  var items = List<SavedItem>()
+  for id in 1..outline.items.size {
+    spec ids = range_list(1, id).filter(other => outline.contains(root, other))
+
+    invariant items.size == ids.size
+    invariant every at, other in ids {
+      items[at].id == other
+        and items[at].title == outline.items.all()[other].title
+        and items[at].done == outline.items.all()[other].is_done
+        and are_written(items[at].children, outline.items.all()[other].children)
+    }
+
+    if not placed.has(id) { continue }
+    item = outline.items.at(id)
+    items.push(SavedItem {
+      id,
+      title: item.title,
+      done: item.is_done,
+      children: saved_links(item.children),
+    })
+  }
+
+  SavedOutline { top: saved_links(outline.items.at(root).children), items }
+}
+
+pub fn encode(outline: Outline) -> Text { json.pretty(json.encode(file_of(outline))) + "\n" }
+
+// Whether the links lead to the items that the file names. Its first item has the Id 1.
+spec fn are_read(links: [Link], saved: [SavedLink], file: SavedOutline) -> Bool {
+  links.size == saved.size and every index, link in links {
+    root < link.item <= file.items.size
+      and file.items[link.item - 1].id == saved[index].id
+      and link.is_folded == saved[index].folded
+  }
+}
+
+// Whether the outline has just what the file says.
+spec fn is_read(outline: Outline, file: SavedOutline) -> Bool {
+  outline.items.size == file.items.size + 1
+    and are_read(outline.items.all()[root].children, file.top, file)
+    and every at, item in file.items {
+      outline.items.all()[at + 1].title == item.title
+        and outline.items.all()[at + 1].is_done == item.done
+        and are_read(outline.items.all()[at + 1].children, item.children, file)
+    }
 }
 
 // Refuses a file if the next save would drop any of it, such as an unknown field or an item that
@@ -47,17 +111,19 @@ pub fn encode(outline: Outline) -> Text {
 pub fn decode(contents: [u8]) -> Outline {
   if contents.is_empty() { return Outline.new() }
   file = json.decode_saved<SavedOutline>(contents)
-  var outline = Outline.new(), ids = Map<Int, Id>()
-  for item in file.items {
-    if ids.has(item.id) { fail Damage.repeated(item.id) }
-    id = outline.create(item.title)
-    outline.set_done(id, item.done)
-    ids[item.id] = id
+  outline = outline_of(file)
+  placed = outline.branch(root)
+  for at, item in file.items {
+    if not placed.has(at + 1) { fail Damage.unplaced(item.id) }
   }
 
-  // This is indexed by Id, so the root comes first, and `file.items[id - 1]` is any other item.
-  var children: List<List<Link>> = [resolve(file.top, ids)]
-  for item in file.items { children.push(resolve(item.children, ids)) }
+  outline
+}
+
+fn outline_of(file: SavedOutline) -> Outline {
+  claim if succeeds { is_read(result, file) }
+
+  children = links_of(file)
   children_first = graph.Graph
       .of(children, (edges, links) => {
         for link in links { edges.add(link.item) }
@@ -66,23 +132,83 @@ pub fn decode(contents: [u8]) -> Outline {
     fail Damage.inside_itself(file.items[cycle.nodes[0] - 1].id)
   }
 
-  // With parents first, each child is still empty when it's linked, so `insert` has nothing to
-  // search.
-  for _, parent in reverse children_first {
-    for index, link in children[parent] {
-      outline.insert(Place { parent, index }, link) catch _ { panic("the order has no cycle") }
+  var outline = Outline.new()
+  for done, item in file.items {
+    invariant outline.items.size == done + 1
+    invariant every made in outline.items.all() { made.children.size == 0 }
+    invariant every at in 0..done {
+      outline.items.all()[at + 1].title == file.items[at].title
+        and outline.items.all()[at + 1].is_done == file.items[at].done
     }
+
+    outline.set_done(outline.create(item.title), item.done)
   }
 
-  placed = outline.branch(root)
-  for saved_id, id in ids {
-    if not placed.has(id) { fail Damage.unplaced(saved_id) }
+  // With parents first, each child is still empty when it's linked, so `insert` has nothing to
+  // search.
+  spec unlinked = outline
+  proof pigeonhole(range_list(0, children.size), id => id, children_first.map(id => Int(id)))
+  for at, parent in reverse children_first {
+    invariant outline.items.size == unlinked.items.size
+    invariant every id, item in unlinked.items.all() {
+      outline.items.all()[id]
+        == if children_first[at..].any(linked => linked == id) {
+          Item { ..item, children: children[id] }
+        } else {
+          item
+        }
+    }
+
+    link_children(edit outline, parent, children[parent])
   }
 
   outline
 }
 
+fn link_children(edit outline: Outline, parent: Id, links: [Link]) {
+  require parent < outline.items.size
+  proved require outline.items.all()[parent].children.size == 0
+
+  spec items = (old outline).items.all()
+  claim outline.items.all() == items.with_item_at(parent, Item { ..items[parent], children: links })
+
+  for index, link in links {
+    invariant outline.items.all()
+      == items.with_item_at(parent, Item { ..items[parent], children: links[..index] })
+
+    outline.insert(Place { parent, index }, link) catch _ { panic("the order has no cycle") }
+  }
+}
+
+// Returns each item's children by its Id, so the root's come first.
+fn links_of(file: SavedOutline) -> List<List<Link>> {
+  claim if succeeds {
+    result.size == file.items.size + 1
+      and are_read(result[root], file.top, file)
+      and every at, item in file.items { are_read(result[at + 1], item.children, file) }
+  }
+
+  var ids = Map<Int, Id>()
+  for at, item in file.items {
+    invariant every saved_id, id in ids { root < id <= at and file.items[id - 1].id == saved_id }
+
+    if ids.has(item.id) { fail Damage.repeated(item.id) }
+    ids[item.id] = at + 1
+  }
+
+  var children: List<List<Link>> = [resolve(file.top, ids)]
+  for item in file.items { children.push(resolve(item.children, ids)) }
+  children
+}
+
 fn resolve(links: [SavedLink], ids: Map<Int, Id>) -> List<Link> {
+  claim succeeds == every link in links { ids.has(link.id) }
+  claim if succeeds {
+    result.size == links.size and every index, link in links {
+      ids.get(link.id) == result[index].item and result[index].is_folded == link.folded
+    }
+  }
+
   links.map(link => Link {
     item: ids.get(link.id) else fail Damage.missing(link.id),
     is_folded: link.folded,
