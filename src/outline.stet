@@ -71,6 +71,24 @@ pub spec fn Outline.has_contents_of(self, other: Outline) -> Bool {
   }
 }
 
+// Whether this is a copy of some of the original's items, in which item `id` stands for its
+// `old_ids[id]`. No two stand for the same one, so a mirror is still a mirror, and nothing else is.
+pub spec fn Outline.is_copy_of(self, original: Outline, old_ids: [Int]) -> Bool {
+  old_ids.size == @items.size
+    and old_ids[root] == root
+    and old_ids.all_distinct(id => id)
+    and (every old_id in old_ids { 0 <= old_id < original.items.size })
+    and every id, item in @items.all() {
+      was = original.items.all()[old_ids[id]]
+      (id == root or (item.title == was.title and item.is_done == was.is_done))
+        and item.children.size == was.children.size
+        and every index, link in item.children {
+          old_ids[link.item] == was.children[index].item
+            and link.is_folded == was.children[index].is_folded
+        }
+    }
+}
+
 // **No item is inside itself,** at any depth, in any outline that the program can make.
 pub proof fn no_item_is_inside_itself(outline: Outline, id: Id) {
   require id < outline.items.size

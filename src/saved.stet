@@ -1,7 +1,12 @@
 // The outline's file, which is JSON. Each item is written once, and its appearances name its id.
+part proofs/saved
+
 import graph
 import json { Json }
-import ./outline { Id, Item, Link, Outline, Place, Title, root }
+import ./outline {
+  Id, Item, Link, Outline, Place, Title, contains_child, copy_has_contents,
+  no_item_is_inside_itself, root,
+}
 
 data SavedLink { id: Int, folded: Bool = false }
 data SavedItem { id: Int, title: Title, done: Bool = false, children: List<SavedLink> = [] }
@@ -106,12 +111,53 @@ spec fn is_read(outline: Outline, file: SavedOutline) -> Bool {
     }
 }
 
+spec fn has_unique_ids(file: SavedOutline) -> Bool { file.items.all_distinct(item => item.id) }
+
+spec fn has_items_for(file: SavedOutline, links: [SavedLink]) -> Bool {
+  every link in links { file.items.any(item => item.id == link.id) }
+}
+
+spec fn is_whole(file: SavedOutline) -> Bool {
+  has_unique_ids(file)
+    and has_items_for(file, file.top)
+    and every item in file.items { has_items_for(file, item.children) }
+}
+
 // Refuses a file if the next save would drop any of it, such as an unknown field or an item that
 // has no place.
 pub fn decode(contents: [u8]) -> Outline {
   if contents.is_empty() { return Outline.new() }
-  file = json.decode_saved<SavedOutline>(contents)
-  outline = outline_of(file)
+  outline_of(json.decode_saved<SavedOutline>(contents))
+}
+
+fn outline_of(file: SavedOutline) -> Outline {
+  claim if succeeds {
+    is_read(result, file) and every id in 0..result.items.size { result.contains(root, id) }
+  }
+
+  claim every original: Outline {
+    if is_written(file, original) {
+      (succeeds and result.is_copy_of(original, [root] + placed_ids(original)))
+        or fails Damage.inside_itself(_)
+    }
+  }
+
+  prove every original: Outline {
+    if is_written(file, original) { is_whole(file) }
+  } by {
+    written_file_is_whole(file, original)
+  }
+
+  outline = link_items(file)
+  prove every original: Outline {
+    if is_written(file, original) {
+      outline.is_copy_of(original, [root] + placed_ids(original))
+        and every id in 0..outline.items.size { outline.contains(root, id) }
+    }
+  } by {
+    reading_undoes_writing(outline, file, original)
+  }
+
   placed = outline.branch(root)
   for at, item in file.items {
     if not placed.has(at + 1) { fail Damage.unplaced(item.id) }
@@ -120,8 +166,9 @@ pub fn decode(contents: [u8]) -> Outline {
   outline
 }
 
-fn outline_of(file: SavedOutline) -> Outline {
+fn link_items(file: SavedOutline) -> Outline {
   claim if succeeds { is_read(result, file) }
+  claim if is_whole(file) { succeeds or fails Damage.inside_itself(_) }
 
   children = links_of(file)
   children_first = graph.Graph
@@ -182,6 +229,7 @@ fn link_children(edit outline: Outline, parent: Id, links: [Link]) {
 
 // Returns each item's children by its Id, so the root's come first.
 fn links_of(file: SavedOutline) -> List<List<Link>> {
+  claim succeeds == is_whole(file)
   claim if succeeds {
     result.size == file.items.size + 1
       and are_read(result[root], file.top, file)
@@ -191,6 +239,7 @@ fn links_of(file: SavedOutline) -> List<List<Link>> {
   var ids = Map<Int, Id>()
   for at, item in file.items {
     invariant every saved_id, id in ids { root < id <= at and file.items[id - 1].id == saved_id }
+    invariant every earlier in 0..at { ids.get(file.items[earlier].id) == earlier + 1 }
 
     if ids.has(item.id) { fail Damage.repeated(item.id) }
     ids[item.id] = at + 1
@@ -213,4 +262,17 @@ fn resolve(links: [SavedLink], ids: Map<Int, Id>) -> List<Link> {
     item: ids.get(link.id) else fail Damage.missing(link.id),
     is_folded: link.folded,
   })
+}
+
+// **An outline comes back from its file** with the same titles, ticks, order, folds and mirrors.
+// The one refusal that this leaves open is the graph library finding a loop where there's none.
+// This is only here to be proved.
+pub fn write_and_read_back(outline: Outline) -> Outline {
+  claim if succeeds {
+    result.is_copy_of(outline, [root] + placed_ids(outline))
+  } else {
+    fails Damage.inside_itself(_)
+  }
+
+  decode(encode(outline))
 }

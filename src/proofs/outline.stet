@@ -117,3 +117,30 @@ pub proof fn contents_survive(
     no_item_is_inside_itself(before, outer)
   }
 }
+
+pub proof fn copy_has_contents(
+  copied: Outline,
+  original: Outline,
+  old_ids: [Int],
+  outer: Int,
+  inner: Int,
+) {
+  require copied.is_copy_of(original, old_ids)
+  require 0 <= outer < copied.items.size and 0 <= inner < copied.items.size
+  require original.contains(old_ids[outer], old_ids[inner])
+  decreases copied.heights[outer].value
+
+  claim copied.contains(outer, inner)
+
+  if original.items.all()[old_ids[outer]].children
+        .find_where(link => original.contains(link.item, old_ids[inner]))
+      is some(index) {
+    copy_has_contents(
+      copied,
+      original,
+      old_ids,
+      copied.items.all()[outer].children[index].item,
+      inner,
+    )
+  }
+}
