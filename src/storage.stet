@@ -10,6 +10,8 @@ pub type Stored {
   pub readonly outline: Outline,
   snapshot: Frozen<Snapshot>,
   is_in_doubt: Bool = false,
+  // What the last save tried to write, if it failed and the file hasn't been read since.
+  failed_write: Frozen<Snapshot>? = none,
 }
 
 // A missing file starts a new outline.
@@ -22,20 +24,28 @@ pub fn load(path: Path) -> Stored {
 // Does nothing if the outline is already saved. Fails with `changed` if another program has written
 // the file.
 pub fn Stored.save(edit self, path: Path, outline: Outline) {
+  @check_failed_write(path)
   if outline.items == @outline.items and not @is_in_doubt { return }
   contents = saved.encode(outline).into_bytes()
-  written = Snapshot { bytes: contents }
+  written = Frozen.of(Snapshot { bytes: contents })
   @snapshot.value.replace_if_unchanged(path, contents) catch e {
-    // A save can fail after its rename. The next try mustn't take that for someone else's work.
-    if file_changes.snapshot(path).bytes == written.bytes {
-      @snapshot = Frozen.of(written)
-      @is_in_doubt = true
-    }
-
+    @failed_write = written
     fail e
   }
 
-  self = Stored { outline, snapshot: Frozen.of(written) }
+  self = Stored { outline, snapshot: written }
+}
+
+// A save can fail after its rename. The next try mustn't take that for someone else's work, or
+// suppose that the old outline is still there. Reading may fail too, and then it's tried again.
+fn Stored.check_failed_write(edit self, path: Path) {
+  written = @failed_write else return
+  if file_changes.snapshot(path).bytes == written.bytes {
+    @snapshot = written
+    @is_in_doubt = true
+  }
+
+  @failed_write = none
 }
 
 // Saves an outline that can't go in its own file, and returns the new file's name.

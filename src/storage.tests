@@ -26,3 +26,32 @@ test "a file with no bytes starts a new outline" {
   Fs.files["plan.json"] = []
   expect load("plan.json").outline.items == Outline.new().items
 }
+
+test "a disk that stops working partway through a save, even for reads, doesn't spoil the next" {
+  var stored = load("plan.json")
+  stored.save("plan.json", projects())
+  Fs.failing_calls = [each(0..60)] + List.filled(100, 0)
+  stored.save("plan.json", hall_of_mirrors(2)) catch _ {}
+  Fs.failing_calls = []
+
+  // The user has undone the change, or left it, or made another.
+  latest = each(projects(), hall_of_mirrors(2), hall_of_mirrors(3))
+  stored.save("plan.json", latest)
+  expect load("plan.json").outline.items == latest.items
+}
+
+test "a save never replaces another program's work, even after one that failed" {
+  var stored = load("plan.json")
+  stored.save("plan.json", projects())
+  Fs.failing_calls = [each(0..60)] + List.filled(each(0, 100), 0)
+  stored.save("plan.json", hall_of_mirrors(2)) catch _ {}
+  Fs.failing_calls = []
+  Fs.files["plan.json"] = copy "their work".bytes
+
+  // The autosave keeps trying.
+  for _ in 0..3 {
+    expect stored.save("plan.json", hall_of_mirrors(3)) fails io.Error { reason: :changed, .. }
+  }
+
+  expect Fs.files["plan.json"] == "their work".bytes
+}
