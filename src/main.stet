@@ -2,6 +2,7 @@
 //
 // Edits the outline in FILE on the terminal, and saves it there as it changes.
 import cli
+import file_changes { Snapshot }
 import io
 import screen_io { ScreenIo }
 import terminal
@@ -20,6 +21,10 @@ data Options {
 }
 
 Options is cli.Cli { file as "FILE" }
+
+// **No file is ever overwritten or removed, except by a save that checks it first.**
+claim never uses files except [files.read, Snapshot.replace_if_unchanged, io.save_new]
+claim never uses Snapshot.replace_if_unchanged except [Stored.save]
 
 // How long the program has to finish after a signal such as SIGTERM.
 const time_to_stop = 5s

@@ -14,8 +14,16 @@ pub type Stored {
   failed_write: Frozen<Snapshot>? = none,
 }
 
+// Whether a save may replace a file that holds this.
+spec fn Stored.knows(self, contents: Snapshot) -> Bool {
+  contents.bytes == @snapshot.bytes
+    or (@failed_write is some(written) and contents.bytes == written.bytes)
+}
+
 // A missing file starts a new outline.
 pub fn load(path: Path) -> Stored {
+  claim never uses files except [file_changes.snapshot]
+
   snapshot = file_changes.snapshot(path)
   outline = saved.decode(snapshot.bytes else [])
   Stored { outline, snapshot: Frozen.of(snapshot) }
@@ -24,6 +32,28 @@ pub fn load(path: Path) -> Stored {
 // Does nothing if the outline is already saved. Fails with `changed` if another program has written
 // the file.
 pub fn Stored.save(edit self, path: Path, outline: Outline) {
+  // **A save replaces only what this run has read or written itself,** and writes this outline.
+  claim before Snapshot.replace_if_unchanged(expected, _, bytes, _) {
+    (old self).knows(expected)
+      and last saved.encode(encoded) returned text
+      and encoded.items == outline.items
+      and text.bytes == bytes
+  }
+
+  // Nothing that another program wrote is ever taken as known.
+  claim every contents: Snapshot {
+    if @knows(contents) and not (old self).knows(contents) {
+      any saved.encode(_) returned text { contents.bytes == text.bytes }
+    }
+  }
+
+  // It reports success only if it wrote the outline, or had done so before.
+  claim if succeeds {
+    @outline.items == outline.items
+      and (Snapshot.replace_if_unchanged returned _
+        or ((old @outline).items == outline.items and not old @is_in_doubt))
+  }
+
   @check_failed_write(path)
   if outline.items == @outline.items and not @is_in_doubt { return }
   contents = saved.encode(outline).into_bytes()
