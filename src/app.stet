@@ -23,25 +23,30 @@ pub type Action =
 
 // A title that's being typed for the draft's selected row. A new item is only in the draft until
 // it has a title, so giving up leaves no trace.
-pub data Typing { draft: Page, text: Text, is_new: Bool }
+pub type Typing { pub readonly draft: Page, pub text: Text, is_new: Bool }
 
-pub data App {
-  history: History,
-  typing: Typing? = none,
+pub type App {
+  // Only this module changes it, so the view can't get around the claims below.
+  pub readonly history: History,
+  pub typing: Typing? = none,
   // Shown until the next key.
-  message: Text = "",
+  pub message: Text = "",
   // Shown until a save succeeds.
-  save_problem: Text? = none,
+  pub save_problem: Text? = none,
   // The first row on the screen, and how many there's room for.
-  top: Route = [],
-  height: Size = 0,
-  is_showing_help: Bool = false,
+  pub top: Route = [],
+  pub height: Size = 0,
+  pub is_showing_help: Bool = false,
   // This is for main, which has the files.
-  wants_export: Bool = false,
-  has_quit: Bool = false,
+  pub wants_export: Bool = false,
+  pub has_quit: Bool = false,
 }
 
-pub fn App.new(take outline: Outline) -> App { App { history: History.new(Page.new(outline)) } }
+pub fn App.new(take outline: Outline) -> App {
+  claim identical(result.history.page.outline, old outline) and result.history.past.is_empty()
+
+  App { history: History.new(Page.new(outline)) }
+}
 
 pub fn App.shown_page(self) -> read Page {
   if @typing is some(typing) { typing.draft } else { @history.page }
