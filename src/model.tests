@@ -125,6 +125,21 @@ pub fn Sheet.totals(self, id: Int) -> (Int, Int) {
   (tasks.count(task => @nodes[task].is_done), tasks.size)
 }
 
+pub fn Sheet.checkbox(self, id: Int) -> Str {
+  (done, total) = @totals(id)
+  if done == total { "[x]" } else if done == 0 { "[ ]" } else { "[-]" }
+}
+
+// Places in a branch that has been removed don't count.
+pub fn Sheet.place_count(self, id: Int) -> Int {
+  var count = 0
+  for parent, node in @nodes {
+    if parent == 0 or @holds(0, parent) { count += node.children.count(child => child.id == id) }
+  }
+
+  count
+}
+
 fn Sheet.holds(self, outer: Int, inner: Int) -> Bool {
   @nodes[outer].children.any(child => child.id == inner or @holds(child.id, inner))
 }

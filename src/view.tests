@@ -1,4 +1,6 @@
 // A Session runs the view with no terminal.
+import sim
+import ./model { Model, Sheet, Step, random_steps }
 import ./outline { Outline }
 import ./samples { hall_of_mirrors, projects }
 
@@ -133,5 +135,76 @@ test "no keys break the screen" (choices: List<u8>) {
     stroke = Keystroke.read(names[choice % names.size]) else panic("the keys have valid names")
     tester.session.send_event(:key(stroke.key, stroke.mods))
     expect tester.press("").text().contains("done") or tester.state.is_showing_help
+  }
+}
+
+// These come from README.md, and not from keys.stet. Where it gives several, any may be used.
+fn keys_for(step: Step) -> List<Text> {
+  match step {
+    :go(:up) => ["k", "\x1b[A"]
+    :go(:down) => ["j", "\x1b[B"]
+    :go(:right) => ["l", "\x1b[C"]
+    :go(:left) => ["h", "\x1b[D"]
+    :go(:first) => ["g", "\x1b[H"]
+    :go(:last) => ["G", "\x1b[F"]
+    :go(:toggle_fold) => ["f"]
+    :go(:zoom_in) => ["z"]
+    :go(:zoom_out) => ["Z", escape]
+    :add(:below) => ["oNew\r\r", "\rNew\r{escape}"]
+    :add(:above) => ["ONew\r\r"]
+    :add(:inside) => ["aNew\r\r"]
+    :put(:below) => ["p"]
+    :put(:above) => ["P"]
+    :put(:inside) => ["i"]
+    :rename => ["e!\r"]
+    :tick => [" "]
+    :indent => ["\t"]
+    :outdent => [shift_tab]
+    :move_up => ["K", "\x1b[1;3A"]
+    :move_down => ["J", "\x1b[1;3B"]
+    :remove => ["d", "\x1b[3~"]
+    :cut => ["x"]
+    :hold => ["m"]
+    :undo => ["u"]
+    :redo => ["U", "\x12"]
+  }
+}
+
+// Returns a row as `rows_after` should give it.
+fn expected_row(sheet: Sheet, route: [Int]) -> Text {
+  child = sheet.child_at(route)
+  node = sheet.nodes[child.id]
+  (done, total) = sheet.totals(child.id)
+  indent = "│ ".repeat(route.size - sheet.zoom.size - 1)
+  mark = if sheet.place_count(child.id) > 1 { "◇ " } else { "" }
+  row = "{sheet.checkbox(child.id)} {mark}{node.title}"
+  if node.children.is_empty() { return indent + row }
+  "{indent}{if child.is_folded { "▸" } else { "▾" }} {row} {done}/{total}"
+}
+
+test "after each key, the screen shows the model's rows, totals, mirrors and cursor" (seed: u32) {
+  height = 12
+  var tester = Tester.new(projects(), (120, height + 4)), plain = Model.new(projects())
+  for step in random_steps(seed, 40) {
+    // With no title to edit, the keys after the `e` would be commands.
+    typed = if plain.take_step(step) or step is not :rename { keys_for(step) } else { ["e"] }
+    shown = tester.rows_after(sim.one_of(typed))
+    frame = tester.press("")
+    sheet = plain.sheet
+    (done, total) = sheet.totals(sheet.child_at(sheet.zoom).id)
+    expect frame.text().lines()[0].trim().ends_with(" {done}/{total} done")
+
+    routes = sheet.rows_under(sheet.zoom)
+    selected = routes.find(sheet.cursor) else {
+      expect shown == ["Nothing here yet. Press Enter to add an item."]
+      continue
+    }
+
+    // The screen may have scrolled, so the highlight says which rows it has.
+    line = frame.runs().find_where(runs => runs.any(run => run.style.reverse))
+      else panic("no row is highlighted")
+    first = selected - (line - 2)
+    expect shown.size == min(routes.size, height)
+    expect shown == routes[first..first + shown.size].map(route => expected_row(sheet, route))
   }
 }
