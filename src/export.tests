@@ -1,5 +1,6 @@
+import ./model { Model, Sheet }
 import ./outline { Place }
-import ./samples { hall_of_mirrors, id_of, projects }
+import ./samples { Few, hall_of_mirrors, id_of, projects, tangle }
 
 test "the text has ticks, totals, mirrors and what's folded" {
   var outline = projects()
@@ -34,3 +35,28 @@ test "a branch by itself has all of its contents" {
 
 expect text_of(Outline.new(), root) == ""
 expect text_of(hall_of_mirrors(100), root).count("\n") == 200
+
+// The plain, recursive way to write a row and what's under it. `written` has each line's item.
+fn plain_text(sheet: Sheet, id: Int, level: Size, edit written: List<Int>) -> Text {
+  node = sheet.nodes[id]
+  (done, total) = sheet.totals(id)
+  var text = "{"  ".repeat(level)}- {sheet.checkbox(id)} {node.title}"
+  if not node.children.is_empty() { text.add(" ({done}/{total})") }
+  earlier = written.find(id)
+  written.push(id)
+  if earlier is some(at) { return "{text} (mirror of line {at + 1})\n" }
+  text.add("\n")
+  for child in node.children {
+    text.add(plain_text(sheet, child.id, level + 1, edit written))
+  }
+
+  text
+}
+
+test "the text agrees with a plain version" (links: List<(Few, Few, Bool)>, ticked: List<Few>) {
+  var outline = tangle(links), written = List<Int>()
+  for few in ticked { outline.set_done(few + 1, true) }
+  sheet = Model.new(outline).sheet
+  branches = sheet.nodes[root].children.map(child => plain_text(sheet, child.id, 0, edit written))
+  expect text_of(outline, root) == branches.join("")
+}

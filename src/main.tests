@@ -159,3 +159,88 @@ test "E exports the zoomed branch to a new file, and --export prints it all" wit
     press(program, "E", "Not exported")
   })
 }
+
+const two_projects = `{"top":[{"id":1},{"id":2}],"items":[{"id":1,"title":"House","children":[{"id":2}]},{"id":2,"title":"Mow"}]}`
+
+test "a file isn't made or rewritten until there's a change" with scenarios {
+  scenarios.run(main, autostart: false, () => {
+    contents: Text? = each(none, "", two_projects)
+    if contents is some(text) { write_file("plan.json", text) }
+    program = open()
+    program.type_text("jkmzZ")
+    wait(1s)
+    program.type_text("q")
+    expect program.wait_for_exit(2s) == 0 and read_file("plan.json") == contents
+  })
+}
+
+test "a change is saved within about half a second, even if keys keep coming" with scenarios {
+  scenarios.run(main, autostart: false, () => {
+    write_file("plan.json", two_projects)
+    program = open()
+
+    // An undo has to be saved too, though it leads back to what was loaded.
+    for (key, titles) in [("d", "Mow"), ("u", "House Mow")] {
+      program.type_text(key)
+      for _ in 0..6 {
+        wait(100ms)
+        program.type_text("g")
+      }
+
+      expect titles_in("plan.json").join(" ") == titles
+    }
+  })
+}
+
+test "a title that's being typed is never saved, and nor is its indent" with scenarios {
+  scenarios.run(main, autostart: false, () => {
+    write_file("plan.json", two_projects)
+    program = open()
+    press(program, each("Go\tlawn", "Ge\t lawn"), "lawn")
+    wait(1s)
+    program.type_text("\x03")
+    expect program.wait_for_exit(2s) == 130 and read_file("plan.json") == two_projects
+  })
+}
+
+test "a fold comes back after a restart, and a zoom hides nothing from the file" with scenarios {
+  scenarios.run(main, autostart: false, () => {
+    write_file("plan.json", two_projects)
+    first = open()
+    first.type_text("fjzq")
+    expect first.wait_for_exit(2s) == 0
+
+    second = open()
+    press(second, "", "▸ [ ] House")
+    expect screen(second).count("Mow") == 1
+  })
+}
+
+test "a file that's edited elsewhere meanwhile is kept, and so is the work here" with scenarios {
+  scenarios.run(main, autostart: false, () => {
+    write_file("plan.json", two_projects)
+    program = open()
+    write_file("plan.json", "their work")
+    press(program, "d", "Not saved. Another program")
+    if each(true, false) { program.type_text("q") } else { program.signal(:hup) }
+    wait(1s)
+    expect read_file("plan.json") == "their work"
+    expect titles_in("unsaved-outline-1.json") == ["Mow"]
+  })
+}
+
+test "a file with a loop is refused, with the item's id, and left alone" with scenarios {
+  scenarios.run(main, autostart: false, () => {
+    looped = two_projects.replace(`"Mow"`, `"Mow","children":[{"id":1}]`)
+    write_file("plan.json", looped)
+    result = run_command(each("plan.json", "plan.json --export"))
+    expect result.exit_code == 1 and result.stderr.contains("item 1 is inside itself")
+    expect read_file("plan.json") == looped
+  })
+}
+
+test "a wrong command line exits with 2" with scenarios {
+  scenarios.run(main, autostart: false, () => {
+    expect run_command(each("", "plan.json other.json", "plan.json --nonsense")).exit_code == 2
+  })
+}

@@ -2,6 +2,7 @@ import ./samples { add, mirror }
 
 test "a title is trimmed, and a control character becomes a space" {
   expect title_of("  buy\tmilk\x1b\n") == "buy milk"
+  expect title_of("a\u{202e}b\u{2028}c\u{a0}") == "a b c"
   expect title_of(" \t") is none
 }
 

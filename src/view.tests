@@ -6,6 +6,7 @@ import ./samples { hall_of_mirrors, projects }
 
 const escape = "\x1b"
 const shift_tab = "\x1b[Z"
+const page_up = "\x1b[5~"
 const page_down = "\x1b[6~"
 
 type Tester { state: App, session: ui.Session }
@@ -62,6 +63,7 @@ test "the selected row stays in view, however far down or deep it is" {
   var tester = Tester.new(hall_of_mirrors(100))
   expect ui.highlighted_text(tester.press(page_down)).trim() == "Level 13"
   expect ui.highlighted_text(tester.press("G")).trim() == "Level 100"
+  expect ui.highlighted_text(tester.press("g{page_down}{page_down}{page_up}")).trim() == "Level 13"
 }
 
 test "a screen of any size can be drawn" (columns: u8, height: u8) {
