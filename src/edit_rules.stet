@@ -173,14 +173,11 @@ pub proof fn edits_lose_nothing(page: Page, change: Edit, after: Page, id: Id) {
   claim every parent, links in page.other_links() {
     not (page.outline.contains(root, parent) and links.any(link => link.item == selected))
   } by {
-    links_survive(page, change, after)
     contents_survive(page.outline, after.outline, selected, root, parent)
-    contents_survive(page.outline, after.outline, selected, root, id)
     no_item_is_inside_itself(page.outline, parent)
     if links.find_where(link => link.item == selected) is some(index)
         and after.outline.contains(root, parent) {
       contains_child(after.outline, root, parent, index)
-      contains_chain(after.outline, root, selected, id)
     }
   }
 

@@ -92,7 +92,6 @@ fn Page.insert(edit self, take parent: Route, index: Size, link: Link) {
     spec linked = @outline
     @outline.set_folded(place_at(@outline, parent), false)
     proof rows.route_survives(linked, @outline, parent[..parent.size - 1])
-    proof no_item_is_inside_itself(linked, rows.item_of(linked, parent))
   }
 
   @cursor = parent + [index]

@@ -96,7 +96,6 @@ pub fn toggle(edit outline: Outline, top: Id) {
   is_done = not of(outline, top).is_complete()
   members = outline.branch(top).into_list()
   for at, id in members {
-    invariant outline.items.size == (old outline).items.size
     invariant every other, item in (old outline).items.all() {
       outline.items.all()[other]
         == if members[..at].has(other) and is_task_in(old outline, top, other) {

@@ -114,7 +114,6 @@ pub proof fn contents_survive(
   if before.items.all()[outer].children.first_where(link => before.contains(link.item, inner))
       is some(link) {
     contents_survive(before, after, dropped, link.item, inner)
-    no_item_is_inside_itself(before, outer)
   }
 }
 

@@ -10,7 +10,6 @@ proof fn children_are_placed(outline: Outline, parent: Int) {
   } by {
     contains_child(outline, root, parent, index)
     no_item_is_inside_itself(outline, parent)
-    prove root < link.item < outline.items.size
     prove range_list(1, outline.items.size)[link.item - 1] == link.item
   }
 }
