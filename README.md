@@ -39,15 +39,31 @@ Press Enter, and type a list with Enter after each title. Tab and Shift-Tab inde
 If a save fails, or another program has changed the file, the screen says so. Whatever still can't be saved when you quit goes to a new `unsaved-outline-N.json` in the working folder, or is printed if that fails too.
 
 ## What's proved
-- No item is ever inside itself, even through a mirror or in an outline that was read from a file. A new link is refused as a loop only if it would make one. (src/outline.stet)
-- A branch's total is the number of distinct tasks in it, and its done count is how many of those are ticked. (src/progress.stet)
-- Removing a link changes no other link and no item's title or tick. Finding the link that the cursor is on is only tested. (src/outline.stet)
-- Undo restores the outline, folds, cursor and zoom exactly as they were before the last recorded step, wherever you've moved since, and redo restores what that step made. That each edit is recorded as one step is only tested. (src/history.stet)
+**The outline** (src/outline.stet, src/progress.stet)
+- No item is ever inside itself, even through a mirror or in an outline that was read from a file.
+- A branch's total is the number of distinct tasks in it, and its done count is how many of those are ticked. It's complete just when all of them are.
 
-These cover calls that return. Indexes are checked at run time, and if one is ever wrong, that key is dropped and the outline stays as it was.
+**Each edit** (src/edit_rules.stet, src/page.stet)
+- Adding, renaming, ticking, indenting, outdenting, moving, removing, cutting and putting each make exactly their own change, and leave the cursor on the expected row. An edit is refused only if it has nothing to act on, has nowhere to go or would put an item inside itself.
+- A mirror is a link to the same item, so a new title, a tick or a new child is there in all of its places.
+- `d` removes just the appearance under the cursor. Nothing else drops out of the outline but what's under it, and not even that if the item has another place.
+- A move neither loses nor copies an appearance, and keeps its fold.
+- The cursor is always on a real row that no fold hides, unless there are no rows to show. That row is among those chosen for the screen, if it has room for any.
+- Moving around, zooming, folding and picking up change no title, tick or link, apart from its fold. Which row they go to, and which they fold, is only tested.
+
+**Undo** (src/app.stet, src/history.stet)
+- Each edit is one undo step, and a refused edit changes nothing. A title and the indenting done while it's typed are one step together, or none if they change nothing. No other action adds a step.
+- Undo restores the outline, folds, cursor, zoom and held item exactly as they were before the edit, wherever you've moved since, and redo restores what the edit made.
+
+**The file** (src/saved.stet, src/storage.stet, src/main.stet)
+- Reading the text that's written for an outline gives the same titles, ticks, order, folds and mirrors. That text is never refused, unless the graph library reports a loop in it. That it reports only real loops, and that reading doesn't panic, is only tested.
+- A save asks to replace the file only if that holds what this run has read or tried to write, and nothing else in the program overwrites or removes a file. The comparison is the standard library's, made just before the write, so a write by a different program in that instant could be lost.
+
+No action panics, from a motion to an edit or an undo. The other proofs cover calls that return, and none says that a call ends. Indexes in the rest of the code, which keeps a typed title, draws, exports, reads and saves, are checked at run time. If one is ever wrong while the screen is up, that key is dropped and the outline stays as it was.
 
 ## What's only tested
-- Adding, moving, ticking and mirroring, and that mirrors stay live, against a plain model on random sequences of actions.
-- The screen, the keys and the export.
-- That an outline comes back from its file, and that a save survives a kill, a power loss, a failing disk and a second copy of the program.
+- That each key calls the right action, and that the screen shows the right rows, totals, mirror marks and cursor. Random keys are compared with a plain model that has its own folds, cursor, zoom and history (src/model.tests).
+- Scrolling, the messages, how typed text becomes a title, and the export.
+- When a save happens, and that the program loads and saves the outline that you're editing. That a save survives a kill, a power loss, a failing disk and a second copy of the program, and that the next save makes up for one that failed.
+- That a damaged file is refused and left alone.
 - Outlines of 100,000 items, and mirrors of mirrors 1,000 levels deep. A key takes about 3 ms with 10,000 items, and 30 to 40 ms with 100,000.
