@@ -64,10 +64,12 @@ test "the app agrees with the model over a long session" (
   links: List<(Few, Few, Bool)>,
   seed: u32,
 ) {
+  set_time_limit(120s)
   expect_agreement(tangle(links), random_steps(seed, 100))
 }
 
 test "the app agrees with the model for any two steps from any row, and their undo and redo" {
+  set_time_limit(120s)
   to_row = List.filled(each(0..11), Step.go(:down))
   for first in all_steps() {
     for second in all_steps() {

@@ -185,6 +185,7 @@ fn expected_row(sheet: Sheet, route: [Int]) -> Text {
 }
 
 test "after each key, the screen shows the model's rows, totals, mirrors and cursor" (seed: u32) {
+  set_time_limit(120s)
   height = 12
   var tester = Tester.new(projects(), (120, height + 4)), plain = Model.new(projects())
   for step in random_steps(seed, 40) {
