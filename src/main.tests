@@ -229,6 +229,44 @@ test "a file that's edited elsewhere meanwhile is kept, and so is the work here"
   })
 }
 
+test "saved work that's then replaced or removed elsewhere is noticed, and kept" with scenarios {
+  scenarios.run(main, autostart: false, () => {
+    write_file("plan.json", two_projects)
+    program = open()
+    program.type_text("GoTaxes\r\r")
+    wait(1s)
+    theirs: Text? = each(two_projects, "", none)
+    if theirs is some(text) {
+      write_file("plan.json", text)
+    } else {
+      main_host().edit_disk(disk => _ = disk.files.swap_remove("plan.json"))
+    }
+
+    // Nothing is left to save after any of these.
+    for key in each("", "k", "du").chars {
+      program.type_text("{key}")
+      wait(1s)
+      expect screen(program).contains("Not saved. Another program")
+    }
+
+    program.type_text("q")
+    expect program.wait_for_exit(2s) == 1 and read_file("plan.json") == theirs
+    expect titles_in("unsaved-outline-1.json") == ["House", "Mow", "Taxes"]
+  })
+}
+
+test "a run that has changed nothing leaves nothing behind, whatever others write" with scenarios {
+  scenarios.run(main, autostart: false, () => {
+    write_file("plan.json", two_projects)
+    program = open()
+    write_file("plan.json", "their work")
+    program.type_text("j")
+    wait(1s)
+    program.type_text("q")
+    expect program.wait_for_exit(2s) == 0 and read_file("unsaved-outline-1.json") is none
+  })
+}
+
 test "a file with a loop is refused, with the item's id, and left alone" with scenarios {
   scenarios.run(main, autostart: false, () => {
     looped = two_projects.replace(`"Mow"`, `"Mow","children":[{"id":1}]`)
