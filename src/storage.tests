@@ -55,3 +55,35 @@ test "a save never replaces another program's work, even after one that failed" 
 
   expect Fs.files["plan.json"] == "their work".bytes
 }
+
+type Version = Int where 0 <= it <= 2
+type Happening = save(Version) | save_on_failing_disk(Version, u8) | overwrite(Version) | remove
+
+fn outline_in_file() -> Outline { saved.decode(Fs.files.get("plan.json") else []) }
+
+test "once there's work to lose, a save succeeds only if the file then holds it" (
+  happenings: List<Happening>,
+) {
+  var stored = load("plan.json")
+  stored.save("plan.json", hall_of_mirrors(1))
+  for happening in happenings.first_items(20) {
+    match happening {
+      :overwrite(version) =>
+        Fs.files["plan.json"] = saved.encode(hall_of_mirrors(version)).into_bytes()
+      :remove => _ = Fs.files.swap_remove("plan.json")
+      :save(version) | :save_on_failing_disk(version, _) => {
+        if happening is :save_on_failing_disk(_, calls) { Fs.failing_calls = [Int(calls) % 60] }
+        outline = hall_of_mirrors(version)
+        has_succeeded = {
+          stored.save("plan.json", outline)
+          true
+        } catch _ {
+          false
+        }
+
+        Fs.failing_calls = []
+        if has_succeeded { expect outline_in_file().items == outline.items }
+      }
+    }
+  }
+}
