@@ -36,7 +36,7 @@ Press Enter, and type a list with Enter after each title. Tab and Shift-Tab inde
 | export the zoomed branch, or else everything | `E`, which writes a new `outline-N.txt` in the working folder |
 | list the keys, or quit | `?`, `q` |
 
-If a save fails, or another program has changed the file, the screen says so. Whatever still can't be saved when you quit goes to a new `unsaved-outline-N.json` in the working folder, or is printed if that fails too.
+If a save fails, the screen says so. If another program overwrites or removes what you've saved, it says so after your next key. Whatever still can't be saved when you quit goes to a new `unsaved-outline-N.json` in the working folder, or is printed if that fails too.
 
 ## What's proved
 **The outline** (src/outline.stet, src/progress.stet)
@@ -57,6 +57,7 @@ If a save fails, or another program has changed the file, the screen says so. Wh
 
 **The file** (src/saved.stet, src/storage.stet, src/main.stet)
 - Reading the text that's written for an outline gives the same titles, ticks, order, folds and mirrors. That text is never refused, unless the graph library reports a loop in it. That it reports only real loops, and that reading doesn't panic, is only tested.
+- Once a run has written the file, a save reports success only if it writes the outline again or finds it still there.
 - A save asks to replace the file only if that holds what this run has read or tried to write, and nothing else in the program overwrites or removes a file. The comparison is the standard library's, made just before the write, so a write by a different program in that instant could be lost.
 
 No action panics, from a motion to an edit or an undo. The other proofs cover calls that return, and none says that a call ends. Indexes in the rest of the code, which keeps a typed title, draws, exports, reads and saves, are checked at run time. If one is ever wrong while the screen is up, that key is dropped and the outline stays as it was.

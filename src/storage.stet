@@ -10,6 +10,8 @@ pub type Stored {
   pub readonly outline: Outline,
   snapshot: Frozen<Snapshot>,
   is_in_doubt: Bool = false,
+  // Whether a save has written the file, so that it has work of this run's to lose.
+  has_written: Bool = false,
   // What the last save tried to write, if it failed and the file hasn't been read since.
   failed_write: Frozen<Snapshot>? = none,
 }
@@ -29,8 +31,8 @@ pub fn load(path: Path) -> Stored {
   Stored { outline, snapshot: Frozen.of(snapshot) }
 }
 
-// Does nothing if the outline is already saved. Fails with `changed` if another program has written
-// the file.
+// Writes nothing if the outline is already saved. Fails with `changed` if another program has
+// written or removed the file, unless this run has no work of its own, saved or not.
 pub fn Stored.save(edit self, path: Path, outline: Outline) {
   // **A save replaces only what this run has read or written itself,** and writes this outline.
   claim before Snapshot.replace_if_unchanged(expected, _, bytes, _) {
@@ -47,15 +49,29 @@ pub fn Stored.save(edit self, path: Path, outline: Outline) {
     }
   }
 
-  // It reports success only if it wrote the outline, or had done so before.
+  // It reports success only if it wrote the outline, or had read or written it before.
   claim if succeeds {
     @outline.items == outline.items
       and (Snapshot.replace_if_unchanged returned _
         or ((old @outline).items == outline.items and not old @is_in_doubt))
   }
 
+  // **Work that was saved earlier is never just assumed to be there still.**
+  claim @has_written == (old @has_written or Snapshot.replace_if_unchanged returned _)
+  claim if succeeds and old @has_written {
+    Snapshot.replace_if_unchanged returned _
+      or (last file_changes.snapshot returned found and found.bytes == (old @snapshot).bytes)
+  }
+
   @check_failed_write(path)
-  if outline.items == @outline.items and not @is_in_doubt { return }
+  if outline.items == @outline.items and not @is_in_doubt {
+    if @has_written and file_changes.snapshot(path).bytes != @snapshot.bytes {
+      fail io.error(path, :changed)
+    }
+
+    return
+  }
+
   contents = saved.encode(outline).into_bytes()
   written = Frozen.of(Snapshot { bytes: contents })
   @snapshot.value.replace_if_unchanged(path, contents) catch e {
@@ -63,7 +79,7 @@ pub fn Stored.save(edit self, path: Path, outline: Outline) {
     fail e
   }
 
-  self = Stored { outline, snapshot: written }
+  self = Stored { outline, snapshot: written, has_written: true }
 }
 
 // A save can fail after its rename. The next try mustn't take that for someone else's work, or
