@@ -192,6 +192,16 @@ test "a change is saved within about half a second, even if keys keep coming" wi
   })
 }
 
+test "a change just before Ctrl-Z is in the file while the program is suspended" with scenarios {
+  scenarios.run(main, autostart: false, () => {
+    write_file("plan.json", two_projects)
+    program = open()
+    program.type_text("d\x1a")
+    wait(1s)
+    expect has_left_the_screen(program) and titles_in("plan.json") == ["Mow"]
+  })
+}
+
 test "a title that's being typed is never saved, and nor is its indent" with scenarios {
   scenarios.run(main, autostart: false, () => {
     write_file("plan.json", two_projects)
