@@ -202,6 +202,18 @@ test "a change just before Ctrl-Z is in the file while the program is suspended"
   })
 }
 
+// The event loop has control keys of its own, which keys.stet doesn't list.
+test "no control key keeps a change from being saved, in a list, a title or help" with scenarios {
+  scenarios.run(main, autostart: false, () => {
+    write_file("plan.json", two_projects)
+    program = open()
+    program.type_text("d" + each("", "e", "?"))
+    program.type_bytes([u8(each(0..32))])
+    wait(600ms)
+    expect titles_in("plan.json") == ["Mow"]
+  })
+}
+
 test "a title that's being typed is never saved, and nor is its indent" with scenarios {
   scenarios.run(main, autostart: false, () => {
     write_file("plan.json", two_projects)
