@@ -25,7 +25,7 @@
 - After a removal, the cursor goes to the next sibling, or else the one before, or else the parent.
 - A title is one line. It's trimmed, and each control character or direction mark becomes a space.
 - Esc, a blank title or the end of the program discards a title that's being typed, along with any indenting done meanwhile.
-- A change is saved within about half a second, and at the end. A file that's missing or empty starts a new outline, and isn't written until there's a change.
+- A change is saved within about half a second, before Ctrl-Z suspends the program, and at the end. A file that's missing or empty starts a new outline, and isn't written until there's a change.
 - Another program's change to the file counts as a failed save even if all of my work had been saved, so quitting keeps mine in a new file. A run that hasn't changed the outline says nothing, and leaves no file.
 - A file is refused, and left alone, if it has a loop, an unknown field, a repeated or missing id, an item with no place or a control character in a title.
 - The export includes what's folded. Each repeat of an item is one line that ends with `(mirror of line N)`.

@@ -35,25 +35,30 @@ type State { app: App, stored: Stored, is_save_due: Bool = false }
 // Saves soon after any key, and keeps trying if that fails. This has to come before the view, which
 // takes the keys.
 fn autosave(path: Path, edit state: State) {
-  ui.intercept_keys(_ => {
+  ui.intercept_keys(event => {
     state.is_save_due = true
+
+    // Ctrl-Z suspends the program, and its timers too.
+    if event is :key(:char('z'), :ctrl) { save_now(path, edit state) }
     false
   })
 
-  if state.is_save_due and ui.every("save", save_delay) {
-    state.stored.save(path, state.app.history.page.outline) catch e {
-      state.app.save_problem = if e.reason is :changed {
-        "Another program changed the file. Quit to keep yours in a new one."
-      } else {
-        "{e}"
-      }
+  if state.is_save_due and ui.every("save", save_delay) { save_now(path, edit state) }
+}
 
-      return
+fn save_now(path: Path, edit state: State) {
+  state.stored.save(path, state.app.history.page.outline) catch e {
+    state.app.save_problem = if e.reason is :changed {
+      "Another program changed the file. Quit to keep yours in a new one."
+    } else {
+      "{e}"
     }
 
-    state.app.save_problem = none
-    state.is_save_due = false
+    return
   }
+
+  state.app.save_problem = none
+  state.is_save_due = false
 }
 
 fn export_if_wanted(edit app: App) {
