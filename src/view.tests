@@ -117,6 +117,12 @@ test "a place in a removed branch doesn't make a mirror" {
   expect not tester.press("jj").text().contains("◇")
 }
 
+test "a row that's cut and put keeps its fold, and a mirror of it starts open" {
+  var tester = Tester.new(projects())
+  expect tester.rows_after("fxP")[0] == "▸ [ ] House 0/3"
+  expect tester.rows_after(each("p", "mp"))[..2] == ["▸ [ ] ◇ House 0/3", "▾ [ ] ◇ House 0/3"]
+}
+
 test "the status line shows what's held" {
   var tester = Tester.new(projects())
   expect tester.press("jxj").text().contains("Holding “Paint”")
