@@ -190,3 +190,13 @@ pub proof fn edits_lose_nothing(page: Page, change: Edit, after: Page, id: Id) {
   rows.route_stays_inside(after.outline, after.cursor, 0)
   contains_chain(after.outline, root, selected, id)
 }
+
+// **A row that's cut arrives as it left,** wherever it's put. This is only here to be proved.
+pub fn cut_and_put_moves_the_row(page: Page, motions: [Motion], spot: Spot) -> ProofOnly<Bool> {
+  claim if succeeds { result }
+
+  var holding = page.edited(:cut)
+  for motion in motions { holding.go(motion) }
+  after = holding.edited(:put_held(spot))
+  proof_only(after.selected_link() == page.selected_link())
+}
