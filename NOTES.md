@@ -21,7 +21,7 @@
 - Folds are saved. The cursor, the zoom, the held item and the undo history aren't, so an item that's cut and never put is gone after a quit.
 - Folding, zooming and picking up aren't undo steps, but undo and redo put them back as they were at that edit. Undo has no limit.
 - An item can't be outdented out of the zoomed branch, and moving up or down stops at the ends of its branch.
-- A row keeps its fold when it's moved, and a new mirror starts open. Putting an item inside a folded row opens that row.
+- A row keeps its fold when it's moved, or cut and put. A new mirror starts open, and so does each put after a cut's first. Putting an item inside a folded row opens that row.
 - After a removal, the cursor goes to the next sibling, or else the one before, or else the parent.
 - A title is one line. It's trimmed, and each control character or direction mark becomes a space.
 - Esc, a blank title or the end of the program discards a title that's being typed, along with any indenting done meanwhile.

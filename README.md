@@ -47,7 +47,7 @@ If a save fails, the screen says so. If another program overwrites or removes wh
 - Adding, renaming, ticking, indenting, outdenting, moving, removing, cutting and putting each make exactly their own change, and leave the cursor on the expected row. An edit is refused only if it has nothing to act on, has nowhere to go or would put an item inside itself.
 - A mirror is a link to the same item, so a new title, a tick or a new child is there in all of its places.
 - `d` removes just the appearance under the cursor. Nothing else drops out of the outline but what's under it, and not even that if the item has another place.
-- A move neither loses nor copies an appearance, and keeps its fold.
+- A move neither loses nor copies an appearance, and keeps its fold. A row that's cut and then put keeps its fold too.
 - The cursor is always on a real row that no fold hides, unless there are no rows to show. That row is among those chosen for the screen, if it has room for any.
 - Moving around, zooming, folding and picking up change no title, tick or link, apart from its fold. Which row they go to, and which they fold, is only tested.
 

@@ -1,5 +1,5 @@
 // Compares the app with the plain model in model.tests, after each of many sequences of steps.
-import ./model { Model, Sheet, Step, all_steps, nodes_of, random_steps }
+import ./model { Child, Model, Sheet, Step, all_steps, nodes_of, random_steps }
 import ./progress
 import ./samples { Few, projects, tangle }
 
@@ -35,7 +35,7 @@ fn sheet_of(shown: Page) -> Sheet {
     nodes: nodes_of(shown.outline),
     zoom: shown.zoomed_route().map(index => Int(index)),
     cursor: shown.cursor.map(index => Int(index)),
-    held: shown.held,
+    held: shown.held.map(link => Child { id: link.item, is_folded: link.is_folded }),
   }
 }
 

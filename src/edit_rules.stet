@@ -50,7 +50,7 @@ pub spec fn Page.allows(self, change: Edit) -> Bool {
   match change {
     :add(_, _) => true
     :rename(_) | :toggle_done | :remove | :cut => @has_selection()
-    :put_held(_) => @held is some(item) and @has_room_for(item, change)
+    :put_held(_) => @held is some(link) and @has_room_for(link.item, change)
     :indent | :outdent | :move_up | :move_down => @has_room_for(@selected_link().item, change)
   }
 }
@@ -99,27 +99,31 @@ pub spec fn Page.renamed_items(self, title: Title) -> [Item] {
 // Whether `after` is exactly what this edit has to make of the page.
 pub spec fn Page.becomes(self, after: Page, change: Edit) -> Bool {
   selected = @selected_link()
-  after.zoom == @zoom
-    and after.held == (if change is :cut { selected.item } else { @held })
-    and match change {
-      :add(_, title) => @target(change) is some(target)
-        and @has_put(after, @outline.links() + [[]], Link { item: @outline.items.size }, target)
-        and after.outline.texts() == @outline.texts() + [(title, false)]
-      :put_held(_) => @target(change) is some(target)
-        and @held is some(item)
-        and @has_put(after, @outline.links(), Link { item }, target)
-        and after.outline.texts() == @outline.texts()
-      :indent | :outdent | :move_up | :move_down => @target(change) is some(target)
-        and @has_put(after, @other_links(), selected, target)
-        and after.outline.texts() == @outline.texts()
-      :remove | :cut => after.outline.links() == @other_links()
-        and after.outline.texts() == @outline.texts()
-        and after.cursor == @cursor_after_removal()
-      :rename(title) =>
-        after.cursor == @cursor and after.outline.items.all() == @renamed_items(title)
-      :toggle_done =>
-        after.cursor == @cursor and progress.is_toggled(@outline, after.outline, selected.item)
-    }
+  after.zoom == @zoom and after.held == @held_after(change) and match change {
+    :add(_, title) => @target(change) is some(target)
+      and @has_put(after, @outline.links() + [[]], Link { item: @outline.items.size }, target)
+      and after.outline.texts() == @outline.texts() + [(title, false)]
+    :put_held(_) => @target(change) is some(target)
+      and @held is some(link)
+      and @has_put(after, @outline.links(), link, target)
+      and after.outline.texts() == @outline.texts()
+    :indent | :outdent | :move_up | :move_down => @target(change) is some(target)
+      and @has_put(after, @other_links(), selected, target)
+      and after.outline.texts() == @outline.texts()
+    :remove | :cut => after.outline.links() == @other_links()
+      and after.outline.texts() == @outline.texts()
+      and after.cursor == @cursor_after_removal()
+    :rename(title) => after.cursor == @cursor and after.outline.items.all() == @renamed_items(title)
+    :toggle_done =>
+      after.cursor == @cursor and progress.is_toggled(@outline, after.outline, selected.item)
+  }
+}
+
+// Once a row that was cut has been put, any further puts are new mirrors, which start open.
+spec fn Page.held_after(self, change: Edit) -> Link? {
+  if change is :cut { return @selected_link() }
+  if change is :put_held(_) and @held is some(link) { return Link { item: link.item } }
+  @held
 }
 
 // The next sibling takes the removed row's route. Failing that, it's the one before, or the parent.
@@ -144,7 +148,7 @@ pub proof fn edits_keep_count(page: Page, change: Edit, after: Page, id: Id) {
   claim place_count(after.outline.links(), id) - place_count(page.outline.links(), id)
     == match change {
       :add(_, _) => Int(id == page.outline.items.size)
-      :put_held(_) => Int(page.held == id)
+      :put_held(_) => Int(page.held?.item == id)
       :remove | :cut => -Int(id == page.selected_link().item)
       :rename(_) | :toggle_done | :indent | :outdent | :move_up | :move_down => 0
     }
@@ -152,7 +156,7 @@ pub proof fn edits_keep_count(page: Page, change: Edit, after: Page, id: Id) {
   if page.target(change) is some(target) {
     (others, link) = match change {
       :add(_, _) => (page.outline.links() + [[]], Link { item: page.outline.items.size })
-      :put_held(_) => (page.outline.links(), Link { item: page.held else root })
+      :put_held(_) => (page.outline.links(), page.held else Link { item: root })
       else => (page.other_links(), page.selected_link())
     }
 

@@ -39,7 +39,7 @@ pub fn Page.edited(self, change: Edit) -> Page {
     :add(spot, title) => {
       id = page.outline.create(title)
       proof rows.route_survives(@outline, page.outline, @cursor)
-      page.put(spot, id)
+      page.put(spot, Link { item: id })
     }
     :rename(title) => {
       page.outline.rename(@selected() else fail Refusal.nothing_selected, title)
@@ -54,11 +54,12 @@ pub fn Page.edited(self, change: Edit) -> Page {
     :move_up => page.move_up()
     :move_down => page.move_down()
     :remove => _ = page.lift()
-    :cut => {
-      page.hold_selected()
-      _ = page.lift()
+    :cut => page.held = page.lift()
+    :put_held(spot) => {
+      link = @held else fail Refusal.nothing_held
+      page.put(spot, link)
+      page.held = Link { item: link.item }
     }
-    :put_held(spot) => page.put(spot, @held else fail Refusal.nothing_held)
   }
 
   page
@@ -118,10 +119,9 @@ fn Page.lift(edit self) -> Link {
   link
 }
 
-fn Page.put(edit self, spot: Spot, item: Id) {
-  require item < @outline.items.size
+fn Page.put(edit self, spot: Spot, link: Link) {
+  require link.item < @outline.items.size
 
-  link = Link { item }
   if spot is :inside or @selected() is none {
     return @insert(@cursor, child_count(@outline, @cursor), link)
   }

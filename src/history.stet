@@ -1,6 +1,7 @@
 // Undo and redo. A step keeps the whole page on each side of an edit, so undo has no inverse to
 // get wrong.
 import ./page { Motion, Page }
+import ./outline { Link }
 
 pub data Step { before: Page, after: Page }
 
@@ -34,7 +35,9 @@ pub fn History.go(edit self, motion: Motion) {
 
 pub fn History.hold_selected(edit self) {
   claim @is_no_step_after(old self) and identical(@page.outline, old @page.outline)
-  claim if succeeds { @page.held == (old @page).selected_link().item }
+  claim if succeeds {
+    @page.held == Link { item: (old @page).selected_link().item }
+  }
 
   @page.hold_selected()
 }

@@ -13,7 +13,7 @@ pub data Sheet {
   nodes: List<Node>,
   zoom: List<Int> = [],
   cursor: List<Int> = [],
-  held: Int? = none,
+  held: Child? = none,
 }
 
 pub data Model { sheet: Sheet, past: List<(Sheet, Sheet)> = [], future: List<(Sheet, Sheet)> = [] }
@@ -66,7 +66,7 @@ pub fn Model.new(outline: Outline) -> Model {
 pub fn Model.take_step(edit self, step: Step) -> Bool {
   match step {
     :go(motion) => @sheet = @sheet.moved(motion)
-    :hold => @sheet.held = @sheet.selected() else return false
+    :hold => @sheet.held = Child { id: @sheet.selected() else return false }
     :undo => {
       pair = @past.pop() else return false
       @sheet = pair.0
@@ -180,7 +180,8 @@ fn Sheet.edited(self, step: Step) -> Sheet? {
   var next = copy self
   if step is :add(spot) | :put(spot) {
     if step is :add(_) { next.nodes.push(Node { title: "New" }) }
-    child = Child { id: if step is :add(_) { @nodes.size } else { try @held } }
+    child = if step is :add(_) { Child { id: @nodes.size } } else { try @held }
+    if step is :put(_) { next.held = Child { id: child.id } }
     if spot is :inside or @cursor == @zoom {
       return next.with_child(@cursor, @child_count(@cursor), child)
     }
@@ -217,7 +218,7 @@ fn Sheet.edited(self, step: Step) -> Sheet? {
     :move_up => next.with_child(parent, index - 1, child)
     :move_down => next.with_child(parent, index + 1, child)
     else => {
-      if step is :cut { next.held = here }
+      if step is :cut { next.held = child }
 
       // The cursor goes to the next sibling, or else the one before, or else the parent.
       if index == next.child_count(parent) {

@@ -16,12 +16,12 @@ pub type Page {
   pub readonly outline: Outline,
   pub readonly cursor: Route = [],
   pub readonly zoom: Size = 0,
-  // The item that's been picked up, to be put in other places.
-  pub readonly held: Id? = none,
+  // What a put will insert. It's a row that was cut, until that's put, or else a new mirror.
+  pub readonly held: Link? = none,
 }
   // **The cursor is always on a real row,** which no fold hides.
   claim rows.is_cursor(@outline, @zoom, @cursor)
-  claim if @held is some(id) { id < @outline.items.size }
+  claim if @held is some(link) { link.item < @outline.items.size }
 
 // These change what's in view, and not what the outline says.
 pub type Motion = up | down | first | last | left | right | toggle_fold | zoom_in | zoom_out
@@ -45,7 +45,9 @@ pub fn Page.name_of(self, id: Id) -> Text {
   if id == root { "the top level" } else { "“{@outline.items.at(id).title}”" }
 }
 
-pub fn Page.hold_selected(edit self) { @held = @selected() else fail Refusal.nothing_selected }
+pub fn Page.hold_selected(edit self) {
+  @held = Link { item: @selected() else fail Refusal.nothing_selected }
+}
 
 pub fn Page.go(edit self, motion: Motion) {
   claim never panics

@@ -71,7 +71,9 @@ fn status_line(state: App) {
   page = state.shown_page()
   ui.row(gap: 2, () => {
     ui.label(other_places(page), style: mirror_style, width: :fill)
-    if page.held is some(id) { ui.label("Holding {page.name_of(id)}", width: :at_most(30)) }
+    if page.held is some(link) {
+      ui.label("Holding {page.name_of(link.item)}", width: :at_most(30))
+    }
   })
 }
 
