@@ -1,7 +1,7 @@
 // Undo and redo. A step keeps the whole page on each side of an edit, so undo has no inverse to
 // get wrong.
-import ./page { Motion, Page }
 import ./outline { Link }
+import ./page { Motion, Page }
 
 pub data Step { before: Page, after: Page }
 
