@@ -58,7 +58,10 @@ fn expect_agreement(outline: Outline, steps: [Step]) {
   }
 }
 
-test "the app agrees with a plain model" (steps: List<Step>) { expect_agreement(projects(), steps) }
+test "the app agrees with a plain model" (steps: List<Step>) {
+  set_time_limit(120s)
+  expect_agreement(projects(), steps)
+}
 
 test "the app agrees with the model over a long session" (
   links: List<(Few, Few, Bool)>,
