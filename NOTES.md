@@ -4,6 +4,10 @@
 - **Is a branch a task too?** Here it isn't. A task is an item with nothing under it, and a branch is done when all of its tasks are. Ticking a branch ticks them all.
 - **What does removing a line inside a mirrored branch do?** The branch is live, so the line leaves that branch everywhere the branch is shown. An appearance is an item's place under one parent, and the item's other places stay.
 - **Should the export repeat a mirrored branch in full?** Here it's written once, and later appearances point to that line. Mirrors of mirrors can double the text at each level.
+- **Should an item that's cut and never put be kept?** Here `x` removes it as `d` does. After another `x` or an `m`, only undo brings it back, and after a quit or a closed terminal it's gone with all that was under it, with no warning. It could stay in its place until it's put.
+- **Should a title that's being typed survive Ctrl-C or a closed terminal?** Here it's discarded. It could be kept as if Enter had been pressed.
+- **Should a finished branch stay ticked when its last task is moved out?** Here it shows its own tick again, so a project that was done can come back as an open task.
+- **Should quitting keep a copy whenever another program has replaced my saved work?** Here it does, even if that was a second copy of the outliner which built on mine, since it can't tell. So a spare `unsaved-outline-N.json` can be left.
 
 ## Rules that must always hold
 1. An item never ends up inside itself, even through a mirror.

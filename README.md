@@ -46,7 +46,7 @@ If a save fails, the screen says so. If another program overwrites or removes wh
 **Each edit** (src/edit_rules.stet, src/page.stet)
 - Adding, renaming, ticking, indenting, outdenting, moving, removing, cutting and putting each make exactly their own change, and leave the cursor on the expected row. An edit is refused only if it has nothing to act on, has nowhere to go or would put an item inside itself.
 - A mirror is a link to the same item, so a new title, a tick or a new child is there in all of its places.
-- `d` removes just the appearance under the cursor. Nothing else drops out of the outline but what's under it, and not even that if the item has another place.
+- `d` removes just the appearance under the cursor. Nothing else drops out of the outline but what's under it, and not even that if the item has another place. A row inside a mirrored branch is one appearance, so it goes from everywhere that the branch is shown.
 - A move neither loses nor copies an appearance, and keeps its fold. A row that's cut and then put keeps its fold too.
 - The cursor is always on a real row that no fold hides, unless there are no rows to show. That row is among those chosen for the screen, if it has room for any.
 - Moving around, zooming, folding and picking up change no title, tick or link, apart from its fold. Which row they go to, and which they fold, is only tested.
@@ -67,4 +67,4 @@ No action panics, from a motion to an edit or an undo. The other proofs cover ca
 - Scrolling, the messages, how typed text becomes a title, and the export.
 - When a save happens, and that the program loads and saves the outline that you're editing. That a save survives a kill, a power loss, a failing disk and a second copy of the program, and that the next save makes up for one that failed.
 - That a damaged file is refused and left alone.
-- Outlines of 100,000 items, and mirrors of mirrors 1,000 levels deep. A key takes about 3 ms with 10,000 items, and 30 to 40 ms with 100,000.
+- Outlines of 100,000 items, and mirrors of mirrors 1,000 levels deep. A key takes about 3 ms with 10,000 items, and 30 to 40 ms with 100,000. The export counts each branch afresh, so it takes 15 s if 5,000 branches share the same 50,000 tasks.
