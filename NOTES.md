@@ -1,13 +1,8 @@
 # Notes
 
 ## Open questions
-- **Is a branch a task too?** Here it isn't. A task is an item with nothing under it, and a branch is done when all of its tasks are. Ticking a branch ticks them all.
-- **What does removing a line inside a mirrored branch do?** The branch is live, so the line leaves that branch everywhere the branch is shown. An appearance is an item's place under one parent, and the item's other places stay.
-- **Should the export repeat a mirrored branch in full?** Here it's written once, and later appearances point to that line. Mirrors of mirrors can double the text at each level.
 - **Should an item that's cut and never put be kept?** Here `x` removes it as `d` does. After another `x` or an `m`, only undo brings it back, and after a quit or a closed terminal it's gone with all that was under it, with no warning. It could stay in its place until it's put.
-- **Should a title that's being typed survive Ctrl-C or a closed terminal?** Here it's discarded. It could be kept as if Enter had been pressed.
 - **Should a finished branch stay ticked when its last task is moved out?** Here it shows its own tick again, so a project that was done can come back as an open task.
-- **Should quitting keep a copy whenever another program has replaced my saved work?** Here it does, even if that was a second copy of the outliner which built on mine, since it can't tell. So a spare `unsaved-outline-N.json` can be left.
 
 ## Rules that must always hold
 1. An item never ends up inside itself, even through a mirror.
@@ -18,7 +13,9 @@
 6. My outline comes back from its file as I left it, with its mirrors intact, and a save never destroys other work.
 
 ## Other rules
-- No appearance is the original, and an item may appear twice under one parent.
+- Only an item with no children is a task. A branch is done when all of its tasks are.
+- An appearance is an item's place under one parent. No appearance is the original, and an item may appear twice under one parent.
+- Removing a line inside a mirrored branch removes it wherever that branch is shown. The item's other places stay.
 - An item keeps its own tick while it has children, and shows it again if they're all removed.
 - Space on a branch ticks all of its tasks, or clears them if they were all done.
 - Each appearance has its own fold. The rows inside a mirrored branch are shared, and so are their folds.
@@ -28,9 +25,9 @@
 - A row keeps its fold when it's moved, or cut and put. A new mirror starts open, and so does each put after a cut's first. Putting an item inside a folded row opens that row.
 - After a removal, the cursor goes to the next sibling, or else the one before, or else the parent.
 - A title is one line. It's trimmed, and each control character or direction mark becomes a space.
-- Esc, a blank title or the end of the program discards a title that's being typed, along with any indenting done meanwhile.
+- Esc, a blank title or the end of the program, as by Ctrl-C or a closed terminal, discards a title that's being typed, along with any indenting done meanwhile. Half of an edit shouldn't replace a good title.
 - A change is saved within about half a second, before Ctrl-Z suspends the program, and at the end. A file that's missing or empty starts a new outline, and isn't written until there's a change.
-- Another program's change to the file counts as a failed save even if all of my work had been saved, so quitting keeps mine in a new file. A run that hasn't changed the outline says nothing, and leaves no file.
+- Another program's change to the file counts as a failed save even if all of my work had been saved, so quitting keeps mine in a new file. That may be a spare copy, as when a second outliner built on my work. A run that hasn't changed the outline says nothing, and leaves no file.
 - A file is refused, and left alone, if it has a loop, an unknown field, a repeated or missing id, an item with no place or a control character in a title.
-- The export includes what's folded. Each repeat of an item is one line that ends with `(mirror of line N)`.
+- The export includes what's folded, and writes a mirrored branch once. Each repeat of an item is one line that ends with `(mirror of line N)`.
 - The exit code is 0 after `q`, 130 after Ctrl-C, 2 for a wrong command line, and 1 if there's no terminal or the file can't be read or saved.
