@@ -304,3 +304,17 @@ test "a wrong command line exits with 2" with scenarios {
     expect run_command(each("", "plan.json other.json", "plan.json --nonsense")).exit_code == 2
   })
 }
+
+const house_and_garden = `{"top":[{"id":1},{"id":4}],"items":[{"id":1,"title":"House","children":[{"id":2},{"id":3}]},{"id":2,"title":"Paint"},{"id":3,"title":"Brushes"},{"id":4,"title":"Garden","children":[{"id":5}]},{"id":5,"title":"Mow"}]}`
+
+test "a row that's cut and never put stays in the file, byte for byte" with scenarios {
+  scenarios.run(main, autostart: false, () => {
+    write_file("plan.json", house_and_garden)
+    program = open()
+    program.type_text(each("x", "xGx"))
+    wait(1s)
+    if each(true, false) { program.type_text("q") } else { program.signal(:hup) }
+    wait(1s)
+    expect has_left_the_screen(program) and read_file("plan.json") == house_and_garden
+  })
+}
