@@ -1,6 +1,6 @@
 // The state of the interface, and what the user can do to it.
 import ./history { History }
-import ./outline { Outline, title_of }
+import ./outline { Id, Outline, contents_survive, root, title_of }
 import ./page { Edit, Motion, Page, Spot }
 import ./rows { Route }
 import ./shared_list
@@ -199,4 +199,20 @@ pub fn undo_takes_back_an_edit(take app: App, change: Edit, motions: [Motion]) -
       and identical(undone.past, before.past)
       and identical(app.history, edited)
   )
+}
+
+// **Only removing, undo and redo can take an item out of the outline.**
+pub proof fn only_removing_takes_an_item_out(before: App, action: Action, after: App, id: Id) {
+  require after.is_after(before, action)
+  require action is not :change(:remove) | :undo | :redo
+  require before.history.page.outline.contains(root, id)
+
+  claim after.history.page.outline.contains(root, id)
+
+  (was, now) = (before.history.page, after.history.page)
+  if action is :change(change) and before.typing is none and was.allows(change) {
+    if not now.outline.contains(root, id) { page.edits_lose_nothing(was, change, now, id) }
+  } else {
+    contents_survive(was.outline, now.outline, -1, root, id)
+  }
 }

@@ -1,7 +1,7 @@
 // A Session runs the view with no terminal.
 import sim
 import ./model { Model, Sheet, Step, random_steps }
-import ./outline { Outline }
+import ./outline { Outline, root }
 import ./samples { hall_of_mirrors, projects }
 
 const escape = "\x1b"
@@ -175,6 +175,17 @@ fn keys_for(step: Step) -> List<Text> {
     :hold => ["m"]
     :undo => ["u"]
     :redo => ["U", "\x12"]
+  }
+}
+
+test "only removing, undo and redo take an item out of the outline" (seed: u32) {
+  var tester = Tester.new(projects())
+  for step in random_steps(seed, 40) {
+    before = tester.state.history.page.outline.branch(root)
+    tester.press(sim.one_of(keys_for(step)))
+    if step is not :remove | :undo | :redo {
+      expect tester.state.history.page.outline.branch(root).has_all(before)
+    }
   }
 }
 
