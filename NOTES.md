@@ -1,7 +1,6 @@
 # Notes
 
 ## Open questions
-- **Should an item that's cut and never put be kept?** Here `x` removes it as `d` does. After another `x` or an `m`, only undo brings it back, and after a quit or a closed terminal it's gone with all that was under it, with no warning. It could stay in its place until it's put.
 - **Should a finished branch stay ticked when its last task is moved out?** Here it shows its own tick again, so a project that was done can come back as an open task.
 
 ## Rules that must always hold
@@ -11,6 +10,8 @@
 4. Removing one appearance leaves the others.
 5. Undo puts back exactly what I had, in its exact position.
 6. My outline comes back from its file as I left it, with its mirrors intact, and a save never destroys other work.
+7. Only removing, undo and redo can take an item out of my outline.
+8. The put of a cut moves exactly the appearance that I marked, and leaves the item's other places alone.
 
 ## Other rules
 - Only an item with no children is a task. A branch is done when all of its tasks are.
@@ -19,9 +20,12 @@
 - An item keeps its own tick while it has children, and shows it again if they're all removed.
 - Space on a branch ticks all of its tasks, or clears them if they were all done.
 - Each appearance has its own fold. The rows inside a mirrored branch are shared, and so are their folds.
-- Folds are saved. The cursor, the zoom, the held item and the undo history aren't, so an item that's cut and never put is gone after a quit.
-- Folding, zooming and picking up aren't undo steps, but undo and redo put them back as they were at that edit. Undo has no limit.
+- Folds are saved. The cursor, the zoom, the held item, the mark of a cut and the undo history aren't.
+- Folding, zooming, picking up and cutting aren't undo steps, but undo and redo put them back as they were at that edit. Undo has no limit.
 - An item can't be outdented out of the zoomed branch, and moving up or down stops at the ends of its branch.
+- The mark of a cut follows its appearance through other edits, folds and zooms. Inside a mirrored branch, it shows wherever that branch does. `x` on another row, or `m`, replaces the cut, and the first row only loses its mark.
+- The put of a cut is one undo step, and the cursor goes with the row. That's so even just above or below itself, where the row stays in place and the cut ends. A put inside itself is refused, and it stays marked.
+- A marked row that's removed, alone or with its branch, is still held, and a put brings it back.
 - A row keeps its fold when it's moved, or cut and put. A new mirror starts open, and so does each put after a cut's first. Putting an item inside a folded row opens that row.
 - After a removal, the cursor goes to the next sibling, or else the one before, or else the parent.
 - A title is one line. It's trimmed, and each control character or direction mark becomes a space.

@@ -19,7 +19,7 @@ A keyboard outliner for the terminal, in which one item can live under several p
     tmp/main plan.json             # edit the outline, which is saved as it changes
     tmp/main plan.json --export    # print it as indented text
 
-Press Enter, and type a list with Enter after each title. Tab and Shift-Tab indent as you type, and Enter on a blank line ends the list. To mirror an item, press `m` on it, go somewhere else and press `p`. A ◇ marks an item that has several places.
+Press Enter, and type a list with Enter after each title. Tab and Shift-Tab indent as you type, and Enter on a blank line ends the list. To mirror an item, press `m` on it, go somewhere else and press `p`. A ◇ marks an item that has several places. To move a row, press `x` in place of `m`. It stays where it is, marked with a ✂, until you put it, and any further puts are mirrors.
 
 | To | Press |
 |-|-|
@@ -31,6 +31,7 @@ Press Enter, and type a list with Enter after each title. Tab and Shift-Tab inde
 | fold, zoom in or zoom out | `f`, `z`, `Z` or Esc |
 | pick up an item to mirror, or cut it to move | `m`, `x` |
 | put it below, above or inside | `p`, `P`, `i` |
+| cancel a cut | `x` on the marked row |
 | remove this appearance | `d` or Delete |
 | undo or redo | `u`, `U` or Ctrl-R |
 | export the zoomed branch, or else everything | `E`, which writes a new `outline-N.txt` in the working folder |

@@ -15,6 +15,7 @@ pub type Action =
   | type_new(Spot)
   | type_title
   | hold
+  | cut
   | undo
   | redo
   | export
@@ -81,6 +82,9 @@ spec fn App.is_after(self, before: App, action: Action) -> Bool {
       and (not page.has_selection() or (@typing is some(now) and identical(now.draft, page)))
     :undo => @history.is_undo_of(before.history) and identical(@typing, before.typing)
     :redo => @history.is_redo_of(before.history) and identical(@typing, before.typing)
+    :cut => @history.is_no_step_after(before.history)
+      and identical(@history.page.outline, page.outline)
+      and identical(@typing, before.typing)
     :go(_) | :page_up | :page_down | :hold | :export | :show_help | :quit =>
       @history.is_no_step_after(before.history) and identical(@typing, before.typing)
   }
@@ -123,6 +127,14 @@ fn App.try_action(edit self, action: Action) {
       @history.hold_selected()
       @message = "Picked up. {how_to_put}"
     }
+    :cut => {
+      @history.toggle_cut()
+      @message = if @history.page.held_link() is some(link) {
+        "Moving {@history.page.name_of(link.item)}. {how_to_put}"
+      } else {
+        "The cut is canceled."
+      }
+    }
     :undo => @message = if @history.undo() { "Undone." } else { "There's nothing to undo." }
     :redo => @message = if @history.redo() { "Redone." } else { "There's nothing to redo." }
     :export => @wants_export = true
@@ -137,7 +149,6 @@ fn describe(change: Edit, before: Page) -> Text {
 
   claim never panics
 
-  if change is :cut { return "Cut. {how_to_put}" }
   if change is not :remove { return "" }
   parent = before.name_of(rows.place_at(before.outline, before.cursor).parent)
   "Removed {before.name_of(rows.item_at(before.outline, before.cursor))} from {parent}. Press u to undo."

@@ -23,7 +23,7 @@ fn App.take_step(edit self, step: Step) {
     :move_up => @act(:change(:move_up))
     :move_down => @act(:change(:move_down))
     :remove => @act(:change(:remove))
-    :cut => @act(:change(:cut))
+    :cut => @act(:cut)
     :hold => @act(:hold)
     :undo => @act(:undo)
     :redo => @act(:redo)
@@ -31,12 +31,19 @@ fn App.take_step(edit self, step: Step) {
 }
 
 fn sheet_of(shown: Page) -> Sheet {
-  Sheet {
+  var sheet = Sheet {
     nodes: nodes_of(shown.outline),
     zoom: shown.zoomed_route().map(index => Int(index)),
     cursor: shown.cursor.map(index => Int(index)),
-    held: shown.held.map(link => Child { id: link.item, is_folded: link.is_folded }),
   }
+
+  match shown.held {
+    some(:cut(mark)) => sheet.nodes[mark.parent].children[mark.index].is_cut = true
+    some(:loose(link)) => sheet.held = Child { id: link.item, is_folded: link.is_folded }
+    none => {}
+  }
+
+  sheet
 }
 
 fn expect_agreement(outline: Outline, steps: [Step]) {
@@ -77,6 +84,17 @@ test "the app agrees with the model for any two steps from any row, and their un
   for first in all_steps() {
     for second in all_steps() {
       expect_agreement(projects(), to_row + [first, second, :undo, :redo])
+    }
+  }
+}
+
+test "the app agrees with the model for a cut of any row, any step at any row, and a put" {
+  set_time_limit(120s)
+  to_row = List.filled(each(0..11), Step.go(:down))
+  for row in 0..11 {
+    cut = List.filled(row, Step.go(:down)) + [:cut, :go(:first)]
+    for step in all_steps() {
+      expect_agreement(projects(), cut + to_row + [step, :put(:below), :undo, :put(:inside)])
     }
   }
 }

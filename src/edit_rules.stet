@@ -8,14 +8,24 @@ spec data Target { parent: List<Size>, index: Int }
 pub spec fn Page.has_selection(self) -> Bool { @cursor.size > @zoom }
 
 // The appearance that a row stands for.
-spec fn place_of(outline: Outline, route: [Size]) -> Place {
+pub spec fn place_of(outline: Outline, route: [Size]) -> Place {
   index = route.last() else return Place { parent: root, index: 0 }
   Place { parent: item_of(outline, route[..route.size - 1]), index }
 }
 
-pub spec fn Page.selected_link(self) -> Link {
-  place = place_of(@outline, @cursor)
-  @outline.links()[place.parent].get(place.index) else Link { item: root }
+spec fn link_in(outline: Outline, place: Place) -> Link {
+  if not outline.has_place(place) { return Link { item: root } }
+  outline.links()[place.parent][place.index]
+}
+
+pub spec fn Page.selected_link(self) -> Link { link_in(@outline, place_of(@outline, @cursor)) }
+
+// A row that's cut is put with the fold that it has by then.
+spec fn Page.link_to_put(self) -> Link? {
+  match try @held {
+    :cut(mark) => link_in(@outline, mark)
+    :loose(link) => link
+  }
 }
 
 // Returns where an edit puts a link, or none if it puts none or there's no such place.
@@ -46,11 +56,15 @@ spec fn Page.target(self, change: Edit) -> Target? {
   }
 }
 
+spec fn Page.place_for(self, target: Target) -> Place {
+  Place { parent: item_of(@outline, target.parent), index: Size.of(target.index) else 0 }
+}
+
 pub spec fn Page.allows(self, change: Edit) -> Bool {
   match change {
     :add(_, _) => true
-    :rename(_) | :toggle_done | :remove | :cut => @has_selection()
-    :put_held(_) => @held is some(link) and @has_room_for(link.item, change)
+    :rename(_) | :toggle_done | :remove => @has_selection()
+    :put_held(_) => @link_to_put() is some(link) and @has_room_for(link.item, change)
     :indent | :outdent | :move_up | :move_down => @has_room_for(@selected_link().item, change)
   }
 }
@@ -61,9 +75,11 @@ spec fn Page.has_room_for(self, item: Int, change: Edit) -> Bool {
 
 // Every item's links, without the one that's selected.
 spec fn Page.other_links(self) -> [[Link]] {
-  place = place_of(@outline, @cursor)
-  links = @outline.links()
-  if place.index >= links[place.parent].size { return links }
+  without_link(@outline.links(), place_of(@outline, @cursor))
+}
+
+spec fn without_link(links: [[Link]], place: Place) -> [[Link]] {
+  if not (place.parent < links.size and place.index < links[place.parent].size) { return links }
   links.with_item_at(place.parent, links[place.parent].without(place.index))
 }
 
@@ -78,16 +94,32 @@ spec fn with_open(links: [[Link]], place: Place) -> [[Link]] {
   links.with_item_at(place.parent, links[place.parent].with_item_at(place.index, opened))
 }
 
+// These links, and one more at the target. Its parent row is opened, so that the link can be seen.
+spec fn Page.with_put(self, others: [[Link]], link: Link, target: Target) -> [[Link]] {
+  links = with_link(others, item_of(@outline, target.parent), target.index, link)
+  if target.parent.size > @zoom {
+    with_open(links, place_of(@outline, target.parent))
+  } else {
+    links
+  }
+}
+
 // Whether `after` has just these links and one more at the target, and its cursor is on that one.
-// The target's parent row is opened, so that the link can be seen.
 spec fn Page.has_put(self, after: Page, others: [[Link]], link: Link, target: Target) -> Bool {
   parent = item_of(@outline, target.parent)
-  var links = with_link(others, parent, target.index, link)
-  if target.parent.size > @zoom { links = with_open(links, place_of(@outline, target.parent)) }
   parent < others.size
     and 0 <= target.index <= others[parent].size
-    and after.outline.links() == links
+    and after.outline.links() == @with_put(others, link, target)
     and after.cursor == target.parent + [target.index]
+    and after.selected_link() == link
+}
+
+// Whether `after` has the marked link at the target in place of its old one, and the cursor on it.
+spec fn Page.has_moved(self, after: Page, mark: Place, target: Target) -> Bool {
+  (link, place) = (link_in(@outline, mark), @place_for(target))
+  links = @with_put(@outline.links(), link, target)
+  after.outline.links() == without_link(links, place_after_insert(mark, place))
+    and after.cursor == rows.route_without(@outline, target.parent + [place.index], mark)
     and after.selected_link() == link
 }
 
@@ -104,13 +136,17 @@ pub spec fn Page.becomes(self, after: Page, change: Edit) -> Bool {
       and @has_put(after, @outline.links() + [[]], Link { item: @outline.items.size }, target)
       and after.outline.texts() == @outline.texts() + [(title, false)]
     :put_held(_) => @target(change) is some(target)
-      and @held is some(link)
-      and @has_put(after, @outline.links(), link, target)
+      and @link_to_put() is some(link)
+      and if @held is some(:cut(mark)) {
+        @has_moved(after, mark, target)
+      } else {
+        @has_put(after, @outline.links(), link, target)
+      }
       and after.outline.texts() == @outline.texts()
     :indent | :outdent | :move_up | :move_down => @target(change) is some(target)
       and @has_put(after, @other_links(), selected, target)
       and after.outline.texts() == @outline.texts()
-    :remove | :cut => after.outline.links() == @other_links()
+    :remove => after.outline.links() == @other_links()
       and after.outline.texts() == @outline.texts()
       and after.cursor == @cursor_after_removal()
     :rename(title) => after.cursor == @cursor and after.outline.items.all() == @renamed_items(title)
@@ -119,11 +155,39 @@ pub spec fn Page.becomes(self, after: Page, change: Edit) -> Bool {
   }
 }
 
-// Once a row that was cut has been put, any further puts are new mirrors, which start open.
-spec fn Page.held_after(self, change: Edit) -> Link? {
-  if change is :cut { return @selected_link() }
-  if change is :put_held(_) and @held is some(link) { return Link { item: link.item } }
-  @held
+// The mark of a cut follows its appearance. After a put, any further puts are new mirrors, which
+// start open.
+spec fn Page.held_after(self, change: Edit) -> Held? {
+  match change {
+    :add(_, _) => held_after_insert(@held, @place_for(try @target(change)))
+    :put_held(_) => :loose(Link { item: (try @link_to_put()).item })
+    :indent | :outdent | :move_up | :move_down => @held_after_move(try @target(change))
+    :remove => @held_after_removal()
+    :rename(_) | :toggle_done => @held
+  }
+}
+
+spec fn place_after_insert(place: Place, added: Place) -> Place {
+  if place.parent != added.parent or place.index < added.index { return place }
+  Place { ..place, index: Size.of(place.index + 1) else place.index }
+}
+
+spec fn held_after_insert(held: Held?, added: Place) -> Held? {
+  if held is some(:cut(mark)) { :cut(place_after_insert(mark, added)) } else { held }
+}
+
+// A marked row that's removed is still held.
+spec fn Page.held_after_removal(self) -> Held? {
+  gone = place_of(@outline, @cursor)
+  some(:cut(mark)) = @held else return @held
+  if mark == gone { return :loose(@selected_link()) }
+  if mark.parent != gone.parent or mark.index <= gone.index { return @held }
+  :cut(Place { ..mark, index: mark.index - 1 })
+}
+
+spec fn Page.held_after_move(self, target: Target) -> Held? {
+  if @held == Held.cut(place_of(@outline, @cursor)) { return :cut(@place_for(target)) }
+  held_after_insert(@held_after_removal(), @place_for(target))
 }
 
 // The next sibling takes the removed row's route. Failing that, it's the one before, or the parent.
@@ -148,15 +212,15 @@ pub proof fn edits_keep_count(page: Page, change: Edit, after: Page, id: Id) {
   claim place_count(after.outline.links(), id) - place_count(page.outline.links(), id)
     == match change {
       :add(_, _) => Int(id == page.outline.items.size)
-      :put_held(_) => Int(page.held?.item == id)
-      :remove | :cut => -Int(id == page.selected_link().item)
+      :put_held(_) => Int(page.held is some(:loose(link)) and link.item == id)
+      :remove => -Int(id == page.selected_link().item)
       :rename(_) | :toggle_done | :indent | :outdent | :move_up | :move_down => 0
     }
 
   if page.target(change) is some(target) {
     (others, link) = match change {
       :add(_, _) => (page.outline.links() + [[]], Link { item: page.outline.items.size })
-      :put_held(_) => (page.outline.links(), page.held else Link { item: root })
+      :put_held(_) => (page.outline.links(), page.link_to_put() else Link { item: root })
       else => (page.other_links(), page.selected_link())
     }
 
@@ -173,7 +237,7 @@ pub proof fn edits_lose_nothing(page: Page, change: Edit, after: Page, id: Id) {
   require page.outline.contains(root, id) and not after.outline.contains(root, id)
 
   spec selected = page.selected_link().item
-  claim change is :remove | :cut and page.outline.contains(selected, id)
+  claim change is :remove and page.outline.contains(selected, id)
   claim every parent, links in page.other_links() {
     not (page.outline.contains(root, parent) and links.any(link => link.item == selected))
   } by {
@@ -187,7 +251,7 @@ pub proof fn edits_lose_nothing(page: Page, change: Edit, after: Page, id: Id) {
 
   links_survive(page, change, after)
   contents_survive(page.outline, after.outline, selected, root, id)
-  if change is not :remove | :cut | :indent | :outdent | :move_up | :move_down {
+  if change is not :remove | :indent | :outdent | :move_up | :move_down {
     contents_survive(page.outline, after.outline, -1, root, id)
   }
 
@@ -199,7 +263,8 @@ pub proof fn edits_lose_nothing(page: Page, change: Edit, after: Page, id: Id) {
 pub fn cut_and_put_moves_the_row(page: Page, motions: [Motion], spot: Spot) -> ProofOnly<Bool> {
   claim if succeeds { result }
 
-  var holding = page.edited(:cut)
+  var holding = copy page
+  holding.toggle_cut()
   for motion in motions { holding.go(motion) }
   after = holding.edited(:put_held(spot))
   proof_only(after.selected_link() == page.selected_link())

@@ -1,7 +1,8 @@
 // The edits that the user makes at the cursor.
 //
-// An edit only changes the children of items at or below the zoom. No item is twice on one route,
-// so however an edit shows in other mirrors, the route to the cursor's parent stays valid.
+// An edit at the cursor only changes the children of items at or below the zoom. No item is twice
+// on one route, so however it shows in other mirrors, the route to the cursor's parent stays valid.
+// But a row that's cut can come from anywhere, so its put has to mend the route.
 part of page
 
 // Where an item goes, from the selected row.
@@ -16,7 +17,6 @@ pub type Edit =
   | move_up
   | move_down
   | remove
-  | cut
   | put_held(Spot)
 
 pub table Refusal  | message: Str {
@@ -54,11 +54,11 @@ pub fn Page.edited(self, change: Edit) -> Page {
     :move_up => page.move_up()
     :move_down => page.move_down()
     :remove => _ = page.lift()
-    :cut => page.held = page.lift()
     :put_held(spot) => {
-      link = @held else fail Refusal.nothing_held
+      link = @held_link() else fail Refusal.nothing_held
       page.put(spot, link)
-      page.held = Link { item: link.item }
+      if page.held is some(:cut(mark)) { page.take_out_marked(mark) }
+      page.held = :loose(Link { item: link.item })
     }
   }
 
@@ -78,14 +78,18 @@ fn Page.insert(edit self, take parent: Route, index: Size, link: Link) {
 
   claim never panics
   claim fails == (old @outline).contains(link.item, item_of(old @outline, old parent))
-  claim @zoom == old @zoom and @held == old @held and @outline.texts() == (old @outline).texts()
+  claim @zoom == old @zoom and @outline.texts() == (old @outline).texts()
   claim if succeeds {
-    (old self).has_put(self, (old @outline).links(), link, Target { parent: old parent, index })
+    target = Target { parent: old parent, index }
+    (old self).has_put(self, (old @outline).links(), link, target)
+      and @held == held_after_insert(old @held, (old self).place_for(target))
   }
 
   spec before = @outline
-  @outline.insert(Place { parent: item_at(@outline, parent), index }, link) catch _ {
-    fail Refusal.inside_itself
+  place = Place { parent: item_at(@outline, parent), index }
+  @outline.insert(place, link) catch _ { fail Refusal.inside_itself }
+  if @held is some(:cut(mark)) and mark.parent == place.parent and mark.index >= index {
+    @held = :cut(Place { ..mark, index: mark.index + 1 })
   }
 
   proof rows.route_survives(before, @outline, parent)
@@ -103,9 +107,10 @@ fn Page.insert(edit self, take parent: Route, index: Size, link: Link) {
 fn Page.lift(edit self) -> Link {
   claim never panics
   claim succeeds == (old self).has_selection()
-  claim @zoom == old @zoom and @held == old @held and @outline.texts() == (old @outline).texts()
+  claim @zoom == old @zoom and @outline.texts() == (old @outline).texts()
   claim if succeeds {
     result == (old self).selected_link()
+      and @held == (old self).held_after_removal()
       and @outline.links() == (old self).other_links()
       and @cursor == (old self).cursor_after_removal()
   }
@@ -113,10 +118,21 @@ fn Page.lift(edit self) -> Link {
   place = @selected_place()
   link = @outline.remove(place)
   proof rows.route_survives(old @outline, @outline, @cursor[..@cursor.size - 1])
+  if @held is some(:cut(mark)) and mark.parent == place.parent {
+    if mark.index == place.index { @held = :loose(link) }
+    if mark.index > place.index { @held = :cut(Place { ..mark, index: mark.index - 1 }) }
+  }
+
   remaining = @outline.items.at(place.parent).children.size
   _ = @cursor.pop()
   if remaining > 0 { @cursor.push(min(place.index, remaining - 1)) }
   link
+}
+
+// Ends a move, once the cursor is on the marked row's new appearance.
+fn Page.take_out_marked(edit self, mark: Place) {
+  @cursor = rows.close_gap(@outline, @cursor, mark)
+  @held = :loose(@outline.remove(mark))
 }
 
 fn Page.put(edit self, spot: Spot, link: Link) {
@@ -140,13 +156,17 @@ fn Page.move(edit self, take parent: Route, index: Size) {
   spec moved = (old self).selected_link()
   claim never panics
   claim fails == (old @outline).contains(moved.item, item_of(old @outline, old parent))
-  claim @zoom == old @zoom and @held == old @held and @outline.texts() == (old @outline).texts()
+  claim @zoom == old @zoom and @outline.texts() == (old @outline).texts()
   claim if succeeds {
-    (old self).has_put(self, (old self).other_links(), moved, Target { parent: old parent, index })
+    target = Target { parent: old parent, index }
+    (old self).has_put(self, (old self).other_links(), moved, target)
+      and @held == (old self).held_after_move(target)
   }
 
+  is_marked = @held == Held.cut(@selected_place())
   link = @lift()
   @insert(parent, index, link)
+  if is_marked { @held = :cut(place_at(@outline, @cursor)) }
 }
 
 fn Page.indent(edit self) {

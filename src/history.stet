@@ -1,7 +1,7 @@
 // Undo and redo. A step keeps the whole page on each side of an edit, so undo has no inverse to
 // get wrong.
 import ./outline { Link }
-import ./page { Motion, Page }
+import ./page { Held, Motion, Page, place_of }
 
 pub data Step { before: Page, after: Page }
 
@@ -26,7 +26,7 @@ pub spec fn History.is_no_step_after(self, earlier: History) -> Bool {
 
 pub fn History.new(take page: Page) -> History { History { page } }
 
-// Moving around and picking up an item aren't steps.
+// Moving around, picking up an item and cutting a row aren't steps.
 pub fn History.go(edit self, motion: Motion) {
   claim @is_no_step_after(old self) and @page.held == old @page.held
 
@@ -36,10 +36,22 @@ pub fn History.go(edit self, motion: Motion) {
 pub fn History.hold_selected(edit self) {
   claim @is_no_step_after(old self) and identical(@page.outline, old @page.outline)
   claim if succeeds {
-    @page.held == Link { item: (old @page).selected_link().item }
+    @page.held == Held.loose(Link { item: (old @page).selected_link().item })
   }
 
   @page.hold_selected()
+}
+
+pub fn History.toggle_cut(edit self) {
+  claim @is_no_step_after(old self) and identical(@page.outline, old @page.outline)
+  claim succeeds == (old @page).has_selection()
+
+  spec cut = Held.cut(place_of((old @page).outline, (old @page).cursor))
+  claim if succeeds {
+    if old @page.held == cut { @page.held is none } else { @page.held == cut }
+  }
+
+  @page.toggle_cut()
 }
 
 // Replaces the page with an edited one, as one step.

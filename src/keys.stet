@@ -26,7 +26,7 @@ pub const bindings: List<Binding> = [
   Binding { keys: "K alt+up", action: :change(:move_up), help: "move up" },
   Binding { keys: "J alt+down", action: :change(:move_down), help: "move down" },
   Binding { keys: "m", action: :hold, help: "pick up, to mirror" },
-  Binding { keys: "x", action: :change(:cut), help: "cut, to move" },
+  Binding { keys: "x", action: :cut, help: "cut, to move" },
   Binding { keys: "p", action: :change(:put_held(:below)), help: "put it below" },
   Binding { keys: "P", action: :change(:put_held(:above)), help: "put it above" },
   Binding { keys: "i", action: :change(:put_held(:inside)), help: "put it inside" },

@@ -5,10 +5,12 @@ import random
 import ./outline { Outline }
 import ./page { Motion, Spot }
 
-pub data Child { id: Int, is_folded: Bool = false }
+// The mark of a cut is on the child itself, so it goes wherever that does.
+pub data Child { id: Int, is_folded: Bool = false, is_cut: Bool = false }
 pub data Node { title: Text, is_done: Bool = false, children: List<Child> = [] }
 
-// `zoom` and `cursor` are routes from the root, and are equal if the screen has no rows.
+// `zoom` and `cursor` are routes from the root, and are equal if the screen has no rows. `held` is
+// none while a child is marked.
 pub data Sheet {
   nodes: List<Node>,
   zoom: List<Int> = [],
@@ -66,7 +68,18 @@ pub fn Model.new(outline: Outline) -> Model {
 pub fn Model.take_step(edit self, step: Step) -> Bool {
   match step {
     :go(motion) => @sheet = @sheet.moved(motion)
-    :hold => @sheet.held = Child { id: @sheet.selected() else return false }
+    :hold => {
+      id = @sheet.selected() else return false
+      @sheet.let_go()
+      @sheet.held = Child { id }
+    }
+    :cut => {
+      if @sheet.selected() is none { return false }
+      was_cut = @sheet.child_at(@sheet.cursor).is_cut
+      @sheet.let_go()
+      parent = @sheet.child_at(up(@sheet.cursor)).id
+      @sheet.nodes[parent].children[last(@sheet.cursor)].is_cut = not was_cut
+    }
     :undo => {
       pair = @past.pop() else return false
       @sheet = pair.0
@@ -144,6 +157,30 @@ fn Sheet.holds(self, outer: Int, inner: Int) -> Bool {
   @nodes[outer].children.any(child => child.id == inner or @holds(child.id, inner))
 }
 
+fn Sheet.let_go(edit self) {
+  @held = none
+  for edit node in @nodes {
+    for edit child in node.children { child.is_cut = false }
+  }
+}
+
+fn Sheet.marked(self) -> Child? {
+  @nodes.flat_map(node => node.children.filter(child => child.is_cut)).first()
+}
+
+// Takes out the marked child, if there is one, and leaves the cursor and the zoom on their rows.
+fn Sheet.without_marked(self) -> Sheet {
+  var next = copy self
+  for edit node in next.nodes { node.children.retain(child => not child.is_cut) }
+  for depth, index in @cursor {
+    earlier = @nodes[@child_at(@cursor[..depth]).id].children[..index]
+    next.cursor[depth] = earlier.count(child => not child.is_cut)
+  }
+
+  next.zoom = copy next.cursor[..@zoom.size]
+  next
+}
+
 // The zoomed branch has no row, so its fold stays as it is.
 fn Sheet.fold(edit self, route: [Int], is_folded: Bool) {
   if route == @zoom { return }
@@ -178,15 +215,15 @@ fn Sheet.moved(self, motion: Motion) -> Sheet {
 // Returns the sheet after an edit, or none if that has to be refused.
 fn Sheet.edited(self, step: Step) -> Sheet? {
   var next = copy self
-  if step is :add(spot) | :put(spot) {
-    if step is :add(_) { next.nodes.push(Node { title: "New" }) }
-    child = if step is :add(_) { Child { id: @nodes.size } } else { try @held }
-    if step is :put(_) { next.held = Child { id: child.id } }
-    if spot is :inside or @cursor == @zoom {
-      return next.with_child(@cursor, @child_count(@cursor), child)
-    }
+  if step is :add(spot) {
+    next.nodes.push(Node { title: "New" })
+    return next.with_child_at(spot, Child { id: @nodes.size })
+  }
 
-    return next.with_child(up(@cursor), last(@cursor) + Int(spot is :below), child)
+  if step is :put(spot) {
+    child = try (@marked() else @held)
+    next.held = Child { id: child.id }
+    return (try next.with_child_at(spot, Child { ..child, is_cut: false })).without_marked()
   }
 
   here = try @selected()
@@ -218,7 +255,7 @@ fn Sheet.edited(self, step: Step) -> Sheet? {
     :move_up => next.with_child(parent, index - 1, child)
     :move_down => next.with_child(parent, index + 1, child)
     else => {
-      if step is :cut { next.held = child }
+      if child.is_cut { next.held = Child { ..child, is_cut: false } }
 
       // The cursor goes to the next sibling, or else the one before, or else the parent.
       if index == next.child_count(parent) {
@@ -228,6 +265,14 @@ fn Sheet.edited(self, step: Step) -> Sheet? {
       next
     }
   }
+}
+
+fn Sheet.with_child_at(self, spot: Spot, child: Child) -> Sheet? {
+  if spot is :inside or @cursor == @zoom {
+    return @with_child(@cursor, @child_count(@cursor), child)
+  }
+
+  @with_child(up(@cursor), last(@cursor) + Int(spot is :below), child)
 }
 
 // Puts a child under a row, opens that row and moves the cursor to the child.

@@ -59,6 +59,10 @@ pub spec fn Outline.texts(self) -> [(Title, Bool)] {
 // Each item's children, by its Id.
 pub spec fn Outline.links(self) -> [[Link]] { @items.all().map(item => item.children[..]) }
 
+pub spec fn Outline.has_place(self, place: Place) -> Bool {
+  place.parent < @items.size and place.index < @items.all()[place.parent].children.size
+}
+
 // Whether two outlines are the same but for their folds.
 pub spec fn Outline.has_contents_of(self, other: Outline) -> Bool {
   @items.size == other.items.size and every id, item in @items.all() {

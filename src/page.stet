@@ -10,18 +10,23 @@ import ./rows {
   Route, child_count, children_of, index_of, item_at, item_of, link_at, parent_of, place_at,
 }
 
+// What a put will insert.
+pub type Held =
+  | cut(Place)   // a row that's marked, and stays in its place until the put moves it
+  | loose(Link)  // a new mirror, or a row that was removed while it was marked
+
 // The first `zoom` steps of the cursor lead to the branch that fills the screen. The cursor stops
 // there only if that branch is empty.
 pub type Page {
   pub readonly outline: Outline,
   pub readonly cursor: Route = [],
   pub readonly zoom: Size = 0,
-  // What a put will insert. It's a row that was cut, until that's put, or else a new mirror.
-  pub readonly held: Link? = none,
+  pub readonly held: Held? = none,
 }
   // **The cursor is always on a real row,** which no fold hides.
   claim rows.is_cursor(@outline, @zoom, @cursor)
-  claim if @held is some(link) { link.item < @outline.items.size }
+  claim if @held is some(:cut(mark)) { @outline.has_place(mark) }
+  claim if @held is some(:loose(link)) { link.item < @outline.items.size }
 
 // These change what's in view, and not what the outline says.
 pub type Motion = up | down | first | last | left | right | toggle_fold | zoom_in | zoom_out
@@ -45,8 +50,21 @@ pub fn Page.name_of(self, id: Id) -> Text {
   if id == root { "the top level" } else { "“{@outline.items.at(id).title}”" }
 }
 
+pub fn Page.held_link(self) -> Link? {
+  match try @held {
+    :cut(mark) => @outline.items.at(mark.parent).children[mark.index]
+    :loose(link) => link
+  }
+}
+
 pub fn Page.hold_selected(edit self) {
-  @held = Link { item: @selected() else fail Refusal.nothing_selected }
+  @held = :loose(Link { item: @selected() else fail Refusal.nothing_selected })
+}
+
+// Marks the selected row as cut, or cancels the cut if it's marked already.
+pub fn Page.toggle_cut(edit self) {
+  cut = Held.cut(@selected_place())
+  @held = if @held == cut { none } else { cut }
 }
 
 pub fn Page.go(edit self, motion: Motion) {

@@ -77,8 +77,9 @@ test "a move past the edge of a branch or the zoom is refused" {
   expect at_row(1).edited(each(:indent, :move_up)) fails :nothing_above
   expect at_row(2).edited(:move_down) fails :nothing_below
   expect after([:zoom_in]).edited(:outdent) fails :outermost
-  expect Page.new(Outline.new())
-    .edited(each(:indent, :outdent, :remove, :cut, :toggle_done)) fails :nothing_selected
+  var empty = Page.new(Outline.new())
+  expect empty.edited(each(:indent, :outdent, :remove, :toggle_done)) fails :nothing_selected
+  expect empty.toggle_cut() fails :nothing_selected
 }
 
 test "a mirror can't be put or indented into itself" {
@@ -98,7 +99,8 @@ test "removing the first appearance leaves the other, with its contents" {
 }
 
 test "an item that's cut can be put anywhere, and its other mirrors still follow it" {
-  var page = at_row(2).edited(:cut)
+  var page = at_row(2)
+  page.toggle_cut()
   page.go(:first)
   expect page.edited(:put_held(:above)).edited(:rename("Shop")).sketch()
     == "Shop* .Brushes .Bags House .Paint Garden .Shop ..Brushes ..Bags .Bags .Mow"

@@ -81,6 +81,33 @@ pub fn child_count(outline: Outline, route: [Size]) -> Size {
   outline.items.at(item_at(outline, route)).children.size
 }
 
+// The route to the same row once the link at `gone` has been taken out. Only a step to one of that
+// link's later siblings changes.
+pub spec fn route_without(outline: Outline, route: [Size], gone: Place) -> [Size] {
+  range_list(0, route.size).map(depth => {
+    is_later = item_of(outline, route[..depth]) == gone.parent and route[depth] > gone.index
+    if is_later { Size(route[depth] - 1) } else { route[depth] }
+  })
+}
+
+pub fn close_gap(outline: Outline, route: [Size], gone: Place) -> Route {
+  proved require is_route(outline, route)
+
+  claim never panics
+  claim result == route_without(outline, route, gone)
+
+  var id = root, shifted = Route()
+  for depth, index in route {
+    invariant id == item_of(outline, route[..depth])
+    invariant shifted == route_without(outline, route, gone)[..depth]
+
+    shifted.push(if id == gone.parent and index > gone.index { index - 1 } else { index })
+    id = outline.items.at(id).children[index].item
+  }
+
+  shifted
+}
+
 fn shown_child_count(outline: Outline, zoom: Size, route: [Size]) -> Size {
   proved require is_route(outline, route)
 

@@ -41,6 +41,17 @@ pub fn projects() -> Outline {
   outline
 }
 
+// House has Paint and Brushes, and Garden has Mow.
+pub fn house_and_garden() -> Outline {
+  var outline = Outline.new()
+  house = add(edit outline, root, "House")
+  _ = add(edit outline, house, "Paint")
+  _ = add(edit outline, house, "Brushes")
+  garden = add(edit outline, root, "Garden")
+  _ = add(edit outline, garden, "Mow")
+  outline
+}
+
 // Each level holds the next one twice, so the one task appears 2^levels times.
 pub fn hall_of_mirrors(levels: Size) -> Outline {
   var outline = Outline.new(), parent = root

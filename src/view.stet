@@ -5,12 +5,13 @@ import ./app { App }
 import ./keys
 import ./mirrors
 import ./outline { root }
-import ./page { Page }
+import ./page { Held, Page }
 import ./progress { Progress }
 import ./rows
 
 const muted = Style { dim: true }
 const mirror_style = Style { color: :magenta }
+const cut_style = Style { color: :yellow }
 const bar_cells = 10
 
 // Below this width there's only room for the numbers.
@@ -71,8 +72,9 @@ fn status_line(state: App) {
   page = state.shown_page()
   ui.row(gap: 2, () => {
     ui.label(other_places(page), style: mirror_style, width: :fill)
-    if page.held is some(link) {
-      ui.label("Holding {page.name_of(link.item)}", width: :at_most(30))
+    if page.held_link() is some(link) {
+      verb = if page.held is some(:cut(_)) { "Moving" } else { "Holding" }
+      ui.label("{verb} {page.name_of(link.item)}", width: :at_most(30))
     }
   })
 }
@@ -172,6 +174,10 @@ fn outline_row(edit state: App, route: [Size], level: Int, columns: Size, place_
       style: Style { color: if work.done > 0 { :green } else { :usual } },
     },
   ]
+
+  if page.held == Held.cut(rows.place_at(page.outline, route)) {
+    margin.push(Run { text: "✂ ", style: cut_style })
+  }
 
   if place_counts[link.item] > 1 { margin.push(Run { text: "◇ ", style: mirror_style }) }
 

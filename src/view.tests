@@ -2,7 +2,7 @@
 import sim
 import ./model { Model, Sheet, Step, random_steps }
 import ./outline { Outline, root }
-import ./samples { hall_of_mirrors, projects }
+import ./samples { hall_of_mirrors, house_and_garden, projects }
 
 const escape = "\x1b"
 const shift_tab = "\x1b[Z"
@@ -27,6 +27,10 @@ fn Tester.rows_after(edit self, typed: Str) -> List<Text> {
     .filter(line => not line.is_blank())
     .map(line => line.replace("━", "").replace("─", "").words().list().join(" "))
 }
+
+fn Tester.heading(edit self) -> Text { @press("").text().lines()[0].words().list().join(" ") }
+
+fn Tester.selected_title(edit self) -> Text { ui.highlighted_text(@press("")).trim() }
 
 test "a nested list is typed in one go" {
   var tester = Tester.new(Outline.new())
@@ -117,6 +121,69 @@ test "a place in a removed branch doesn't make a mirror" {
   expect not tester.press("jj").text().contains("◇")
 }
 
+test "a cut only marks its row, and a second x cancels it" {
+  var tester = Tester.new(house_and_garden())
+  unmarked = tester.rows_after("")
+  expect tester.rows_after("x")
+    == ["▾ [ ] ✂ House 0/2", "│ [ ] Paint", "│ [ ] Brushes", "▾ [ ] Garden 0/1", "│ [ ] Mow"]
+  expect tester.heading() == "Outline 0/3 done"
+  expect tester.press("u").text().contains("nothing to undo")
+  expect tester.rows_after("x") == unmarked
+  expect tester.press("p").text().contains("Pick up an item first.")
+}
+
+test "a second cut replaces the first, and undoing its put marks it again" {
+  var tester = Tester.new(house_and_garden())
+  expect tester.rows_after("jxjxGp")
+    == ["▾ [ ] House 0/1", "│ [ ] Paint", "▾ [ ] Garden 0/2", "│ [ ] Mow", "│ [ ] Brushes"]
+  expect tester.selected_title() == "Brushes"
+  expect tester.rows_after("u")
+    == ["▾ [ ] House 0/2", "│ [ ] Paint", "│ [ ] ✂ Brushes", "▾ [ ] Garden 0/1", "│ [ ] Mow"]
+  expect tester.selected_title() == "Mow"
+}
+
+test "the mark follows its row, and a put after the move is a mirror" {
+  var tester = Tester.new(house_and_garden())
+  expect tester.rows_after("jjxkOTape\r\rGp").join(", ")
+    == "▾ [ ] House 0/2, │ [ ] Tape, │ [ ] Paint, ▾ [ ] Garden 0/2, │ [ ] Mow, │ [ ] Brushes"
+  expect tester.rows_after("gi").join(", ")
+    == "▾ [ ] House 0/3, │ [ ] Tape, │ [ ] Paint, │ [ ] ◇ Brushes, "
+      + "▾ [ ] Garden 0/2, │ [ ] Mow, │ [ ] ◇ Brushes"
+  expect tester.heading() == "Outline 0/4 done"
+}
+
+test "a row can't be put inside itself, and is moved with the fold that it has by then" {
+  var tester = Tester.new(house_and_garden())
+  expect tester.press("xjp").text().contains("That would put an item inside itself.")
+  expect tester.rows_after("")[0] == "▾ [ ] ✂ House 0/2"
+  expect tester.rows_after("kfGp") == ["▾ [ ] Garden 0/3", "│ [ ] Mow", "│ ▸ [ ] House 0/2"]
+}
+
+test "a cut moves just its own appearance, even from a branch that was removed" {
+  var tester = Tester.new(house_and_garden())
+  house = "▾ [ ] House 0/2, │ [ ] ◇ Paint, │ [ ] Brushes"
+  expect tester.rows_after("jmjjix").join(", ")
+    == "{house}, ▾ [ ] Garden 0/2, │ [ ] Mow, │ [ ] ✂ ◇ Paint"
+  expect tester.rows_after("kP").join(", ") == "{house}, ▾ [ ] Garden 0/2, │ [ ] ◇ Paint, │ [ ] Mow"
+  expect tester.heading() == "Outline 0/3 done"
+  expect tester.rows_after("jxkkdgi")
+    == ["▾ [ ] House 0/3", "│ [ ] Paint", "│ [ ] Brushes", "│ [ ] Mow"]
+}
+
+test "a row that's put next to itself stays there, and the cut ends" {
+  var tester = Tester.new(house_and_garden())
+  before = tester.rows_after("")
+  expect tester.rows_after("jjx" + each("p", "P", "kp", "gi")) == before
+  expect tester.selected_title() == "Brushes"
+  expect tester.rows_after("u")[2] == "│ [ ] ✂ Brushes"
+}
+
+test "a marked row that's removed is still held, with its fold" {
+  var tester = Tester.new(house_and_garden())
+  before = tester.rows_after("f")
+  expect tester.rows_after("xdP") == before
+}
+
 test "a row that's cut and put keeps its fold, and a mirror of it starts open" {
   var tester = Tester.new(projects())
   expect tester.rows_after("fxP")[0] == "▸ [ ] House 0/3"
@@ -125,7 +192,10 @@ test "a row that's cut and put keeps its fold, and a mirror of it starts open" {
 
 test "the status line shows what's held" {
   var tester = Tester.new(projects())
-  expect tester.press("jxj").text().contains("Holding “Paint”")
+  expect tester.press("jx").text().contains("Moving “Paint”")
+  expect tester.press("j").text().contains("Moving “Paint”")
+  tester.press(each("kd", "km", "p"))
+  expect tester.press("j").text().contains("Holding “Paint”")
 }
 
 test "the help lists every key, and none of them acts while it's open" {
@@ -196,7 +266,7 @@ fn expected_row(sheet: Sheet, route: [Int]) -> Text {
   (done, total) = sheet.totals(child.id)
   indent = "│ ".repeat(route.size - sheet.zoom.size - 1)
   mark = if sheet.place_count(child.id) > 1 { "◇ " } else { "" }
-  row = "{sheet.checkbox(child.id)} {mark}{node.title}"
+  row = "{sheet.checkbox(child.id)} {if child.is_cut { "✂ " } else { "" }}{mark}{node.title}"
   if node.children.is_empty() { return indent + row }
   "{indent}{if child.is_folded { "▸" } else { "▾" }} {row} {done}/{total}"
 }

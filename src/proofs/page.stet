@@ -47,7 +47,7 @@ proof fn links_survive(page: Page, change: Edit, after: Page) {
   claim every parent, links in page.outline.links() {
     every link in links {
       (link.item == page.selected_link().item
-          and change is :remove | :cut | :indent | :outdent | :move_up | :move_down)
+          and change is :remove | :indent | :outdent | :move_up | :move_down)
         or after.outline.links()[parent].any(kept => kept.item == link.item)
     }
   }
