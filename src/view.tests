@@ -190,6 +190,16 @@ test "a row that's cut and put keeps its fold, and a mirror of it starts open" {
   expect tester.rows_after(each("p", "mp"))[..2] == ["▸ [ ] ◇ House 0/3", "▾ [ ] ◇ House 0/3"]
 }
 
+test "a finished branch stays ticked when its last task is removed or moved, but not outdented" {
+  var tester = Tester.new(house_and_garden())
+  expect tester.rows_after("G d")[3..] == ["[x] Garden"] and tester.heading() == "Outline 1/3 done"
+  expect tester.rows_after("u{shift_tab}")[3..] == ["[ ] Garden", "[x] Mow"]
+  expect tester.heading() == "Outline 1/4 done"
+  expect tester.rows_after("uxgi")
+    == ["▾ [-] House 1/3", "│ [ ] Paint", "│ [ ] Brushes", "│ [x] Mow", "[x] Garden"]
+  expect tester.heading() == "Outline 2/4 done"
+}
+
 test "the status line shows what's held" {
   var tester = Tester.new(projects())
   expect tester.press("jx").text().contains("Moving “Paint”")
