@@ -98,3 +98,26 @@ test "the app agrees with the model for a cut of any row, any step at any row, a
     }
   }
 }
+
+test "a removal, or the put of a cut, leaves finished the branches that held the row" (
+  links: List<(Few, Few, Bool)>,
+  seed: u32,
+) {
+  var state = App.new(tangle(links))
+  for step in [Step.tick] + random_steps(seed, 100) {
+    before = copy state.history.page
+    state.take_step(step)
+    left = match (step, before.held) {
+      (:remove, _) if before.selected() is not none =>
+        rows.place_at(before.outline, before.cursor).parent
+      (:put(_), some(:cut(mark))) => mark.parent
+      else => continue
+    }
+
+    for id in 0..before.outline.items.size {
+      if before.outline.branch(id).has(left) and progress.of(before.outline, id).is_complete() {
+        expect progress.of(state.history.page.outline, id).is_complete()
+      }
+    }
+  }
+}

@@ -259,6 +259,14 @@ pub proof fn edits_lose_nothing(page: Page, change: Edit, after: Page, id: Id) {
   contains_chain(after.outline, root, selected, id)
 }
 
+// **Removing a row leaves every finished branch finished,** however deep in it the row was.
+pub proof fn removing_reopens_nothing(page: Page, after: Page, branch: Id) {
+  require page.allows(:remove) and page.becomes(after, :remove)
+  require progress.is_finished(page.outline, branch)
+
+  claim progress.is_finished(after.outline, branch)
+}
+
 // **A row that's cut arrives as it left,** wherever it's put. This is only here to be proved.
 pub fn cut_and_put_moves_the_row(page: Page, motions: [Motion], spot: Spot) -> ProofOnly<Bool> {
   claim if succeeds { result }

@@ -23,6 +23,13 @@ spec fn is_done_in(outline: Outline, top: Int, id: Int) -> Bool {
   is_task_in(outline, top, id) and outline.items.all()[id].is_done
 }
 
+// Whether a branch, or a task, has no work left.
+pub spec fn is_finished(outline: Outline, top: Int) -> Bool {
+  every id in 0..outline.items.size {
+    if is_task_in(outline, top, id) { outline.items.all()[id].is_done }
+  }
+}
+
 fn is_task(outline: Outline, id: Id) -> Bool {
   id != root and outline.items.at(id).children.is_empty()
 }
@@ -39,9 +46,7 @@ pub fn of(outline: Outline, top: Id) -> Progress {
   claim 0 <= result.done <= result.total
 
   // A branch is shown as done just when it has no work left.
-  claim result.is_complete() == every id in 0..outline.items.size {
-    if is_task_in(outline, top, id) { outline.items.all()[id].is_done }
-  }
+  claim result.is_complete() == is_finished(outline, top)
 
   members = outline.branch(top).into_list()
   var done = 0, total = 0
