@@ -1,7 +1,7 @@
 # Notes
 
 ## Open questions
-- **Should a finished branch stay ticked when its last task is moved out?** Here it shows its own tick again, so a project that was done can come back as an open task.
+None.
 
 ## Rules that must always hold
 1. An item never ends up inside itself, even through a mirror.
@@ -12,12 +12,14 @@
 6. My outline comes back from its file as I left it, with its mirrors intact, and a save never destroys other work.
 7. Only removing, undo and redo can take an item out of my outline.
 8. The put of a cut moves exactly the appearance that I marked, and leaves the item's other places alone.
+9. Removing a row from a finished branch leaves that branch finished.
 
 ## Other rules
 - Only an item with no children is a task. A branch is done when all of its tasks are.
 - An appearance is an item's place under one parent. No appearance is the original, and an item may appear twice under one parent.
 - Removing a line inside a mirrored branch removes it wherever that branch is shown. The item's other places stay.
-- An item keeps its own tick while it has children, and shows it again if they're all removed.
+- When a removal, or the put of a cut, leaves a branch with no children, and it showed `[x]` just before, it stays ticked, in all of its places and in the same undo step.
+- Otherwise an item keeps its own tick while it has children, and shows it again once they're gone. That's so after Shift-Tab too, since indenting a done task and outdenting it again mustn't tick its neighbour.
 - Space on a branch ticks all of its tasks, or clears them if they were all done.
 - Each appearance has its own fold. The rows inside a mirrored branch are shared, and so are their folds.
 - Folds are saved. The cursor, the zoom, the held item, the mark of a cut and the undo history aren't.

@@ -139,20 +139,30 @@ pub spec fn Page.becomes(self, after: Page, change: Edit) -> Bool {
       and @link_to_put() is some(link)
       and if @held is some(:cut(mark)) {
         @has_moved(after, mark, target)
+          and after.outline.texts() == @texts_after_leaving(mark.parent, after)
       } else {
         @has_put(after, @outline.links(), link, target)
+          and after.outline.texts() == @outline.texts()
       }
-      and after.outline.texts() == @outline.texts()
     :indent | :outdent | :move_up | :move_down => @target(change) is some(target)
       and @has_put(after, @other_links(), selected, target)
       and after.outline.texts() == @outline.texts()
     :remove => after.outline.links() == @other_links()
-      and after.outline.texts() == @outline.texts()
+      and after.outline.texts() == @texts_after_leaving(place_of(@outline, @cursor).parent, after)
       and after.cursor == @cursor_after_removal()
     :rename(title) => after.cursor == @cursor and after.outline.items.all() == @renamed_items(title)
     :toggle_done =>
       after.cursor == @cursor and progress.is_toggled(@outline, after.outline, selected.item)
   }
+}
+
+// A finished branch that's left with no children stays ticked. Outdenting doesn't do this, or
+// indenting a done task and outdenting it again would tick its neighbor.
+spec fn Page.texts_after_leaving(self, branch: Id, after: Page) -> [(Title, Bool)] {
+  texts = @outline.texts()
+  is_emptied = root < branch < texts.size and after.outline.links().get(branch)?.size == 0
+  if not (is_emptied and progress.is_finished(@outline, branch)) { return texts }
+  texts.with_item_at(branch, (texts[branch].0, true))
 }
 
 // The mark of a cut follows its appearance. After a put, any further puts are new mirrors, which

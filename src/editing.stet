@@ -53,11 +53,16 @@ pub fn Page.edited(self, change: Edit) -> Page {
     :outdent => page.outdent()
     :move_up => page.move_up()
     :move_down => page.move_down()
-    :remove => _ = page.lift()
+    :remove => {
+      parent = @selected_place().parent
+      _ = page.lift()
+      page.keep_finished(parent, @outline)
+    }
     :put_held(spot) => {
       link = @held_link() else fail Refusal.nothing_held
       page.put(spot, link)
       if page.held is some(:cut(mark)) { page.take_out_marked(mark) }
+      if @held is some(:cut(mark)) { page.keep_finished(mark.parent, @outline) }
       page.held = :loose(Link { item: link.item })
     }
   }
@@ -133,6 +138,12 @@ fn Page.lift(edit self) -> Link {
 fn Page.take_out_marked(edit self, mark: Place) {
   @cursor = rows.close_gap(@outline, @cursor, mark)
   @held = :loose(@outline.remove(mark))
+}
+
+// A branch that has lost its last row is now a task, and is ticked if it was finished before.
+fn Page.keep_finished(edit self, branch: Id, before: Outline) {
+  if branch == root or not @outline.items.at(branch).children.is_empty() { return }
+  if progress.of(before, branch).is_complete() { @outline.set_done(branch, true) }
 }
 
 fn Page.put(edit self, spot: Spot, link: Link) {

@@ -91,7 +91,8 @@ pub fn Model.take_step(edit self, step: Step) -> Bool {
       @past.push(pair)
     }
     else => {
-      edited = @sheet.edited(step) else return false
+      var edited = @sheet.edited(step) else return false
+      if step is :remove | :put(_) { edited.tick_emptied_branches(@sheet) }
       @past.push((@sheet, edited))
       @future.clear()
       @sheet = edited
@@ -264,6 +265,12 @@ fn Sheet.edited(self, step: Step) -> Sheet? {
 
       next
     }
+  }
+}
+
+fn Sheet.tick_emptied_branches(edit self, before: Sheet) {
+  for id in 1..before.nodes.size {
+    if @nodes[id].children.is_empty() and before.checkbox(id) == "[x]" { @nodes[id].is_done = true }
   }
 }
 

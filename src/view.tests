@@ -200,6 +200,22 @@ test "a finished branch stays ticked when its last task is removed or moved, but
   expect tester.heading() == "Outline 2/4 done"
 }
 
+test "an emptied branch is ticked in all of its places, and one undo takes that back" {
+  var tester = Tester.new(house_and_garden())
+  tester.press("G kmgP")
+  before = copy tester.state.history.page.outline.items
+  expect tester.press("jd").text().count("[x] ◇ Garden") == 2
+  tester.press("u")
+  expect tester.state.history.page.outline.items == before
+}
+
+test "an emptied branch that wasn't finished shows its own tick" {
+  var tester = Tester.new(house_and_garden())
+  expect tester.rows_after("j aPrime\r\r")[1] == "│ ▾ [ ] Paint 0/1"
+  expect tester.rows_after("d")[1] == "│ [x] Paint"
+  expect tester.rows_after("Gd")[3..] == ["[ ] Garden"]
+}
+
 test "the status line shows what's held" {
   var tester = Tester.new(projects())
   expect tester.press("jx").text().contains("Moving “Paint”")
