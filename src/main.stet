@@ -26,6 +26,12 @@ Options is cli.Cli { file as "FILE" }
 claim never uses files except [files.read, Snapshot.replace_if_unchanged, io.save_new]
 claim never uses Snapshot.replace_if_unchanged except [Stored.save]
 
+// **The editor reads a file only once it has seen that it isn't a pipe or a device,** since such a
+// read might never end. A folder is refused by the read itself.
+claim before file_changes.snapshot(path, _) {
+  last io.stat(path) returned found and (found is none or found?.kind is some(:file | :folder))
+}
+
 // How long the program has to finish after a signal such as SIGTERM.
 const time_to_stop = 5s
 const save_delay = 500ms
@@ -95,6 +101,13 @@ fn report_unsaved(outline: Outline, problem: io.Error) -> u8 {
 }
 
 fn edit_outline(path: Path, take stored: Stored) -> u8 {
+  claim never uses files except [
+    io.stat,
+    file_changes.snapshot,
+    Snapshot.replace_if_unchanged,
+    io.save_new,
+  ]
+
   var state = State { app: App.new(stored.outline), stored }
   code: u8 = match run_on_screen(path, edit state) {
     :quit => 0

@@ -1,13 +1,15 @@
 #!/usr/bin/env python3
-"""Gives the built program, $PROGRAM, a named pipe as its FILE, which the simulated disk can't."""
+"""Gives the built program, $PROGRAM, a FILE that isn't an ordinary one, such as a named pipe."""
 import contextlib
 import fcntl
 import os
 import pty
 import signal
+import socket
 import struct
 import subprocess
 import termios
+import time
 
 PROGRAM = os.environ["PROGRAM"]
 MILK = '{"top":[{"id":1}],"items":[{"id":1,"title":"Milk"}]}'
@@ -42,6 +44,12 @@ def editing(path):
     os.close(keyboard)
 
 
+def wait_for(keyboard, text):
+    output = b""
+    while text not in output:
+        output += os.read(keyboard, 4096)
+
+
 def output_to_end(keyboard):
     output = b""
     # On Linux, a read fails once the program has closed the terminal.
@@ -67,3 +75,34 @@ with running("sh", "-c", 'printf %s "$0" > pipe', MILK):
     # The writer is still waiting, since the refusal didn't open the pipe.
     with running(PROGRAM, "pipe", "--export", stdout=subprocess.PIPE) as export:
         assert export.stdout.read() == b"- [ ] Milk\n" and export.wait() == 0
+
+os.symlink("pipe", "link-to-pipe")
+with socket.socket(socket.AF_UNIX) as listener:
+    listener.bind("socket")
+    for path in ["link-to-pipe", "socket", os.devnull]:
+        expect_refusal(path)
+
+# A link to an ordinary file is edited. If that file then becomes a pipe, the work goes elsewhere,
+# whether or not there's a change left to save.
+for number, keys in enumerate([b"k", b"oEggs\r\r"], 1):
+    path = f"plan-{number}.json"
+    with open(path, "w") as file:
+        file.write(MILK)
+
+    os.symlink(path, f"link-{number}")
+    with editing(f"link-{number}") as (program, keyboard):
+        wait_for(keyboard, b"Milk")
+        os.write(keyboard, b" ")
+        while os.path.getsize(path) == len(MILK):
+            time.sleep(0.05)
+
+        os.mkfifo("new-pipe")
+        os.rename("new-pipe", path)
+        os.write(keyboard, keys)
+        wait_for(keyboard, b"Not saved")
+        os.write(keyboard, b"q")
+        output_to_end(keyboard)
+        assert program.wait() == 1
+
+    rescued = subprocess.check_output([PROGRAM, f"unsaved-outline-{number}.json", "--export"])
+    assert rescued == b"- [x] Milk\n" + (b"- [ ] Eggs\n" if b"Eggs" in keys else b"")
