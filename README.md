@@ -19,6 +19,8 @@ A keyboard outliner for the terminal, in which one item can live under several p
     tmp/main plan.json             # edit the outline, which is saved as it changes
     tmp/main plan.json --export    # print it as indented text
 
+To be edited, the file has to be an ordinary one, a link to one, or missing. Anything else is refused, with exit code 1, before the screen is taken. `--export` can read a pipe too.
+
 Press Enter, and type a list with Enter after each title. Tab and Shift-Tab indent as you type, and Enter on a blank line ends the list. To mirror an item, press `m` on it, go somewhere else and press `p`. A ◇ marks an item that has several places. To move a row, press `x` in place of `m`. It stays where it is, marked with a ✂, until you put it, and any further puts are mirrors.
 
 | To | Press |

@@ -22,11 +22,20 @@ spec fn Stored.knows(self, contents: Snapshot) -> Bool {
     or (@failed_write is some(written) and contents.bytes == written.bytes)
 }
 
+// Reading a pipe or a device might never end, and the keys would stop working meanwhile.
+fn read_ordinary_file(path: Path) -> Snapshot {
+  if io.stat(path) is some(stat) and stat.kind is not :file | :folder {
+    fail io.error(path, :not_file)
+  }
+
+  file_changes.snapshot(path)
+}
+
 // A missing file starts a new outline.
 pub fn load(path: Path) -> Stored {
-  claim never uses files except [file_changes.snapshot]
+  claim never uses files except [io.stat, file_changes.snapshot]
 
-  snapshot = file_changes.snapshot(path)
+  snapshot = read_ordinary_file(path)
   outline = saved.decode(snapshot.bytes else [])
   Stored { outline, snapshot: Frozen.of(snapshot) }
 }
@@ -65,7 +74,7 @@ pub fn Stored.save(edit self, path: Path, outline: Outline) {
 
   @check_failed_write(path)
   if outline.items == @outline.items and not @is_in_doubt {
-    if @has_written and file_changes.snapshot(path).bytes != @snapshot.bytes {
+    if @has_written and read_ordinary_file(path).bytes != @snapshot.bytes {
       fail io.error(path, :changed)
     }
 
@@ -86,7 +95,7 @@ pub fn Stored.save(edit self, path: Path, outline: Outline) {
 // suppose that the old outline is still there. Reading may fail too, and then it's tried again.
 fn Stored.check_failed_write(edit self, path: Path) {
   written = @failed_write else return
-  if file_changes.snapshot(path).bytes == written.bytes {
+  if read_ordinary_file(path).bytes == written.bytes {
     @snapshot = written
     @is_in_doubt = true
   }
