@@ -1,5 +1,6 @@
 // A Session runs the view with no terminal.
 import sim
+import ./export
 import ./model { Model, Sheet, Step, random_steps }
 import ./outline { Outline, root }
 import ./samples { hall_of_mirrors, house_and_garden, projects }
@@ -73,6 +74,13 @@ test "the selected row stays in view, however far down or deep it is" {
 test "a screen of any size can be drawn" (columns: u8, height: u8) {
   var tester = Tester.new(projects(), (Int(columns), Int(height)))
   tester.press("jzjaA long title")
+}
+
+test "a title that's typed in a short window is kept" {
+  var tester = Tester.new(Outline.new(), (80, each(4, 5)))
+  tester.press("\rMilk\r\rq")
+  expect tester.session.has_quit()
+  expect export.text_of(tester.state.history.page.outline, root) == "- [ ] Milk\n"
 }
 
 test "undo puts a removed appearance back in its place, with its fold and the cursor" {
