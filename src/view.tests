@@ -293,6 +293,32 @@ test "only removing, undo and redo take an item out of the outline" (seed: u32) 
   }
 }
 
+type Columns = Int where 0 <= it <= 40
+type Lines = Int where 0 <= it <= 8
+
+// The warning about a save takes lines from the outline, and more of them in a narrow window.
+test "keys do the same in a window of any size, even if that changes in the middle of a title" (
+  first: (Columns, Lines),
+  second: (Columns, Lines),
+  is_unsaved: Bool,
+  seed: u32,
+) {
+  var small = Tester.new(projects(), first), large = Tester.new(projects(), (80, 24))
+  if is_unsaved {
+    small.state.save_problem = "Another program changed the file."
+  }
+
+  var typed: List<Text> = ["?", escape, "oMi", "\t", "lk\r\r"]
+  for step in random_steps(seed, 10) { typed.push(keys_for(step)[0]) }
+  for keys_at_once in typed {
+    small.session.resize(sim.one_of([first, second]))
+    small.press(keys_at_once)
+    large.press(keys_at_once)
+    expect small.state.history.page.outline.items == large.state.history.page.outline.items
+    expect small.state.typing?.text == large.state.typing?.text
+  }
+}
+
 // Returns a row as `rows_after` should give it.
 fn expected_row(sheet: Sheet, route: [Int]) -> Text {
   child = sheet.child_at(route)
