@@ -39,6 +39,8 @@ Press Enter, and type a list with Enter after each title. Tab and Shift-Tab inde
 | export the zoomed branch, or else everything | `E`, which writes a new `outline-N.txt` in the working folder |
 | list the keys, or quit | `?`, `q` |
 
+The window has to be at least five lines high to show a row. In a shorter one the keys still work, and what you type is kept.
+
 If a save fails, the screen says so. If another program overwrites or removes what you've saved, it says so after your next key. Whatever still can't be saved when you quit goes to a new `unsaved-outline-N.json` in the working folder, or is printed if that fails too.
 
 ## What's proved

@@ -136,7 +136,10 @@ fn heading(page: Page) {
 
 fn outline_rows(edit state: App, columns: Size, height: Size) {
   page = state.shown_page()
-  shown = rows.window(page.outline, page.zoom, page.cursor, state.top, height)
+
+  // The selected row is laid out even if there's no room to see it, since it holds the input that
+  // takes a title's letters.
+  shown = rows.window(page.outline, page.zoom, page.cursor, state.top, max(height, 1))
   if page.selected() is none {
     ui.text("Nothing here yet. Press Enter to add an item.", style: muted)
   }
