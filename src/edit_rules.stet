@@ -120,6 +120,7 @@ spec fn Page.has_moved(self, after: Page, mark: Place, target: Target) -> Bool {
   links = @with_put(@outline.links(), link, target)
   after.outline.links() == without_link(links, place_after_insert(mark, place))
     and after.cursor == rows.route_without(@outline, target.parent + [place.index], mark)
+    and place_of(after.outline, after.cursor).parent == place.parent
     and after.selected_link() == link
 }
 
@@ -139,7 +140,8 @@ pub spec fn Page.becomes(self, after: Page, change: Edit) -> Bool {
       and @link_to_put() is some(link)
       and if @held is some(:cut(mark)) {
         @has_moved(after, mark, target)
-          and after.outline.texts() == @texts_after_leaving(mark.parent, after)
+          and after.outline.texts()
+            == texts_after_leaving(@outline, mark.parent, after.outline.links())
       } else {
         @has_put(after, @outline.links(), link, target)
           and after.outline.texts() == @outline.texts()
@@ -148,7 +150,8 @@ pub spec fn Page.becomes(self, after: Page, change: Edit) -> Bool {
       and @has_put(after, @other_links(), selected, target)
       and after.outline.texts() == @outline.texts()
     :remove => after.outline.links() == @other_links()
-      and after.outline.texts() == @texts_after_leaving(place_of(@outline, @cursor).parent, after)
+      and after.outline.texts()
+        == texts_after_leaving(@outline, place_of(@outline, @cursor).parent, after.outline.links())
       and after.cursor == @cursor_after_removal()
     :rename(title) => after.cursor == @cursor and after.outline.items.all() == @renamed_items(title)
     :toggle_done =>
@@ -158,10 +161,10 @@ pub spec fn Page.becomes(self, after: Page, change: Edit) -> Bool {
 
 // A finished branch that's left with no children stays ticked. Outdenting doesn't do this, or
 // indenting a done task and outdenting it again would tick its neighbor.
-spec fn Page.texts_after_leaving(self, branch: Id, after: Page) -> [(Title, Bool)] {
-  texts = @outline.texts()
-  is_emptied = root < branch < texts.size and after.outline.links().get(branch)?.size == 0
-  if not (is_emptied and progress.is_finished(@outline, branch)) { return texts }
+spec fn texts_after_leaving(before: Outline, branch: Id, links: [[Link]]) -> [(Title, Bool)] {
+  texts = before.texts()
+  is_emptied = root < branch < min(texts.size, links.size) and links[branch].size == 0
+  if not (is_emptied and progress.is_finished(before, branch)) { return texts }
   texts.with_item_at(branch, (texts[branch].0, true))
 }
 
@@ -234,10 +237,23 @@ pub proof fn edits_keep_count(page: Page, change: Edit, after: Page, id: Id) {
       else => (page.other_links(), page.selected_link())
     }
 
-    putting_adds_one(page, after, others, link, target, id)
+    if change is :put_held(_) and page.held is some(:cut(mark)) {
+      moving_keeps_count(page, after, mark, target, id)
+    } else {
+      putting_adds_one(page, after, others, link, target, id)
+    }
   }
 
   if page.has_selection() { lifting_takes_one(page, id) }
+}
+
+// The item whose link an edit takes out, for good or to move it, or -1 if it takes out none.
+spec fn Page.lifted_item(self, change: Edit) -> Int {
+  match change {
+    :remove | :indent | :outdent | :move_up | :move_down => @selected_link().item
+    :put_held(_) if @held is some(:cut(mark)) => link_in(@outline, mark).item
+    else => -1
+  }
 }
 
 // **Nothing drops out of the outline** unless it was in a branch that the user removed, and that
@@ -246,7 +262,7 @@ pub proof fn edits_lose_nothing(page: Page, change: Edit, after: Page, id: Id) {
   require page.allows(change) and page.becomes(after, change)
   require page.outline.contains(root, id) and not after.outline.contains(root, id)
 
-  spec selected = page.selected_link().item
+  spec selected = page.lifted_item(change)
   claim change is :remove and page.outline.contains(selected, id)
   claim every parent, links in page.other_links() {
     not (page.outline.contains(root, parent) and links.any(link => link.item == selected))
@@ -261,9 +277,6 @@ pub proof fn edits_lose_nothing(page: Page, change: Edit, after: Page, id: Id) {
 
   links_survive(page, change, after)
   contents_survive(page.outline, after.outline, selected, root, id)
-  if change is not :remove | :indent | :outdent | :move_up | :move_down {
-    contents_survive(page.outline, after.outline, -1, root, id)
-  }
 
   rows.route_stays_inside(after.outline, after.cursor, 0)
   contains_chain(after.outline, root, selected, id)
@@ -275,9 +288,50 @@ pub proof fn removing_reopens_nothing(page: Page, after: Page, branch: Id) {
   require progress.is_finished(page.outline, branch)
 
   claim progress.is_finished(after.outline, branch)
+
+  parent = place_of(page.outline, page.cursor).parent
+  prove every id in 0..page.outline.items.size {
+    if after.outline.contains(branch, id) { page.outline.contains(branch, id) }
+  } by {
+    if branch < after.outline.items.size {
+      contents_survive(after.outline, page.outline, -1, branch, id)
+    }
+  }
+
+  prove every id in 0..page.outline.items.size {
+    if page.outline.contains(branch, parent) and page.outline.contains(parent, id) {
+      page.outline.contains(branch, id)
+    }
+  } by {
+    contains_chain(page.outline, branch, parent, id)
+  }
 }
 
-// **A row that's cut arrives as it left,** wherever it's put. This is only here to be proved.
+// **The put of a cut moves just the marked appearance.** Every other link stays, in its order, and
+// the item's other places keep their folds.
+pub proof fn a_put_moves_just_the_marked_row(page: Page, mark: Place, spot: Spot, after: Page) {
+  require page.held == Held.cut(mark)
+  require page.allows(:put_held(spot)) and page.becomes(after, :put_held(spot))
+
+  spec moved = link_in(page.outline, mark)
+  claim after.selected_link() == moved
+  claim every parent, links in without_link(page.outline.links(), mark) {
+    kept = after.other_links()[parent]
+    kept.size == links.size and every index, link in links {
+      kept[index].item == link.item and (link.item != moved.item or kept[index] == link)
+    }
+  }
+}
+
+// **No edit swaps what's held for another item,** or lets go of it.
+pub proof fn edits_keep_hold(page: Page, change: Edit, after: Page) {
+  require page.allows(change) and page.becomes(after, change)
+
+  claim after.link_to_put()?.item == page.link_to_put()?.item
+}
+
+// **A row that's cut is the one that arrives,** wherever it's put, with the fold that it had just
+// before. This is only here to be proved.
 pub fn cut_and_put_moves_the_row(page: Page, motions: [Motion], spot: Spot) -> ProofOnly<Bool> {
   claim if succeeds { result }
 
@@ -285,5 +339,8 @@ pub fn cut_and_put_moves_the_row(page: Page, motions: [Motion], spot: Spot) -> P
   holding.toggle_cut()
   for motion in motions { holding.go(motion) }
   after = holding.edited(:put_held(spot))
-  proof_only(after.selected_link() == page.selected_link())
+  proof_only(
+    after.selected_link().item == page.selected_link().item
+      and after.selected_link() == link_in(holding.outline, place_of(page.outline, page.cursor))
+  )
 }

@@ -61,8 +61,12 @@ pub fn Page.edited(self, change: Edit) -> Page {
     :put_held(spot) => {
       link = @held_link() else fail Refusal.nothing_held
       page.put(spot, link)
-      if page.held is some(:cut(mark)) { page.take_out_marked(mark) }
-      if @held is some(:cut(mark)) { page.keep_finished(mark.parent, @outline) }
+      if @held is some(:cut(mark)) {
+        proof marked_row_is_left(self, page, mark, spot)
+        page.take_out_marked()
+        page.keep_finished(mark.parent, @outline)
+      }
+
       page.held = :loose(Link { item: link.item })
     }
   }
@@ -88,6 +92,9 @@ fn Page.insert(edit self, take parent: Route, index: Size, link: Link) {
     target = Target { parent: old parent, index }
     (old self).has_put(self, (old @outline).links(), link, target)
       and @held == held_after_insert(old @held, (old self).place_for(target))
+      and every depth in 0..=target.parent.size {
+        item_of(@outline, @cursor[..depth]) == item_of(old @outline, target.parent[..depth])
+      }
   }
 
   spec before = @outline
@@ -135,15 +142,38 @@ fn Page.lift(edit self) -> Link {
 }
 
 // Ends a move, once the cursor is on the marked row's new appearance.
-fn Page.take_out_marked(edit self, mark: Place) {
+fn Page.take_out_marked(edit self) {
+  proved require @is_on_a_copy_of_the_mark()
+
+  claim never panics
+  claim @zoom == old @zoom and @outline.texts() == (old @outline).texts()
+  claim old @held is some(:cut(mark))
+    and @outline.links() == without_link((old @outline).links(), mark)
+    and @cursor == rows.route_without(old @outline, old @cursor, mark)
+    and @selected_link() == (old self).selected_link()
+    and place_of(@outline, @cursor).parent == place_of(old @outline, old @cursor).parent
+
+  some(:cut(mark)) = @held else panic("a row is marked")
+  proof route_avoids_the_mark(self, mark)
   @cursor = rows.close_gap(@outline, @cursor, mark)
   @held = :loose(@outline.remove(mark))
+  proof rows.route_survives_removal(old @outline, @outline, old @cursor, mark)
 }
 
 // A branch that has lost its last row is now a task, and is ticked if it was finished before.
 fn Page.keep_finished(edit self, branch: Id, before: Outline) {
+  proved require branch < @outline.items.size and @outline.texts() == before.texts()
+
+  claim never panics
+  claim @zoom == old @zoom and @cursor == old @cursor and @held == old @held
+  claim @outline.links() == (old @outline).links()
+  claim @outline.texts() == texts_after_leaving(before, branch, @outline.links())
+  claim place_of(@outline, @cursor) == place_of(old @outline, @cursor)
+
   if branch == root or not @outline.items.at(branch).children.is_empty() { return }
-  if progress.of(before, branch).is_complete() { @outline.set_done(branch, true) }
+  if not progress.of(before, branch).is_complete() { return }
+  @outline.set_done(branch, true)
+  proof rows.route_survives(old @outline, @outline, @cursor)
 }
 
 fn Page.put(edit self, spot: Spot, link: Link) {

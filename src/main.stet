@@ -26,11 +26,8 @@ Options is cli.Cli { file as "FILE" }
 claim never uses files except [files.read, Snapshot.replace_if_unchanged, io.save_new]
 claim never uses Snapshot.replace_if_unchanged except [Stored.save]
 
-// **The editor reads a file only once it has seen that it isn't a pipe or a device,** since such a
-// read might never end. A folder is refused by the read itself.
-claim before file_changes.snapshot(path, _) {
-  last io.stat(path) returned found and (found is none or found?.kind is some(:file | :folder))
-}
+// **The editor reads a file only once it has seen that it isn't a pipe or a device.**
+claim never uses file_changes.snapshot except [storage.read_ordinary_file]
 
 // How long the program has to finish after a signal such as SIGTERM.
 const time_to_stop = 5s

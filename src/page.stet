@@ -51,6 +51,9 @@ pub fn Page.name_of(self, id: Id) -> Text {
 }
 
 pub fn Page.held_link(self) -> Link? {
+  claim result == @link_to_put()
+  claim if result is some(link) { link.item < @outline.items.size }
+
   match try @held {
     :cut(mark) => @outline.items.at(mark.parent).children[mark.index]
     :loose(link) => link

@@ -24,6 +24,11 @@ spec fn Stored.knows(self, contents: Snapshot) -> Bool {
 
 // Reading a pipe or a device might never end, and the keys would stop working meanwhile.
 fn read_ordinary_file(path: Path) -> Snapshot {
+  // A folder is refused by the read itself.
+  claim before file_changes.snapshot(name, _) {
+    last io.stat(name) returned found and (found is none or found?.kind is some(:file | :folder))
+  }
+
   if io.stat(path) is some(stat) and stat.kind is not :file | :folder {
     fail io.error(path, :not_file)
   }

@@ -33,6 +33,29 @@ proof fn putting_adds_one(
   )
 }
 
+proof fn removing_takes_one(links: [[Link]], place: Place, id: Int) {
+  require place.parent < links.size and place.index < links[place.parent].size
+
+  claim place_count(without_link(links, place), id)
+    == place_count(links, id) - Int(links[place.parent][place.index].item == id)
+}
+
+proof fn moving_keeps_count(page: Page, after: Page, mark: Place, target: Target, id: Int) {
+  require page.outline.has_place(mark) and page.has_moved(after, mark, target)
+  require 0 <= target.index <= children_of(page.outline, target.parent).size
+
+  claim place_count(after.outline.links(), id) == place_count(page.outline.links(), id)
+
+  (links, link, place) = (page.outline.links(), link_in(page.outline, mark), page.place_for(target))
+  inserting_adds_one(links, place.parent, target.index, link, id)
+  opening_keeps_count(
+    with_link(links, place.parent, target.index, link),
+    place_of(page.outline, target.parent),
+    id,
+  )
+  removing_takes_one(page.with_put(links, link, target), place_after_insert(mark, place), id)
+}
+
 proof fn lifting_takes_one(page: Page, id: Int) {
   require page.has_selection()
 
@@ -46,9 +69,86 @@ proof fn links_survive(page: Page, change: Edit, after: Page) {
   claim page.outline.items.size <= after.outline.items.size
   claim every parent, links in page.outline.links() {
     every link in links {
-      (link.item == page.selected_link().item
-          and change is :remove | :indent | :outdent | :move_up | :move_down)
+      link.item == page.lifted_item(change)
         or after.outline.links()[parent].any(kept => kept.item == link.item)
+    }
+  }
+
+  if page.target(change) is some(target) {
+    (others, link) = match change {
+      :add(_, _) => (page.outline.links() + [[]], Link { item: page.outline.items.size })
+      :put_held(_) => (page.outline.links(), page.link_to_put() else Link { item: root })
+      else => (page.other_links(), page.selected_link())
+    }
+
+    putting_drops_nothing(page, others, link, target)
+    if change is :put_held(_) and page.held is some(:cut(mark)) {
+      removing_drops_one(
+        page.with_put(others, link, target),
+        place_after_insert(mark, page.place_for(target)),
+      )
+    }
+  }
+
+  removing_drops_one(page.outline.links(), place_of(page.outline, page.cursor))
+}
+
+proof fn putting_drops_nothing(page: Page, others: [[Link]], added: Link, target: Target) {
+  claim every parent, links in others {
+    every link in links {
+      page.with_put(others, added, target)[parent].any(kept => kept.item == link.item)
+    }
+  }
+}
+
+proof fn removing_drops_one(all: [[Link]], place: Place) {
+  claim every parent, links in all {
+    every index, link in links {
+      (parent == place.parent and index == place.index)
+        or without_link(all, place)[parent].any(kept => kept.item == link.item)
+    }
+  }
+}
+
+// Whether the cursor is on another appearance of the marked row's item.
+spec fn Page.is_on_a_copy_of_the_mark(self) -> Bool {
+  @held is some(:cut(mark))
+    and @has_selection()
+    and mark != place_of(@outline, @cursor)
+    and link_in(@outline, mark).item == @selected_link().item
+}
+
+// Halfway through the put of a cut, the mark is still on the old appearance.
+proof fn marked_row_is_left(page: Page, halfway: Page, mark: Place, spot: Spot) {
+  spec target = page.target(:put_held(spot)) else Target { parent: [], index: 0 }
+  spec place = page.place_for(target)
+
+  require page.held == Held.cut(mark)
+  require page.has_put(halfway, page.outline.links(), link_in(page.outline, mark), target)
+  require halfway.held == held_after_insert(page.held, place) and halfway.zoom == page.zoom
+  require every depth in 0..=target.parent.size {
+    item_of(halfway.outline, halfway.cursor[..depth])
+      == item_of(page.outline, target.parent[..depth])
+  }
+
+  claim halfway.is_on_a_copy_of_the_mark()
+  claim rows.route_without(halfway.outline, halfway.cursor, place_after_insert(mark, place))
+    == rows.route_without(page.outline, target.parent + [place.index], mark)
+
+  rows.route_has_no_repeats(page.outline, target.parent)
+}
+
+// The way to one appearance of an item never leads through another.
+proof fn route_avoids_the_mark(page: Page, mark: Place) {
+  require page.is_on_a_copy_of_the_mark() and page.held == Held.cut(mark)
+
+  claim every depth, index in page.cursor {
+    item_of(page.outline, page.cursor[..depth]) != mark.parent or index != mark.index
+  } by {
+    rows.route_has_no_repeats(page.outline, page.cursor)
+    prove item_of(page.outline, page.cursor) == page.selected_link().item
+    if depth + 1 < page.cursor.size {
+      prove item_of(page.outline, page.cursor[..depth + 1]) != item_of(page.outline, page.cursor)
     }
   }
 }

@@ -43,3 +43,45 @@ pub proof fn route_survives(before: Outline, after: Outline, route: [Size]) {
     route_survives(before, after, parent)
   }
 }
+
+pub proof fn route_has_no_repeats(outline: Outline, route: [Size]) {
+  require is_route(outline, route)
+
+  claim every depth in 0..route.size {
+    item_of(outline, route[..depth]) != item_of(outline, route)
+      and item_of(outline, route[..depth + 1])
+        == children_of(outline, route[..depth])[route[depth]].item
+  } by {
+    route_stays_inside(outline, route, depth + 1)
+    no_item_is_inside_itself(outline, item_of(outline, route[..depth]))
+  }
+}
+
+// Taking out a link that a route doesn't use leaves a route through the same links.
+pub proof fn route_survives_removal(before: Outline, after: Outline, route: [Size], gone: Place) {
+  require is_route(before, route) and before.has_place(gone)
+  require after.items.size == before.items.size and every id, item in before.items.all() {
+    after.items.all()[id].children
+      == if id == gone.parent { item.children.without(gone.index) } else { item.children[..] }
+  }
+
+  require every depth, index in route {
+    item_of(before, route[..depth]) != gone.parent or index != gone.index
+  }
+
+  decreases route.size
+
+  spec shifted = route_without(before, route, gone)
+  claim is_route(after, shifted) and item_of(after, shifted) == item_of(before, route)
+  claim every depth in 0..route.size {
+    item_of(after, shifted[..depth]) == item_of(before, route[..depth])
+      and children_of(after, shifted[..depth])[shifted[depth]]
+        == children_of(before, route[..depth])[route[depth]]
+  }
+
+  if route.size > 0 {
+    parent = route[..route.size - 1]
+    route_survives_removal(before, after, parent, gone)
+    prove route_without(before, parent, gone) == shifted[..route.size - 1]
+  }
+}
