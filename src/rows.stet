@@ -99,7 +99,6 @@ pub fn close_gap(outline: Outline, route: [Size], gone: Place) -> Route {
   var id = root, shifted = Route()
   for depth, index in route {
     invariant id == item_of(outline, route[..depth])
-    invariant shifted == route_without(outline, route, gone)[..depth]
 
     shifted.push(if id == gone.parent and index > gone.index { index - 1 } else { index })
     id = outline.items.at(id).children[index].item

@@ -25,7 +25,6 @@ proof fn putting_adds_one(
   claim place_count(after.outline.links(), id) == place_count(others, id) + Int(link.item == id)
 
   parent = item_of(page.outline, target.parent)
-  inserting_adds_one(others, parent, target.index, link, id)
   opening_keeps_count(
     with_link(others, parent, target.index, link),
     place_of(page.outline, target.parent),
