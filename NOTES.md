@@ -25,7 +25,7 @@ None.
 - Folds are saved. The cursor, the zoom, the held item, the mark of a cut and the undo history aren't.
 - Folding, zooming, picking up and cutting aren't undo steps, but undo and redo put them back as they were at that edit. Undo has no limit.
 - An item can't be outdented out of the zoomed branch, and moving up or down stops at the ends of its branch.
-- The mark of a cut follows its appearance through other edits, folds and zooms. Inside a mirrored branch, it shows wherever that branch does. `x` on another row, or `m`, replaces the cut, and the first row only loses its mark.
+- The mark of a cut follows its appearance through other edits, folds and zooms. Inside a mirrored branch, it shows wherever that branch does. `x` on the marked row cancels the cut, and nothing is held. `x` on another row, or `m`, replaces the cut, and the first row only loses its mark.
 - The put of a cut is one undo step, and the cursor goes with the row. That's so even just above or below itself, where the row stays in place and the cut ends. A put inside itself is refused, and it stays marked.
 - A marked row that's removed, alone or with its branch, is still held, and a put brings it back.
 - A row keeps its fold when it's moved, or cut and put. A new mirror starts open, and so does each put after a cut's first. Putting an item inside a folded row opens that row.

@@ -49,10 +49,13 @@ If a save fails, the screen says so. If another program overwrites or removes wh
 - A branch's total is the number of distinct tasks in it, and its done count is how many of those are ticked. It's complete just when all of them are.
 
 **Each edit** (src/edit_rules.stet, src/page.stet)
-- Adding, renaming, ticking, indenting, outdenting, moving, removing, cutting and putting each make exactly their own change, and leave the cursor on the expected row. An edit is refused only if it has nothing to act on, has nowhere to go or would put an item inside itself.
+- Adding, renaming, ticking, indenting, outdenting, moving, removing and putting each make exactly their own change, and leave the cursor on the expected row. An edit is refused only if it has nothing to act on, has nowhere to go or would put an item inside itself.
 - A mirror is a link to the same item, so a new title, a tick or a new child is there in all of its places.
 - `d` removes just the appearance under the cursor. Nothing else drops out of the outline but what's under it, and not even that if the item has another place. A row inside a mirrored branch is one appearance, so it goes from everywhere that the branch is shown.
-- A move neither loses nor copies an appearance, and keeps its fold. A row that's cut and then put keeps its fold too.
+- No other edit takes an item out of the outline, and nor does any other action but undo and redo. That keeping a typed title doesn't either is only tested.
+- Removing a row leaves every finished branch finished. A finished branch that's emptied by a removal, or by the put of a cut, is ticked, and they change no other tick.
+- A move neither loses nor copies an appearance, and keeps its fold.
+- A cut changes nothing in the outline, and its mark follows the appearance through every edit. Its put moves just that appearance, with the fold that it has by then, and leaves the item's other places alone.
 - The cursor is always on a real row that no fold hides, unless there are no rows to show. That row is among those chosen for the screen, if it has room for any.
 - Moving around, zooming, folding and picking up change no title, tick or link, apart from its fold. Which row they go to, and which they fold, is only tested.
 
@@ -64,12 +67,14 @@ If a save fails, the screen says so. If another program overwrites or removes wh
 - Reading the text that's written for an outline gives the same titles, ticks, order, folds and mirrors. That text is never refused, unless the graph library reports a loop in it. That it reports only real loops, and that reading doesn't panic, is only tested.
 - Once a run has written the file, a save reports success only if it writes the outline again or finds it still there.
 - A save asks to replace the file only if that holds what this run has read or tried to write, and nothing else in the program overwrites or removes a file. The comparison is the standard library's, made just before the write, so a write by a different program in that instant could be lost.
+- Before the editor reads the file, it checks that it isn't a pipe, a socket or a device. One that's put there just after the check would still be read. That a save's own comparison refuses them is only tested.
 
 No action panics, from a motion to an edit or an undo. The other proofs cover calls that return, and none says that a call ends. Indexes in the rest of the code, which keeps a typed title, draws, exports, reads and saves, are checked at run time. If one is ever wrong while the screen is up, that key is dropped and the outline stays as it was.
 
 ## What's only tested
-- That each key calls the right action, and that the screen shows the right rows, totals, mirror marks and cursor. Random keys are compared with a plain model that has its own folds, cursor, zoom and history (src/model.tests).
+- That each key calls the right action, and that the screen shows the right rows, totals, marks and cursor. Random keys are compared with a plain model that has its own folds, cursor, zoom and history (src/model.tests).
+- That keys do the same in a window of any size, apart from Page Up and Page Down.
 - Scrolling, the messages, how typed text becomes a title, and the export.
 - When a save happens, and that the program loads and saves the outline that you're editing. That a save survives a kill, a power loss, a failing disk and a second copy of the program, and that the next save makes up for one that failed.
-- That a damaged file is refused and left alone.
+- That a damaged file is refused and left alone, and the exit code for a pipe.
 - Outlines of 100,000 items, and mirrors of mirrors 1,000 levels deep. A key takes about 3 ms with 10,000 items, and 30 to 40 ms with 100,000. The export counts each branch afresh, so it takes 15 s if 5,000 branches share the same 50,000 tasks.

@@ -62,7 +62,14 @@ type_and_quit(b"G kdu")
 lines = exported_lines()
 assert len(lines) == 2001 and lines[0] == "- [x] Item 0 (1/1)"
 
+# One of the last level's two rows is removed, and the other is moved to the top.
+type_and_quit(b"GdxgP")
+lines = exported_lines()
+assert len(lines) == 2000 and lines[:2] == ["- [x] Item 1000", "- [x] Item 0 (1/1)"]
+
 # One list has 100,000 tasks.
 write_outline(range(100_000), [[]] * 100_000)
-type_and_quit(b"GK\t")
-assert exported_lines()[-3:] == ["- [ ] Item 99997 (0/1)", "  - [ ] Item 99999", "- [ ] Item 99998"]
+type_and_quit(b"GK\tgxGp")
+lines = exported_lines()
+assert lines[-4:-1] == ["- [ ] Item 99997 (0/1)", "  - [ ] Item 99999", "- [ ] Item 99998"]
+assert (lines[0], lines[-1]) == ("- [ ] Item 1", "- [ ] Item 0")
