@@ -13,6 +13,9 @@ None.
 7. Only removing, undo and redo can take an item out of my outline.
 8. The put of a cut moves exactly the appearance that I marked, and leaves the item's other places alone.
 9. Removing a row from a finished branch leaves that branch finished.
+10. A list shows each matching item exactly once, however many places it has, and nothing else.
+11. With no words, To do has exactly as many lines as the heading has tasks left.
+12. A jump lands on the item that I chose, and changes no title, tick or place.
 
 ## Other rules
 - Only an item with no children is a task. A branch is done when all of its tasks are.
@@ -23,13 +26,20 @@ None.
 - Space on a branch ticks all of its tasks, or clears them if they were all done.
 - Each appearance has its own fold. The rows inside a mirrored branch are shared, and so are their folds.
 - Folds are saved. The cursor, the zoom, the held item, the mark of a cut and the undo history aren't.
-- Folding, zooming, picking up and cutting aren't undo steps, but undo and redo put them back as they were at that edit. Undo has no limit.
+- Folding, zooming, picking up, cutting, searching and jumping aren't undo steps, and don't end redoing, but undo and redo put back the folds, the cursor, the zoom and what was held at that edit. Undo has no limit.
 - An item can't be outdented out of the zoomed branch, and moving up or down stops at the ends of its branch.
-- The mark of a cut follows its appearance through other edits, folds and zooms. Inside a mirrored branch, it shows wherever that branch does. `x` on the marked row cancels the cut, and nothing is held. `x` on another row, or `m`, replaces the cut, and the first row only loses its mark.
+- The mark of a cut follows its appearance through other edits, folds and zooms. Inside a mirrored branch, it shows wherever that branch does. `x` on the marked row cancels the cut, and nothing is held. `x` on another row, `m`, or Ctrl-G in a list replaces the cut, and the first row only loses its mark. Searching and jumping keep what's held or cut.
 - The put of a cut is one undo step, and the cursor goes with the row. That's so even just above or below itself, where the row stays in place and the cut ends. A put inside itself is refused, and it stays marked.
 - A marked row that's removed, alone or with its branch, is still held, and a put brings it back.
 - A row keeps its fold when it's moved, or cut and put. A new mirror starts open, and so does each put after a cut's first. Putting an item inside a folded row opens that row.
 - After a removal, the cursor goes to the next sibling, or else the one before, or else the parent.
+- `/` always starts in Everything, with no words. Everything leaves out what has been removed. Zoomed into a task, the heading counts that task, so To do lists it.
+- An item matches if its own title contains every word, in any order, even inside a longer word. Nothing is a wildcard. Case is ignored, so `STRASSE` finds Straße. Accents count, but not whether one was typed as one character or two.
+- An item's row is its first in the zoomed branch, as if nothing were folded, or else its first in the whole outline. The zoomed item has no row in its own branch. A list has the items with a row in the zoomed branch first, and each group is in the order of its rows.
+- A line names the branches above its row, from the top level down. If it's too wide, they're shortened from the far end, and the title is shortened only once they're gone.
+- A jump opens just the folds that hide its row. If that row isn't in the zoomed branch, it ends the whole zoom.
+- In a list, changing the words or the list chooses the first line. If Ctrl-T takes the item off the list, the next line is chosen, or else the one before. With nothing found, Enter, Ctrl-G and Ctrl-T do nothing.
+- `n` goes through an item's places in the order of their first rows in the whole outline, whatever the zoom, and from the last round to the first. A place's row is chosen as an item's is.
 - A title is one line. It's trimmed, and each control character or direction mark becomes a space.
 - Esc, a blank title or the end of the program, as by Ctrl-C or a closed terminal, discards a title that's being typed, along with any indenting done meanwhile. Half of an edit shouldn't replace a good title.
 - A change is saved within about half a second, before Ctrl-Z suspends the program, and at the end. A file that's missing or empty starts a new outline, and isn't written until there's a change.
