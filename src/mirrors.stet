@@ -22,3 +22,30 @@ pub fn places_of(outline: Outline, item: Id) -> List<Place> {
 
   places
 }
+
+// Returns each place in a branch once, in the order of their first rows, as if nothing were folded.
+pub fn places_under(outline: Outline, top: Id) -> List<Place> {
+  proved require top < outline.items.size
+
+  claim never panics
+  claim every place: Place {
+    result.has(place) == (outline.has_place(place) and outline.contains(top, place.parent))
+  }
+
+  var places = List<Place>(), is_entered = List.filled(outline.items.size, false)
+  is_entered[top] = true
+
+  // The next place to take in each branch that's been entered, with the innermost at the end.
+  var waiting: List<Place> = [Place { parent: top, index: 0 }]
+  while waiting.pop() is some(place) {
+    link = outline.items.at(place.parent).children.get(place.index) else continue
+    places.push(place)
+    waiting.push(Place { ..place, index: place.index + 1 })
+    if not is_entered[link.item] {
+      is_entered[link.item] = true
+      waiting.push(Place { parent: link.item, index: 0 })
+    }
+  }
+
+  places
+}

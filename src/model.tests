@@ -127,6 +127,27 @@ pub fn Sheet.rows_under(self, route: [Int]) -> List<List<Int>> {
   found
 }
 
+// Lists the rows under a route, as if nothing were folded.
+pub fn Sheet.all_rows_under(self, route: [Int]) -> List<List<Int>> {
+  var found = List<List<Int>>()
+  for index in 0..@child_count(route) {
+    found.push(route + [index])
+    found.append(@all_rows_under(route + [index]))
+  }
+
+  found
+}
+
+// Lists each item's row: its first in the zoomed branch, or else its first in the whole outline.
+pub fn Sheet.item_rows(self) -> List<List<Int>> {
+  var seen = Set<Int>(), found = List<List<Int>>()
+  for row in @all_rows_under(@zoom) + @all_rows_under([]) {
+    if seen.add(@child_at(row).id) { found.push(row) }
+  }
+
+  found
+}
+
 // Returns every appearance of a task in a branch, repeats and all.
 fn Sheet.tasks(self, id: Int) -> List<Int> {
   children = @nodes[id].children

@@ -63,6 +63,11 @@ pub spec fn Outline.has_place(self, place: Place) -> Bool {
   place.parent < @items.size and place.index < @items.all()[place.parent].children.size
 }
 
+// Whether a place has a row, as one in a removed branch doesn't.
+pub spec fn Outline.shows(self, place: Place) -> Bool {
+  @has_place(place) and @contains(root, place.parent)
+}
+
 // Whether two outlines are the same but for their folds.
 pub spec fn Outline.has_contents_of(self, other: Outline) -> Bool {
   @items.size == other.items.size and every id, item in @items.all() {
@@ -106,6 +111,10 @@ pub fn Outline.new() -> Outline {
   var items = SharedList.new<Item>()
   items.push(Item { title: "" })
   Outline { items, heights: proof_only([Height { value: 0 }]) }
+}
+
+pub fn Outline.item_in(self, place: Place) -> Id {
+  @items.at(place.parent).children[place.index].item
 }
 
 // Returns this item and everything under it. Each is visited once, however often it appears.
