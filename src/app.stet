@@ -11,6 +11,7 @@ pub type Action =
   | go(Motion)
   | page_up
   | page_down
+  | next_place
   | change(Edit)
   | type_new(Spot)
   | type_title
@@ -85,6 +86,10 @@ spec fn App.is_after(self, before: App, action: Action) -> Bool {
     :cut => @history.is_no_step_after(before.history)
       and identical(@history.page.outline, page.outline)
       and identical(@typing, before.typing)
+    :next_place => @history.is_no_step_after(before.history)
+      and (identical(@history.page, page) or @history.page.is_jump_from(page))
+      and @history.page.selected_link().item == page.selected_link().item
+      and identical(@typing, before.typing)
     :go(_) | :page_up | :page_down | :hold | :export | :show_help | :quit =>
       @history.is_no_step_after(before.history) and identical(@typing, before.typing)
   }
@@ -103,6 +108,7 @@ fn App.try_action(edit self, action: Action) {
     :go(motion) => @history.go(motion)
     :page_up => for _ in 0..@height { @history.go(:up) }
     :page_down => for _ in 0..@height { @history.go(:down) }
+    :next_place => @history.jump_to_next_place()
     :change(change) => if edit @typing is some(typing) {
       typing.draft = typing.draft.edited(change)
     } else {

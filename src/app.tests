@@ -25,6 +25,7 @@ fn App.take_step(edit self, step: Step) {
     :remove => @act(:change(:remove))
     :cut => @act(:cut)
     :hold => @act(:hold)
+    :next_place => @act(:next_place)
     :undo => @act(:undo)
     :redo => @act(:redo)
   }

@@ -26,6 +26,7 @@ pub table Refusal  | message: Str {
   nothing_below    | "It's already last in its branch."
   outermost        | "It's already at the outermost level on this screen."
   inside_itself    | "That would put an item inside itself."
+  only_place       | "It has no other place."
 }
 
 // This works on a copy, so a move that's refused halfway loses nothing.

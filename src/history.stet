@@ -26,11 +26,19 @@ pub spec fn History.is_no_step_after(self, earlier: History) -> Bool {
 
 pub fn History.new(take page: Page) -> History { History { page } }
 
-// Moving around, picking up an item and cutting a row aren't steps.
+// Moving around, jumping, picking up an item and cutting a row aren't steps.
 pub fn History.go(edit self, motion: Motion) {
   claim @is_no_step_after(old self) and @page.held == old @page.held
 
   @page.go(motion)
+}
+
+pub fn History.jump_to_next_place(edit self) {
+  claim @is_no_step_after(old self)
+  claim if fails { identical(@page, old @page) } else { @page.is_jump_from(old @page) }
+  claim @page.selected_link().item == (old @page).selected_link().item
+
+  @page.jump_to_next_place()
 }
 
 pub fn History.hold_selected(edit self) {

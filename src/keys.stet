@@ -13,6 +13,7 @@ pub const bindings: List<Binding> = [
   Binding { keys: "end G", action: :go(:last), help: "last row" },
   Binding { keys: "pageup", action: :page_up, help: "a screen up" },
   Binding { keys: "pagedown", action: :page_down, help: "a screen down" },
+  Binding { keys: "n", action: :next_place, help: "the item's next place" },
   Binding { keys: "f", action: :go(:toggle_fold), help: "fold or unfold" },
   Binding { keys: "z", action: :go(:zoom_in), help: "zoom in" },
   Binding { keys: "Z esc", action: :go(:zoom_out), help: "zoom out" },

@@ -34,12 +34,13 @@ pub type Step =
   | remove
   | cut
   | hold
+  | next_place
   | undo
   | redo
 
 pub fn all_steps() -> List<Step> {
   var steps: List<Step> = [:rename, :tick, :indent, :outdent, :move_up, :move_down, :remove, :cut]
-  steps.append([:hold, :undo, :redo])
+  steps.append([:hold, :next_place, :undo, :redo])
   for motion in Motion.all { steps.push(:go(motion)) }
   for spot in Spot.all { steps.append([:add(spot), :put(spot)]) }
   steps
@@ -80,6 +81,7 @@ pub fn Model.take_step(edit self, step: Step) -> Bool {
       parent = @sheet.child_at(up(@sheet.cursor)).id
       @sheet.nodes[parent].children[last(@sheet.cursor)].is_cut = not was_cut
     }
+    :next_place => @sheet = @sheet.at_next_place() else return false
     :undo => {
       pair = @past.pop() else return false
       @sheet = pair.0
@@ -232,6 +234,28 @@ fn Sheet.moved(self, motion: Motion) -> Sheet {
   }
 
   next
+}
+
+fn Sheet.jumped_to(self, row: [Int]) -> Sheet {
+  var next = Sheet { ..self, cursor: row }
+  if not @all_rows_under(@zoom).has(copy row) { next.zoom = [] }
+  for size in next.zoom.size + 1..row.size { next.fold(row[..size], false) }
+  next
+}
+
+fn Sheet.place_at(self, row: [Int]) -> (Int, Int) { (@child_at(up(row)).id, last(row)) }
+
+fn Sheet.at_next_place(self) -> Sheet? {
+  id = try @selected()
+  var places = List<(Int, Int)>()
+  for row in @all_rows_under([]) {
+    if @child_at(row).id == id { places.push_unique(@place_at(row)) }
+  }
+
+  if places.size == 1 { return none }
+  next = places.get((try places.find(@place_at(@cursor))) + 1) else places[0]
+  rows = @all_rows_under(@zoom) + @all_rows_under([])
+  @jumped_to(try rows.first_where(row => @place_at(row) == next))
 }
 
 // Returns the sheet after an edit, or none if that has to be refused.

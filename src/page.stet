@@ -1,6 +1,8 @@
 // An outline, and where the user is in it.
 part editing, edit_rules, proofs/page
 
+import ./first_rows { FirstRows }
+import ./mirrors
 import ./outline {
   Id, Item, Link, Outline, Place, Title, contains_chain, contains_child, contents_survive,
   no_item_is_inside_itself, root,
@@ -91,6 +93,69 @@ pub fn Page.go(edit self, motion: Motion) {
       @zoom -= 1
     }
   }
+}
+
+// Whether this is the earlier page after a jump to the row that the cursor is now on.
+pub spec fn Page.is_jump_from(self, earlier: Page) -> Bool {
+  is_in_zoom = @cursor.size > earlier.zoom and earlier.zoomed_route().is_prefix_of(@cursor)
+
+  // **A jump changes no title, tick or place,** and opens just the folds that hid its row.
+  @outline.has_contents_of(earlier.outline)
+    and @held == earlier.held
+    and @has_selection()
+    and @zoom == (if is_in_zoom { earlier.zoom } else { 0 })
+    and opens_just(earlier.outline, @outline, @cursor[..@cursor.size - 1], @zoom)
+}
+
+// Whether the rows along a route were opened, below the zoom, and no other fold changed.
+spec fn opens_just(before: Outline, after: Outline, route: [Size], zoom: Size) -> Bool {
+  every parent, links in before.links() {
+    every index, link in links {
+      is_on_the_way = any depth in zoom..route.size {
+        item_of(before, route[..depth]) == parent and route[depth] == index
+      }
+
+      link_in(after, Place { parent, index }).is_folded == (link.is_folded and not is_on_the_way)
+    }
+  }
+}
+
+// Puts the cursor on a row, wherever that is.
+pub fn Page.jump(edit self, row: [Size]) {
+  proved require rows.is_route(@outline, row) and not row.is_empty()
+
+  claim never panics
+  claim @is_jump_from(old self) and @cursor == row
+  claim @selected_link().item == item_of(old @outline, row)
+
+  if row.size <= @zoom or row[..@zoom] != @zoomed_route() { @zoom = 0 }
+  var id = root
+  for depth, index in parent_of(row) {
+    link = @outline.items.at(id).children[index]
+    if depth >= @zoom and link.is_folded { @outline.set_folded(Place { parent: id, index }, false) }
+    id = link.item
+  }
+
+  @cursor = copy row
+}
+
+// Jumps to the selected item's next place, in the order of the whole outline.
+pub fn Page.jump_to_next_place(edit self) {
+  claim never panics
+  claim if fails { identical(self, old self) }
+  claim if succeeds {
+    @is_jump_from(old self)
+      and @selected_link().item == (old self).selected_link().item
+      and place_of(@outline, @cursor) != place_of(old @outline, old @cursor)
+  }
+
+  here = @selected_place()
+  id = @outline.item_in(here)
+  places = mirrors.places_under(@outline, root).filter(place => @outline.item_in(place) == id)
+  at = places.find(here) else panic("the cursor is on one of its item's places")
+  next = places[(at + 1) % places.size]
+  if next == here { fail Refusal.only_place }
+  @jump(FirstRows.new(@outline, @zoomed_route()).route_to(next))
 }
 
 // Where the cursor starts in a zoomed branch.

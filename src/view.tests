@@ -123,6 +123,35 @@ test "a mirror is marked, and the status line names its other places" {
   expect not tester.press("k").text().contains("Also in")
 }
 
+test "n goes round an item's places, and opens just the folds that hide each" {
+  var tester = Tester.new(projects())
+  expect tester.rows_after("Ghhgjjjjn")
+    .join(", ")
+    .ends_with(
+      "▾ [ ] Garden 0/3, │ ▾ [ ] ◇ Errands 0/2, │ │ [ ] Brushes, │ │ [ ] ◇ Bags, │ [ ] ◇ Bags, │ [ ] Mow"
+    )
+  expect tester.state.history.page.cursor == [1, 1]
+  tester.press("n")
+  expect tester.state.history.page.cursor == [0, 1, 1]
+  expect tester.press("u").text().contains("nothing to undo")
+}
+
+test "n keeps the zoom while the next place has a row in it" {
+  var tester = Tester.new(projects())
+  tester.press("Ghzjjjn")
+  expect tester.state.history.page.cursor == [1, 0, 1]
+  expect tester.heading() == "Outline › Garden 0/3 done"
+  tester.press("kkn")
+  expect tester.state.history.page.cursor == [0, 1]
+  expect tester.heading() == "Outline 0/4 done"
+}
+
+test "a row inside a mirrored branch has one place, and n says so" {
+  var tester = Tester.new(projects())
+  expect tester.press("jjjn").text().contains("It has no other place.")
+  expect tester.state.history.page.cursor == [0, 1, 0]
+}
+
 test "a place in a removed branch doesn't make a mirror" {
   var tester = Tester.new(projects())
   expect tester.press("Ghd").text().contains("Removed “Garden” from the top level.")
@@ -277,6 +306,7 @@ fn keys_for(step: Step) -> List<Text> {
     :remove => ["d", "\x1b[3~"]
     :cut => ["x"]
     :hold => ["m"]
+    :next_place => ["n"]
     :undo => ["u"]
     :redo => ["U", "\x12"]
   }
