@@ -13,7 +13,7 @@ pub fn Progress.checkbox(self) -> Str {
   if @is_complete() { "[x]" } else if @done > 0 { "[-]" } else { "[ ]" }
 }
 
-spec fn is_task_in(outline: Outline, top: Int, id: Int) -> Bool {
+pub spec fn is_task_in(outline: Outline, top: Int, id: Int) -> Bool {
   outline.contains(top, id)
     and root < id < outline.items.size
     and outline.items.all()[id].children.size == 0
@@ -30,7 +30,7 @@ pub spec fn is_finished(outline: Outline, top: Int) -> Bool {
   }
 }
 
-fn is_task(outline: Outline, id: Id) -> Bool {
+pub fn is_task(outline: Outline, id: Id) -> Bool {
   id != root and outline.items.at(id).children.is_empty()
 }
 

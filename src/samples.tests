@@ -77,3 +77,30 @@ pub fn tangle(links: [(Few, Few, Bool)]) -> Outline {
 
   outline
 }
+
+// House (Paint the hall, Hardware store (Brushes, Bin bags))
+// Garden (Mow the lawn, Hardware store, Buy paint)
+// Car (Wash, Brushes)
+//
+// Every branch is folded, and only Bin bags is ticked.
+pub fn three_projects() -> Outline {
+  var outline = Outline.new()
+  house = add(edit outline, root, "House")
+  _ = add(edit outline, house, "Paint the hall")
+  store = add(edit outline, house, "Hardware store")
+  brushes = add(edit outline, store, "Brushes")
+  bags = add(edit outline, store, "Bin bags")
+  garden = add(edit outline, root, "Garden")
+  _ = add(edit outline, garden, "Mow the lawn")
+  mirror(edit outline, garden, store)
+  _ = add(edit outline, garden, "Buy paint")
+  car = add(edit outline, root, "Car")
+  _ = add(edit outline, car, "Wash")
+  mirror(edit outline, car, brushes)
+  outline.set_done(bags, true)
+  for (parent, index) in [(root, 0), (root, 1), (root, 2), (house, 1), (garden, 1)] {
+    outline.set_folded(Place { parent, index }, true)
+  }
+
+  outline
+}

@@ -1,0 +1,113 @@
+// The list that `/` opens: the items whose titles have some words, and the one that's chosen.
+import unicode
+import ./first_rows { FirstRows }
+import ./outline { Id, Outline, root }
+import ./page { Page }
+import ./progress
+import ./rows { Route, item_at, item_of }
+
+pub table Scope | title: Str {
+  everything    | "Everything"
+  to_do         | "To do"
+}
+
+// The view runs several times for each key, and copies the app's state, so the lines are worked out
+// only when they change, and are shared.
+pub type Search {
+  pub readonly rows: Frozen<FirstRows>,
+  pub readonly scope: Scope,
+  pub readonly words: Text,
+  pub readonly lines: Frozen<List<Id>>,
+  pub readonly chosen: Size = 0,
+}
+  // **A list shows each matching item exactly once,** and nothing else.
+  claim @lines.value.all_distinct(id => id)
+  claim every id: Id {
+    @lines.value.has(id) == is_match(@rows.value, @scope, @words, id)
+  }
+  claim @chosen < max(@lines.value.size, 1)
+
+spec fn is_match(first: FirstRows, scope: Scope, words: Str, id: Id) -> Bool {
+  (outline, zoomed_item) = (first.outline, item_of(first.outline, first.zoomed))
+  is_covered = match scope {
+    :everything => root < id < outline.items.size and outline.contains(root, id)
+    :to_do => progress.is_task_in(outline, zoomed_item, id) and not outline.items.all()[id].is_done
+  }
+
+  is_covered and has_all(outline.items.all()[id].title, unicode.words(unicode.name_key(words)))
+}
+
+// Whether the list was made from this page's outline and zoom.
+pub spec fn Search.is_about(self, page: Page) -> Bool {
+  identical(@rows.outline, page.outline) and @rows.zoomed == page.zoomed_route()
+}
+
+pub fn Search.new(page: Page, scope: Scope, words: Str) -> Search {
+  claim never panics
+  claim result.is_about(page) and result.scope == scope and result.words == words
+  claim result.chosen == 0
+
+  first = Frozen.of(FirstRows.new(page.outline, page.zoomed_route()))
+  Search { lines: Frozen.of(matches(first.value, scope, words)), rows: first, scope, words }
+}
+
+// Returns another list from the same page, with its first line chosen.
+pub fn Search.changed(self, scope: Scope, words: Str) -> Search {
+  claim never panics
+  claim identical(result.rows, @rows) and result.scope == scope and result.words == words
+  claim result.chosen == 0
+
+  Search { rows: @rows, scope, words, lines: Frozen.of(matches(@rows.value, scope, words)) }
+}
+
+fn matches(first: FirstRows, scope: Scope, words: Str) -> List<Id> {
+  claim never panics
+  claim result.all_distinct(id => id)
+  claim every id: Id { result.has(id) == is_match(first, scope, words, id) }
+
+  outline = first.outline
+  var ids = first.places.keys()
+  if scope is :to_do {
+    counted = outline.branch(item_at(outline, first.zoomed))
+    ids.retain(id => counted.has(id) and is_left_to_do(outline, id))
+  }
+
+  key = unicode.name_key(words)
+  wanted = unicode.words(key)
+  ids.filter(id => has_all(outline.items.at(id).title, wanted))
+}
+
+fn is_left_to_do(outline: Outline, id: Id) -> Bool {
+  progress.is_task(outline, id) and not outline.items.at(id).is_done
+}
+
+// The words have been through `name_key`, which drops case but keeps accents.
+fn has_all(title: Str, words: [Str]) -> Bool {
+  if words.is_empty() { return true }
+  key = unicode.name_key(title)
+  words.all(word => key.contains(word))
+}
+
+// Chooses a line, and stops at the ends.
+pub fn Search.choose(edit self, line: Int) { @chosen = max(min(line, @lines.value.size - 1), 0) }
+
+// Returns none if nothing was found.
+pub fn Search.chosen_item(self) -> Id? { @lines.value.get(@chosen) }
+
+pub fn Search.row_of(self, id: Id) -> Route {
+  proved require @lines.value.has(id)
+
+  claim never panics
+  claim rows.is_route(@rows.outline, result) and not result.is_empty()
+  claim item_of(@rows.outline, result) == id
+
+  @rows.value.route_to(@rows.places[id])
+}
+
+// **With no words, To do has as many lines as the heading has tasks left.**
+pub proof fn to_do_has_the_tasks_left(search: Search, page: Page) {
+  require search.is_about(page) and search.scope is :to_do and search.words == ""
+
+  spec work = progress.of(page.outline, page.zoomed_item())
+  claim search.lines.value.size == work.total - work.done
+}
