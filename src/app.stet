@@ -3,6 +3,7 @@ import ./history { History }
 import ./outline { Id, Outline, contents_survive, root, title_of }
 import ./page { Edit, Motion, Page, Spot }
 import ./rows { Route }
+import ./search { Search }
 import ./shared_list
 
 const how_to_put = "Press p to put it below a row, P above it, or i inside it."
@@ -12,6 +13,8 @@ pub type Action =
   | page_up
   | page_down
   | next_place
+  | find
+  | in_list(ListAction)
   | change(Edit)
   | type_new(Spot)
   | type_title
@@ -23,6 +26,8 @@ pub type Action =
   | show_help
   | quit
 
+pub type ListAction = up | down | page_up | page_down | switch | close
+
 // A title that's being typed for the draft's selected row. A new item is only in the draft until
 // it has a title, so giving up leaves no trace.
 pub type Typing { pub readonly draft: Page, pub text: Text, is_new: Bool }
@@ -31,18 +36,23 @@ pub type App {
   // Only this module changes it, so the view can't get around the claims below.
   pub readonly history: History,
   pub typing: Typing? = none,
+  // The list that's open in place of the rows.
+  pub readonly search: Search? = none,
   // Shown until the next key.
   pub message: Text = "",
   // Shown until a save succeeds.
   pub save_problem: Text? = none,
-  // The first row on the screen, and how many there's room for.
+  // The first row on the screen, or the first line of a list, and how many there's room for.
   pub top: Route = [],
+  pub top_line: Size = 0,
   pub height: Size = 0,
   pub is_showing_help: Bool = false,
   // This is for main, which has the files.
   pub wants_export: Bool = false,
   pub has_quit: Bool = false,
 }
+  // A list is never out of date.
+  claim if @search is some(search) { search.is_about(@history.page) }
 
 pub fn App.new(take outline: Outline) -> App {
   claim identical(result.history.page.outline, old outline) and result.history.past.is_empty()
@@ -90,6 +100,7 @@ spec fn App.is_after(self, before: App, action: Action) -> Bool {
       and (identical(@history.page, page) or @history.page.is_jump_from(page))
       and @history.page.selected_link().item == page.selected_link().item
       and identical(@typing, before.typing)
+    :find | :in_list(_) => identical(@history, before.history) and identical(@typing, before.typing)
     :go(_) | :page_up | :page_down | :hold | :export | :show_help | :quit =>
       @history.is_no_step_after(before.history) and identical(@typing, before.typing)
   }
@@ -104,11 +115,17 @@ pub fn App.act(edit self, action: Action) {
 }
 
 fn App.try_action(edit self, action: Action) {
+  // Any other action might leave a list out of date, so only its own can keep it open.
+  open_list = @search.take()
   match action {
     :go(motion) => @history.go(motion)
     :page_up => for _ in 0..@height { @history.go(:up) }
     :page_down => for _ in 0..@height { @history.go(:down) }
     :next_place => @history.jump_to_next_place()
+    :find => @search = Search.new(@history.page, :everything, "")
+    :in_list(list_action) => if open_list is some(search) {
+      @search = @act_in_list(search, list_action)
+    }
     :change(change) => if edit @typing is some(typing) {
       typing.draft = typing.draft.edited(change)
     } else {
@@ -149,6 +166,30 @@ fn App.try_action(edit self, action: Action) {
   }
 }
 
+// Returns the list, unless the action closes it.
+fn App.act_in_list(edit self, take search: Search, action: ListAction) -> Search? {
+  proved require @search is none and search.is_about(@history.page)
+
+  match action {
+    :up => search.choose(search.chosen - 1)
+    :down => search.choose(search.chosen + 1)
+    :page_up => search.choose(search.chosen - @height)
+    :page_down => search.choose(search.chosen + @height)
+    :switch => search = search.changed(search.scope.other(), search.words)
+    :close => return none
+  }
+
+  search
+}
+
+pub fn App.set_words(edit self, words: Str) {
+  claim identical(@history, old @history)
+
+  if @search is some(search) and search.words != words {
+    @search = search.changed(search.scope, words)
+  }
+}
+
 // Most edits speak for themselves, but one that takes something off the screen doesn't.
 fn describe(change: Edit, before: Page) -> Text {
   proved require before.allows(change)
@@ -179,6 +220,7 @@ pub fn App.finish_typing(edit self) {
   claim if @typing is some(next) { @history.page.becomes(next.draft, :add(:below, "")) }
 
   @message.clear()
+  @search = none
   typing = @typing.take() else return
   title = title_of(typing.text) else return
   edited = typing.draft.edited(:rename(title)) catch _ { panic("a draft has a selected row") }

@@ -13,6 +13,7 @@ pub const bindings: List<Binding> = [
   Binding { keys: "end G", action: :go(:last), help: "last row" },
   Binding { keys: "pageup", action: :page_up, help: "a screen up" },
   Binding { keys: "pagedown", action: :page_down, help: "a screen down" },
+  Binding { keys: "/", action: :find, help: "find, or list to-dos" },
   Binding { keys: "n", action: :next_place, help: "the item's next place" },
   Binding { keys: "f", action: :go(:toggle_fold), help: "fold or unfold" },
   Binding { keys: "z", action: :go(:zoom_in), help: "zoom in" },
@@ -39,16 +40,27 @@ pub const bindings: List<Binding> = [
   Binding { keys: "q", action: :quit, help: "quit" },
 ]
 
-pub fn action_for(stroke: Keystroke) -> Action? {
-  bindings.first_where(
+// Every other key goes to the line for typing words.
+pub const list_bindings: List<Binding> = [
+  Binding { keys: "up", action: :in_list(:up), help: "previous line" },
+  Binding { keys: "down", action: :in_list(:down), help: "next line" },
+  Binding { keys: "pageup", action: :in_list(:page_up), help: "a screen up" },
+  Binding { keys: "pagedown", action: :in_list(:page_down), help: "a screen down" },
+  Binding { keys: "tab", action: :in_list(:switch), help: "Everything or To do" },
+  Binding { keys: "esc", action: :in_list(:close), help: "close the list" },
+]
+
+pub fn action_for(among: [Binding], stroke: Keystroke) -> Action? {
+  among.first_where(
     binding => binding.keys.words().any(name => Keystroke.read(name) == stroke)
   )?.action
 }
 
 test "every key has a valid name and one meaning" {
-  for binding in bindings {
+  among = each(bindings, list_bindings)
+  for binding in among {
     for name in binding.keys.words() {
-      expect Keystroke.read(name) is some(stroke) and action_for(stroke) == binding.action
+      expect Keystroke.read(name) is some(stroke) and action_for(among, stroke) == binding.action
     }
   }
 }

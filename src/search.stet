@@ -11,6 +11,10 @@ pub table Scope | title: Str {
   to_do         | "To do"
 }
 
+pub fn Scope.other(self) -> Scope {
+  if self is :everything { :to_do } else { :everything }
+}
+
 // The view runs several times for each key, and copies the app's state, so the lines are worked out
 // only when they change, and are shared.
 pub type Search {

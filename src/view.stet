@@ -1,13 +1,18 @@
-// The screen: a heading, the rows of the outline, a status line and a line of hints.
+// The screen: a heading, the rows of the outline, a status line and a line of hints. While a list
+// is open, it takes the place of the rows and the status line.
+part list_view
+
+import unicode
 import extra/term_ui as ui
 import extra/tui { Event, Keystroke, Run, Style }
 import ./app { App }
 import ./keys
 import ./mirrors
-import ./outline { root }
+import ./outline { Id, Item, Outline, root }
 import ./page { Held, Page }
 import ./progress { Progress }
 import ./rows
+import ./search { Search }
 
 const muted = Style { dim: true }
 const mirror_style = Style { color: :magenta }
@@ -24,24 +29,31 @@ pub fn show(edit state: App) {
   ui.column(padding: (1, 0), () => {
     heading(state.shown_page())
     ui.separator()
-    ui.with_size((columns, height) => outline_rows(edit state, columns, height))
+    if state.search is none {
+      ui.with_size((columns, height) => outline_rows(edit state, columns, height))
+    } else {
+      words_line(edit state)
+      ui.with_size((columns, height) => list_lines(edit state, columns, height))
+    }
+
     if state.save_problem is some(problem) {
       ui.text("Not saved. {problem}", style: Style { color: :red, bold: true })
     }
 
-    status_line(state)
+    if state.search is none { status_line(state) }
     ui.label(hints(state), style: muted)
   })
 
   if state.is_showing_help { help_dialog(edit state) }
 }
 
-// Returns false to leave the key to the title's input, or to the event loop.
+// Returns false to leave the key to the input for a title or a list's words, or to the event loop.
 fn handle_key(edit state: App, event: Event) -> Bool {
   if state.is_showing_help { return false }
   if state.typing is none {
     stroke = Keystroke.from_event(event) else return false
-    state.act(keys.action_for(stroke) else return false)
+    bindings = if state.search is none { keys.bindings[..] } else { keys.list_bindings[..] }
+    state.act(keys.action_for(bindings, stroke) else return false)
     return true
   }
 
@@ -61,7 +73,8 @@ fn hints(state: App) -> Str {
     return "enter keep · tab indent · shift+tab outdent · esc cancel"
   }
 
-  "? keys · enter add · space tick · tab indent · m mirror · u undo · q quit"
+  if state.search is not none { return "tab other list · esc close" }
+  "? keys · / find · n next · enter add · space tick · m mirror · u undo · q quit"
 }
 
 fn status_line(state: App) {
@@ -88,11 +101,14 @@ fn other_places(page: Page) -> Text {
 }
 
 fn help_dialog(edit state: App) {
-  half = keys.bindings.size.ceil_div(2)
+  lines = keys.bindings.map(binding => help_line(binding))
+    + [[Run { text: "In the list that / opens", style: Style { bold: true } }]]
+    + keys.list_bindings.map(binding => help_line(binding))
+  half = lines.size.ceil_div(2)
   ui.dialog("help", "Keys (Esc closes this)", width: :fixed(76), () => {
     ui.row(gap: 2, () => {
-      help_column(keys.bindings[..half])
-      help_column(keys.bindings[half..])
+      help_column(lines[..half])
+      help_column(lines[half..])
     })
 
     if ui.is_pressed(:escape) or ui.is_pressed(:char('?')) or ui.is_pressed(:char('q')) {
@@ -101,19 +117,15 @@ fn help_dialog(edit state: App) {
   })
 }
 
-fn help_column(bindings: [keys.Binding]) {
-  ui.column(
-    width: :fill,
-    () => for binding in bindings {
-      ui.styled_text(
-        [
-          Run { text: binding.keys.pad_end(12), style: Style { color: :cyan } },
-          Run { text: binding.help },
-        ],
-        wraps: false,
-      )
-    },
-  )
+fn help_line(binding: keys.Binding) -> List<Run> {
+  [
+    Run { text: binding.keys.pad_end(12), style: Style { color: :cyan } },
+    Run { text: binding.help },
+  ]
+}
+
+fn help_column(lines: [List<Run>]) {
+  ui.column(width: :fill, () => for line in lines { ui.styled_text(line, wraps: false) })
 }
 
 fn heading(page: Page) {
@@ -168,21 +180,18 @@ fn outline_row(edit state: App, route: [Size], level: Int, columns: Size, place_
   is_branch = not item.children.is_empty()
   is_selected = route == page.cursor
   arrow = if not is_branch { " " } else if link.is_folded { "▸" } else { "▾" }
-  style = Style { bold: is_branch, dim: work.is_complete(), reverse: is_selected }
+  style = title_style(item, work, is_selected)
   var margin: List<Run> = [
     Run { text: if level < 0 { "‹" } else { "│ ".repeat(level) }, style: muted },
     Run { text: "{arrow} " },
-    Run {
-      text: "{work.checkbox()} ",
-      style: Style { color: if work.done > 0 { :green } else { :usual } },
-    },
+    checkbox(work),
   ]
 
   if page.held == Held.cut(rows.place_at(page.outline, route)) {
     margin.push(Run { text: "✂ ", style: cut_style })
   }
 
-  if place_counts[link.item] > 1 { margin.push(Run { text: "◇ ", style: mirror_style }) }
+  if place_counts[link.item] > 1 { margin.push(mirror_mark()) }
 
   title = copy item.title
   ui.row(height: :fixed(1), () => {
@@ -198,6 +207,19 @@ fn outline_row(edit state: App, route: [Size], level: Int, columns: Size, place_
     }
   })
 }
+
+fn title_style(item: Item, work: Progress, is_selected: Bool) -> Style {
+  Style { bold: not item.children.is_empty(), dim: work.is_complete(), reverse: is_selected }
+}
+
+fn checkbox(work: Progress) -> Run {
+  Run {
+    text: "{work.checkbox()} ",
+    style: Style { color: if work.done > 0 { :green } else { :usual } },
+  }
+}
+
+fn mirror_mark() -> Run { Run { text: "◇ ", style: mirror_style } }
 
 fn meter(work: Progress, columns: Size) -> List<Run> {
   count = Run { text: " {work}" }

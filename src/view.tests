@@ -3,10 +3,12 @@ import sim
 import ./export
 import ./model { Model, Sheet, Step, random_steps }
 import ./outline { Outline, root }
-import ./samples { hall_of_mirrors, house_and_garden, projects }
+import ./samples { hall_of_mirrors, house_and_garden, projects, three_projects }
 
 const escape = "\x1b"
 const shift_tab = "\x1b[Z"
+const up = "\x1b[A"
+const down = "\x1b[B"
 const page_up = "\x1b[5~"
 const page_down = "\x1b[6~"
 
@@ -30,6 +32,14 @@ fn Tester.rows_after(edit self, typed: Str) -> List<Text> {
 }
 
 fn Tester.heading(edit self) -> Text { @press("").text().lines()[0].words().list().join(" ") }
+
+// Returns the line for typing words, and then the list's lines, with each run of spaces cut to one.
+fn Tester.list_after(edit self, typed: Str) -> List<Text> {
+  lines = @press(typed).text().lines()
+  lines[2..lines.size - 1]
+    .filter(line => not line.is_blank())
+    .map(line => line.words().list().join(" "))
+}
 
 fn Tester.selected_title(edit self) -> Text { ui.highlighted_text(@press("")).trim() }
 
@@ -261,16 +271,104 @@ test "the status line shows what's held" {
   expect tester.press("j").text().contains("Holding “Paint”")
 }
 
+test "a list has a line for each item, narrows as words are typed, and closes with Esc" {
+  var tester = Tester.new(three_projects())
+  before = tester.rows_after("j")
+  expect tester.list_after("/") == [
+    "Everything: 10 found",
+    "[-] House",
+    "[ ] Paint the hall House",
+    "[-] ◇ Hardware store House",
+    "[ ] ◇ Brushes House › Hardware store",
+    "[x] Bin bags House › Hardware store",
+    "[-] Garden",
+    "[ ] Mow the lawn Garden",
+    "[ ] Buy paint Garden",
+    "[ ] Car",
+    "[ ] Wash Car",
+  ]
+  expect tester.heading() == "Outline 1/6 done"
+  expect tester.list_after("PAINT")
+    == ["Everything: PAINT 2 found", "[ ] Paint the hall House", "[ ] Buy paint Garden"]
+  expect tester.list_after(" bu") == ["Everything: PAINT bu 1 found", "[ ] Buy paint Garden"]
+  words = each("q", ".*")
+  expect tester.list_after("\x15{words}") == ["Everything: {words} 0 found", "Nothing found."]
+  expect tester.list_after("\r")[1] == "Nothing found."
+  expect tester.rows_after(escape) == before and tester.selected_title() == "Garden"
+  expect tester.state.history.page.outline.items == three_projects().items
+}
+
+test "Tab switches lists and keeps the words, and / starts afresh" {
+  var tester = Tester.new(three_projects())
+  expect tester.list_after("/ha\t") == ["To do: ha 1 found", "[ ] Paint the hall House"]
+  expect tester.list_after("\t")[0] == "Everything: ha 2 found"
+  tester.press("\t{escape}")
+  expect tester.list_after("/")[0] == "Everything: 10 found"
+}
+
+test "every character is text in a list, and so is a paste" {
+  var tester = Tester.new(three_projects())
+  expect tester.list_after("/q ?/ndu\x1b[200~a\rb\x1b[201~")[0] == "Everything: q ?/ndua b 0 found"
+  expect not tester.session.has_quit() and tester.state.history.past.is_empty()
+}
+
+test "choosing a line scrolls, stops at the ends, and starts again when the list changes" {
+  var tester = Tester.new(three_projects(), (60, 8))
+  tester.press("/{up}{down}")
+  expect tester.selected_title() == "Paint the hall"
+  expect tester.list_after(page_down)[1].contains("Hardware store")
+  expect tester.selected_title() == "Garden"
+  expect tester.list_after(up)[1].contains("Hardware store")
+  expect tester.list_after("{page_down}{page_down}{down}")[1..].size == 4
+  expect tester.selected_title() == "Wash"
+
+  // Moving around in the words doesn't change them.
+  tester.press("{page_up}\x1b[D\x1b[H")
+  expect tester.selected_title() == "Garden"
+  tester.press(each("{page_up}{page_up}", "h", "\t\t"))
+  expect tester.selected_title() == "House"
+}
+
+test "a line that's too wide loses its farthest branches first, and then the end of its title" {
+  (columns, line) = each(
+    (39, "[ ] ◇ Brushes House › Hardware store"),
+    (38, "[ ] ◇ Brushes …use › Hardware store"),
+    (33, "[ ] ◇ Brushes … Hardware store"),
+    (15, "[ ] ◇ Brushes"),
+    (13, "[ ] ◇ Brus…"),
+  )
+  var tester = Tester.new(three_projects(), (columns, 8))
+  expect tester.list_after("/brush")[1] == line
+}
+
+test "words are kept in a window of any size" (size: (Columns, Lines), is_unsaved: Bool) {
+  var tester = Tester.new(three_projects(), size)
+  if is_unsaved {
+    tester.state.save_problem = "Another program changed the file."
+  }
+
+  tester.press("/pa\tint{down}")
+  expect tester.state.search is some(list) and list.words == "paint" and list.chosen == 1
+}
+
+test "the hints give the keys for finding, and all fit in 80 columns" {
+  var tester = Tester.new(projects(), (80, 24))
+  text = tester.press("").text()
+  expect ["/ find", "n next", "q quit"].all(hint => text.contains(hint))
+  in_list = tester.press("/").text()
+  expect ["tab other list", "esc close"].all(hint => in_list.contains(hint))
+}
+
 test "the help lists every key, and none of them acts while it's open" {
   var tester = Tester.new(projects(), (80, 24))
   text = tester.press("?d").text()
-  expect keys.bindings.all(binding => text.contains(binding.help))
+  expect (keys.bindings + keys.list_bindings).all(binding => text.contains(binding.help))
   expect not tester.press(escape).text().contains("zoom in")
   expect tester.state.history.page.outline.items == projects().items
 }
 
 test "no keys break the screen" (choices: List<u8>) {
-  names = keys.bindings.map(binding => binding.keys.cut(' ').0)
+  names = (keys.bindings + keys.list_bindings).map(binding => binding.keys.cut(' ').0)
   var tester = Tester.new(projects(), (40, 10))
   for choice in choices {
     stroke = Keystroke.read(names[choice % names.size]) else panic("the keys have valid names")
