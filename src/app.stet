@@ -26,7 +26,7 @@ pub type Action =
   | show_help
   | quit
 
-pub type ListAction = up | down | page_up | page_down | switch | close
+pub type ListAction = up | down | page_up | page_down | switch | jump | close
 
 // A title that's being typed for the draft's selected row. A new item is only in the draft until
 // it has a title, so giving up leaves no trace.
@@ -100,9 +100,24 @@ spec fn App.is_after(self, before: App, action: Action) -> Bool {
       and (identical(@history.page, page) or @history.page.is_jump_from(page))
       and @history.page.selected_link().item == page.selected_link().item
       and identical(@typing, before.typing)
-    :find | :in_list(_) => identical(@history, before.history) and identical(@typing, before.typing)
+    :find => identical(@history, before.history) and identical(@typing, before.typing)
+    :in_list(list_action) =>
+      @is_after_in_list(before, list_action) and identical(@typing, before.typing)
     :go(_) | :page_up | :page_down | :hold | :export | :show_help | :quit =>
       @history.is_no_step_after(before.history) and identical(@typing, before.typing)
+  }
+}
+
+spec fn App.is_after_in_list(self, before: App, action: ListAction) -> Bool {
+  search = before.search else return identical(@history, before.history)
+  id = search.lines.value.get(search.chosen) else return identical(@history, before.history)
+  match action {
+    // **A jump lands on the item that was chosen.**
+    :jump => @history.page.selected_link().item == id
+      and @history.page.is_jump_from(before.history.page)
+      and @history.is_no_step_after(before.history)
+      and @search is none
+    :up | :down | :page_up | :page_down | :switch | :close => identical(@history, before.history)
   }
 }
 
@@ -176,6 +191,10 @@ fn App.act_in_list(edit self, take search: Search, action: ListAction) -> Search
     :page_up => search.choose(search.chosen - @height)
     :page_down => search.choose(search.chosen + @height)
     :switch => search = search.changed(search.scope.other(), search.words)
+    :jump => if search.chosen_item() is some(id) {
+      @history.jump(search.row_of(id))
+      return none
+    }
     :close => return none
   }
 

@@ -2,6 +2,7 @@
 // get wrong.
 import ./outline { Link }
 import ./page { Held, Motion, Page, place_of }
+import ./rows
 
 pub data Step { before: Page, after: Page }
 
@@ -31,6 +32,15 @@ pub fn History.go(edit self, motion: Motion) {
   claim @is_no_step_after(old self) and @page.held == old @page.held
 
   @page.go(motion)
+}
+
+pub fn History.jump(edit self, row: [Size]) {
+  proved require rows.is_route(@page.outline, row) and not row.is_empty()
+
+  claim @is_no_step_after(old self) and @page.is_jump_from(old @page)
+  claim @page.selected_link().item == rows.item_of((old @page).outline, row)
+
+  @page.jump(row)
 }
 
 pub fn History.jump_to_next_place(edit self) {

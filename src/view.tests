@@ -41,6 +41,8 @@ fn Tester.list_after(edit self, typed: Str) -> List<Text> {
     .map(line => line.words().list().join(" "))
 }
 
+fn Tester.cursor(self) -> List<Size> { @state.history.page.cursor }
+
 fn Tester.selected_title(edit self) -> Text { ui.highlighted_text(@press("")).trim() }
 
 test "a nested list is typed in one go" {
@@ -140,26 +142,26 @@ test "n goes round an item's places, and opens just the folds that hide each" {
     .ends_with(
       "▾ [ ] Garden 0/3, │ ▾ [ ] ◇ Errands 0/2, │ │ [ ] Brushes, │ │ [ ] ◇ Bags, │ [ ] ◇ Bags, │ [ ] Mow"
     )
-  expect tester.state.history.page.cursor == [1, 1]
+  expect tester.cursor() == [1, 1]
   tester.press("n")
-  expect tester.state.history.page.cursor == [0, 1, 1]
+  expect tester.cursor() == [0, 1, 1]
   expect tester.press("u").text().contains("nothing to undo")
 }
 
 test "n keeps the zoom while the next place has a row in it" {
   var tester = Tester.new(projects())
   tester.press("Ghzjjjn")
-  expect tester.state.history.page.cursor == [1, 0, 1]
+  expect tester.cursor() == [1, 0, 1]
   expect tester.heading() == "Outline › Garden 0/3 done"
   tester.press("kkn")
-  expect tester.state.history.page.cursor == [0, 1]
+  expect tester.cursor() == [0, 1]
   expect tester.heading() == "Outline 0/4 done"
 }
 
 test "a row inside a mirrored branch has one place, and n says so" {
   var tester = Tester.new(projects())
   expect tester.press("jjjn").text().contains("It has no other place.")
-  expect tester.state.history.page.cursor == [0, 1, 0]
+  expect tester.cursor() == [0, 1, 0]
 }
 
 test "a place in a removed branch doesn't make a mirror" {
@@ -351,12 +353,60 @@ test "words are kept in a window of any size" (size: (Columns, Lines), is_unsave
   expect tester.state.search is some(list) and list.words == "paint" and list.chosen == 1
 }
 
+test "Enter goes to an item's row, n goes round its places, and neither is an undo step" {
+  var tester = Tester.new(three_projects())
+  expect tester.list_after("/brush")[1..] == ["[ ] ◇ Brushes House › Hardware store"]
+  house = "▾ [-] House 1/3, │ [ ] Paint the hall, │ ▾ [-] ◇ Hardware store 1/2, "
+    + "│ │ [ ] ◇ Brushes, │ │ [x] Bin bags"
+  expect tester.rows_after("\r").join(", ") == "{house}, ▸ [-] Garden 1/4, ▸ [ ] Car 0/2"
+  expect tester.cursor() == [0, 1, 0]
+  expect tester.press("u").text().contains("nothing to undo")
+
+  opened = "{house}, ▸ [-] Garden 1/4, ▾ [ ] Car 0/2, │ [ ] Wash, │ [ ] ◇ Brushes"
+  expect tester.rows_after("n").join(", ") == opened and tester.cursor() == [2, 1]
+  expect tester.rows_after("n").join(", ") == opened and tester.cursor() == [0, 1, 0]
+  expect tester.press("Gkn").text().contains("It has no other place.")
+  expect tester.selected_title() == "Wash"
+}
+
+test "a jump ends the zoom only if its row is outside the zoomed branch" {
+  var tester = Tester.new(three_projects())
+  expect tester.list_after("jz/")[3] == "[ ] ◇ Brushes Garden › Hardware store"
+  tester.press("{down}{down}\r")
+  expect tester.cursor() == [1, 1, 0] and tester.heading() == "Outline › Garden 1/4 done"
+  expect tester.rows_after("/wash\r")
+    == ["▸ [-] House 1/3", "▸ [-] Garden 1/4", "▾ [ ] Car 0/2", "│ [ ] Wash", "│ [ ] ◇ Brushes"]
+  expect tester.selected_title() == "Wash" and tester.heading() == "Outline 1/6 done"
+}
+
+test "a jump to the zoomed item ends the zoom, and leaves its own fold" {
+  var tester = Tester.new(three_projects())
+  before = tester.rows_after("j")
+  expect tester.rows_after("z/garden\r") == before and tester.selected_title() == "Garden"
+}
+
+test "what's removed isn't found, and a jump keeps the undo history and a cut" {
+  var tester = Tester.new(three_projects())
+  expect tester.list_after("Gd/wash")[1..] == ["Nothing found."]
+  expect tester.list_after("\x15brush")[1..] == ["[ ] Brushes House › Hardware store"]
+  tester.press("\ru")
+  expect tester.selected_title() == "Car"
+  expect tester.rows_after("x/lawn\rp").join(", ")
+    == "▸ [-] House 1/3, ▾ [-] Garden 1/5, │ [ ] Mow the lawn, │ ▸ [ ] Car 0/2, "
+      + "│ ▸ [-] ◇ Hardware store 1/2, │ [ ] Buy paint"
+}
+
+test "searching and jumping don't end redoing" {
+  var tester = Tester.new(three_projects())
+  expect tester.press("du/brush\rnU").text().contains("Redone.")
+}
+
 test "the hints give the keys for finding, and all fit in 80 columns" {
   var tester = Tester.new(projects(), (80, 24))
   text = tester.press("").text()
   expect ["/ find", "n next", "q quit"].all(hint => text.contains(hint))
   in_list = tester.press("/").text()
-  expect ["tab other list", "esc close"].all(hint => in_list.contains(hint))
+  expect ["tab other list", "enter go", "esc close"].all(hint => in_list.contains(hint))
 }
 
 test "the help lists every key, and none of them acts while it's open" {
