@@ -1,12 +1,13 @@
 // The state of the interface, and what the user can do to it.
 import ./history { History }
-import ./outline { Id, Outline, contents_survive, root, title_of }
-import ./page { Edit, Motion, Page, Spot }
+import ./outline { Id, Link, Outline, contents_survive, root, title_of }
+import ./page { Edit, Held, Motion, Page, Spot }
 import ./rows { Route }
 import ./search { Search }
 import ./shared_list
 
 const how_to_put = "Press p to put it below a row, P above it, or i inside it."
+const picked_up = "Picked up. {how_to_put}"
 
 pub type Action =
   | go(Motion)
@@ -26,7 +27,7 @@ pub type Action =
   | show_help
   | quit
 
-pub type ListAction = up | down | page_up | page_down | switch | jump | close
+pub type ListAction = up | down | page_up | page_down | switch | jump | hold | close
 
 // A title that's being typed for the draft's selected row. A new item is only in the draft until
 // it has a title, so giving up leaves no trace.
@@ -117,6 +118,12 @@ spec fn App.is_after_in_list(self, before: App, action: ListAction) -> Bool {
       and @history.page.is_jump_from(before.history.page)
       and @history.is_no_step_after(before.history)
       and @search is none
+    :hold => @history.page.held == Held.loose(Link { item: id })
+      and identical(@history.page.outline, before.history.page.outline)
+      and (@history.page.cursor, @history.page.zoom)
+        == (before.history.page.cursor, before.history.page.zoom)
+      and @history.is_no_step_after(before.history)
+      and @search is none
     :up | :down | :page_up | :page_down | :switch | :close => identical(@history, before.history)
   }
 }
@@ -163,7 +170,7 @@ fn App.try_action(edit self, action: Action) {
     }
     :hold => {
       @history.hold_selected()
-      @message = "Picked up. {how_to_put}"
+      @message = picked_up
     }
     :cut => {
       @history.toggle_cut()
@@ -193,6 +200,11 @@ fn App.act_in_list(edit self, take search: Search, action: ListAction) -> Search
     :switch => search = search.changed(search.scope.other(), search.words)
     :jump => if search.chosen_item() is some(id) {
       @history.jump(search.row_of(id))
+      return none
+    }
+    :hold => if search.chosen_item() is some(id) {
+      @history.hold(id)
+      @message = picked_up
       return none
     }
     :close => return none

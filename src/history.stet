@@ -1,6 +1,6 @@
 // Undo and redo. A step keeps the whole page on each side of an edit, so undo has no inverse to
 // get wrong.
-import ./outline { Link }
+import ./outline { Id, Link }
 import ./page { Held, Motion, Page, place_of }
 import ./rows
 
@@ -49,6 +49,16 @@ pub fn History.jump_to_next_place(edit self) {
   claim @page.selected_link().item == (old @page).selected_link().item
 
   @page.jump_to_next_place()
+}
+
+pub fn History.hold(edit self, id: Id) {
+  proved require id < @page.outline.items.size
+
+  claim @is_no_step_after(old self) and identical(@page.outline, old @page.outline)
+  claim @page.held == Held.loose(Link { item: id })
+  claim @page.cursor == old @page.cursor and @page.zoom == old @page.zoom
+
+  @page.hold(id)
 }
 
 pub fn History.hold_selected(edit self) {

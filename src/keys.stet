@@ -48,6 +48,7 @@ pub const list_bindings: List<Binding> = [
   Binding { keys: "pagedown", action: :in_list(:page_down), help: "a screen down" },
   Binding { keys: "tab", action: :in_list(:switch), help: "Everything or To do" },
   Binding { keys: "enter", action: :in_list(:jump), help: "go to the item" },
+  Binding { keys: "ctrl+g", action: :in_list(:hold), help: "pick the item up" },
   Binding { keys: "esc", action: :in_list(:close), help: "close the list" },
 ]
 

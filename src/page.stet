@@ -62,9 +62,13 @@ pub fn Page.held_link(self) -> Link? {
   }
 }
 
-pub fn Page.hold_selected(edit self) {
-  @held = :loose(Link { item: @selected() else fail Refusal.nothing_selected })
+pub fn Page.hold(edit self, id: Id) {
+  proved require id < @outline.items.size
+
+  @held = :loose(Link { item: id })
 }
+
+pub fn Page.hold_selected(edit self) { @hold(@selected() else fail Refusal.nothing_selected) }
 
 // Marks the selected row as cut, or cancels the cut if it's marked already.
 pub fn Page.toggle_cut(edit self) {

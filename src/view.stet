@@ -73,7 +73,10 @@ fn hints(state: App) -> Str {
     return "enter keep · tab indent · shift+tab outdent · esc cancel"
   }
 
-  if state.search is not none { return "tab other list · enter go · esc close" }
+  if state.search is not none {
+    return "tab other list · enter go · ctrl+g pick up · esc close"
+  }
+
   "? keys · / find · n next · enter add · space tick · m mirror · u undo · q quit"
 }
 

@@ -7,6 +7,7 @@ import ./samples { hall_of_mirrors, house_and_garden, projects, three_projects }
 
 const escape = "\x1b"
 const shift_tab = "\x1b[Z"
+const ctrl_g = "\x07"
 const up = "\x1b[A"
 const down = "\x1b[B"
 const page_up = "\x1b[5~"
@@ -401,12 +402,31 @@ test "searching and jumping don't end redoing" {
   expect tester.press("du/brush\rnU").text().contains("Redone.")
 }
 
+test "Ctrl-G picks an item up, so that it can be mirrored right here" {
+  var tester = Tester.new(three_projects())
+  expect tester.rows_after("Gz/mow{ctrl_g}p") == ["[ ] Wash", "[ ] ◇ Mow the lawn", "[ ] ◇ Brushes"]
+  expect tester.heading() == "Outline › Car 0/3 done"
+  expect tester.press("/car{ctrl_g}p").text().contains("That would put an item inside itself.")
+  tester.press("Z")
+  expect tester.heading() == "Outline 1/6 done"
+}
+
+test "Ctrl-G replaces a cut, unless nothing was found" {
+  var tester = Tester.new(three_projects())
+  expect tester.list_after("x/q{ctrl_g}")[1] == "Nothing found."
+  expect tester.rows_after(escape)[0] == "▸ [-] ✂ House 1/3"
+  expect tester.rows_after("/wash{ctrl_g}")[0] == "▸ [-] House 1/3"
+  expect tester.press("j").text().contains("Holding “Wash”")
+}
+
 test "the hints give the keys for finding, and all fit in 80 columns" {
   var tester = Tester.new(projects(), (80, 24))
   text = tester.press("").text()
   expect ["/ find", "n next", "q quit"].all(hint => text.contains(hint))
   in_list = tester.press("/").text()
-  expect ["tab other list", "enter go", "esc close"].all(hint => in_list.contains(hint))
+  expect ["tab other list", "enter go", "ctrl+g pick up", "esc close"].all(
+    hint => in_list.contains(hint)
+  )
 }
 
 test "the help lists every key, and none of them acts while it's open" {
