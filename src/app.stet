@@ -27,7 +27,7 @@ pub type Action =
   | show_help
   | quit
 
-pub type ListAction = up | down | page_up | page_down | switch | jump | hold | close
+pub type ListAction = up | down | page_up | page_down | switch | jump | hold | tick | close
 
 // A title that's being typed for the draft's selected row. A new item is only in the draft until
 // it has a title, so giving up leaves no trace.
@@ -124,6 +124,9 @@ spec fn App.is_after_in_list(self, before: App, action: ListAction) -> Bool {
         == (before.history.page.cursor, before.history.page.zoom)
       and @history.is_no_step_after(before.history)
       and @search is none
+    :tick => before.history.page.becomes(@history.page, :toggle_item(id))
+      and @history.is_one_step_after(before.history)
+      and @search is not none
     :up | :down | :page_up | :page_down | :switch | :close => identical(@history, before.history)
   }
 }
@@ -206,6 +209,14 @@ fn App.act_in_list(edit self, take search: Search, action: ListAction) -> Search
       @history.hold(id)
       @message = picked_up
       return none
+    }
+    :tick => if search.chosen_item() is some(id) {
+      @history.record(@history.page.edited(:toggle_item(id)))
+
+      // Only the chosen item can leave the list, and then the next one takes its line.
+      line = search.chosen
+      search = Search.new(@history.page, search.scope, search.words)
+      search.choose(line)
     }
     :close => return none
   }

@@ -64,6 +64,7 @@ pub spec fn Page.allows(self, change: Edit) -> Bool {
   match change {
     :add(_, _) => true
     :rename(_) | :toggle_done | :remove => @has_selection()
+    :toggle_item(id) => id < @outline.items.size
     :put_held(_) => @link_to_put() is some(link) and @has_room_for(link.item, change)
     :indent | :outdent | :move_up | :move_down => @has_room_for(@selected_link().item, change)
   }
@@ -156,6 +157,7 @@ pub spec fn Page.becomes(self, after: Page, change: Edit) -> Bool {
     :rename(title) => after.cursor == @cursor and after.outline.items.all() == @renamed_items(title)
     :toggle_done =>
       after.cursor == @cursor and progress.is_toggled(@outline, after.outline, selected.item)
+    :toggle_item(id) => after.cursor == @cursor and progress.is_toggled(@outline, after.outline, id)
   }
 }
 
@@ -176,7 +178,7 @@ spec fn Page.held_after(self, change: Edit) -> Held? {
     :put_held(_) => :loose(Link { item: (try @link_to_put()).item })
     :indent | :outdent | :move_up | :move_down => @held_after_move(try @target(change))
     :remove => @held_after_removal()
-    :rename(_) | :toggle_done => @held
+    :rename(_) | :toggle_done | :toggle_item(_) => @held
   }
 }
 
@@ -227,7 +229,7 @@ pub proof fn edits_keep_count(page: Page, change: Edit, after: Page, id: Id) {
       :add(_, _) => Int(id == page.outline.items.size)
       :put_held(_) => Int(page.held is some(:loose(link)) and link.item == id)
       :remove => -Int(id == page.selected_link().item)
-      :rename(_) | :toggle_done | :indent | :outdent | :move_up | :move_down => 0
+      :rename(_) | :toggle_done | :toggle_item(_) | :indent | :outdent | :move_up | :move_down => 0
     }
 
   if page.target(change) is some(target) {

@@ -12,6 +12,7 @@ pub type Edit =
   | add(Spot, Title)
   | rename(Title)
   | toggle_done
+  | toggle_item(Id)  // any item, wherever the cursor is
   | indent
   | outdent
   | move_up
@@ -48,6 +49,11 @@ pub fn Page.edited(self, change: Edit) -> Page {
     }
     :toggle_done => {
       progress.toggle(edit page.outline, @selected() else fail Refusal.nothing_selected)
+      proof rows.route_survives(@outline, page.outline, @cursor)
+    }
+    :toggle_item(id) => {
+      if id >= @outline.items.size { fail Refusal.nothing_selected }
+      progress.toggle(edit page.outline, id)
       proof rows.route_survives(@outline, page.outline, @cursor)
     }
     :indent => page.indent()

@@ -49,6 +49,7 @@ pub const list_bindings: List<Binding> = [
   Binding { keys: "tab", action: :in_list(:switch), help: "Everything or To do" },
   Binding { keys: "enter", action: :in_list(:jump), help: "go to the item" },
   Binding { keys: "ctrl+g", action: :in_list(:hold), help: "pick the item up" },
+  Binding { keys: "ctrl+t", action: :in_list(:tick), help: "tick or untick it" },
   Binding { keys: "esc", action: :in_list(:close), help: "close the list" },
 ]
 

@@ -207,7 +207,7 @@ test "no control key keeps a change from being saved, in a list, a title or help
   scenarios.run(main, autostart: false, () => {
     write_file("plan.json", two_projects)
     program = open()
-    program.type_text("d" + each("", "e", "?"))
+    program.type_text("d" + each("", "e", "?", "/"))
     program.type_bytes([u8(each(0..32))])
     wait(600ms)
     expect titles_in("plan.json") == ["Mow"]
@@ -316,5 +316,46 @@ test "a row that's cut and never put stays in the file, byte for byte" with scen
     if each(true, false) { program.type_text("q") } else { program.signal(:hup) }
     wait(1s)
     expect has_left_the_screen(program) and read_file("plan.json") == house_and_garden
+  })
+}
+
+test "on a new file both lists are empty, and their keys make no file" with scenarios {
+  scenarios.run(main, autostart: false, () => {
+    program = open()
+    press(program, "/\r\x07\x14", "Everything:")
+    expect screen(program).contains("Nothing found.")
+    press(program, "\t\r\x07\x14", "To do:")
+    expect screen(program).contains("Nothing found.")
+    press(program, "\x1b", "Nothing here yet")
+    program.type_text("q")
+    expect program.wait_for_exit(2s) == 0 and read_file("plan.json") is none
+  })
+}
+
+test "searching, and a jump that opens nothing, leave the file byte for byte" with scenarios {
+  scenarios.run(main, autostart: false, () => {
+    write_file("plan.json", house_and_garden)
+    program = open()
+    press(program, "/PAINT\t", "1 found")
+    press(program, each("\x1b", "\r", "\x07"), "q quit")
+    wait(1s)
+    program.type_text("q")
+    expect program.wait_for_exit(2s) == 0 and read_file("plan.json") == house_and_garden
+  })
+}
+
+test "a jump's folds are saved, and so is a tick while its list is still open" with scenarios {
+  scenarios.run(main, autostart: false, () => {
+    write_file("plan.json", house_and_garden)
+    first = open()
+    first.type_text("fjf")
+    wait(1s)
+    first.type_text("/mow\r/paint\x14")
+    wait(1s)
+    first.signal(:kill)
+
+    second = open()
+    press(second, "", "▸ [-] House")
+    expect screen(second).contains("▾ [ ] Garden")
   })
 }

@@ -74,7 +74,7 @@ fn hints(state: App) -> Str {
   }
 
   if state.search is not none {
-    return "tab other list · enter go · ctrl+g pick up · esc close"
+    return "tab other list · enter go · ctrl+g pick up · ctrl+t tick · esc close"
   }
 
   "? keys · / find · n next · enter add · space tick · m mirror · u undo · q quit"

@@ -8,6 +8,7 @@ import ./samples { hall_of_mirrors, house_and_garden, projects, three_projects }
 const escape = "\x1b"
 const shift_tab = "\x1b[Z"
 const ctrl_g = "\x07"
+const ctrl_t = "\x14"
 const up = "\x1b[A"
 const down = "\x1b[B"
 const page_up = "\x1b[5~"
@@ -419,12 +420,54 @@ test "Ctrl-G replaces a cut, unless nothing was found" {
   expect tester.press("j").text().contains("Holding “Wash”")
 }
 
+test "Ctrl-T ticks an item in one undo step, and leaves the list open and the cursor alone" {
+  var tester = Tester.new(three_projects())
+  expect tester.list_after("/\t")[0] == "To do: 5 found"
+  expect tester.list_after("{down}{ctrl_t}") == [
+    "To do: 4 found",
+    "[ ] Paint the hall House",
+    "[ ] Mow the lawn Garden",
+    "[ ] Buy paint Garden",
+    "[ ] Wash Car",
+  ]
+  expect tester.selected_title() == "Mow the lawn" and tester.heading() == "Outline 2/6 done"
+  expect tester.rows_after(escape) == ["▸ [-] House 2/3", "▸ [-] Garden 2/4", "▸ [-] Car 1/2"]
+  expect tester.selected_title() == "House"
+  tester.press("u")
+  expect tester.heading() == "Outline 1/6 done"
+  expect tester.list_after("jz/\t")[1..]
+    == ["[ ] Mow the lawn Garden", "[ ] ◇ Brushes Garden › Hardware store", "[ ] Buy paint Garden"]
+  expect tester.heading() == "Outline › Garden 1/4 done"
+}
+
+test "ticking the last line of To do chooses the one before" {
+  var tester = Tester.new(three_projects())
+  tester.press("/\t{page_down}{ctrl_t}")
+  expect tester.selected_title() == "Buy paint"
+}
+
+test "Ctrl-T on a branch ticks all of its tasks, and then clears them" {
+  var tester = Tester.new(three_projects())
+  expect tester.list_after("/store{ctrl_t}")[1..] == ["[x] ◇ Hardware store House"]
+  expect tester.heading() == "Outline 2/6 done"
+  expect tester.list_after(ctrl_t)[1..] == ["[ ] ◇ Hardware store House"]
+  expect tester.heading() == "Outline 0/6 done"
+}
+
+test "a ticked task stays in Everything, and leaves To do" {
+  var tester = Tester.new(Outline.new())
+  expect tester.list_after("\rCafé Müller\r\r/cafe")[1..] == ["Nothing found."]
+  expect tester.list_after("\x15MÜL CAFÉ")[1..] == ["[ ] Café Müller"]
+  expect tester.list_after(ctrl_t)[1..] == ["[x] Café Müller"]
+  expect tester.list_after("\t")[1..] == ["Nothing found."]
+}
+
 test "the hints give the keys for finding, and all fit in 80 columns" {
   var tester = Tester.new(projects(), (80, 24))
   text = tester.press("").text()
   expect ["/ find", "n next", "q quit"].all(hint => text.contains(hint))
   in_list = tester.press("/").text()
-  expect ["tab other list", "enter go", "ctrl+g pick up", "esc close"].all(
+  expect ["tab other list", "enter go", "ctrl+g pick up", "ctrl+t tick", "esc close"].all(
     hint => in_list.contains(hint)
   )
 }
