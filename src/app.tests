@@ -1,5 +1,5 @@
 // Compares the app with the plain model in model.tests, after each of many sequences of steps.
-import ./model { Child, Model, Sheet, Step, all_steps, nodes_of, random_steps }
+import ./model { Model, Step, all_steps, random_steps, sheet_of }
 import ./progress
 import ./samples { Few, projects, tangle }
 
@@ -29,22 +29,6 @@ fn App.take_step(edit self, step: Step) {
     :undo => @act(:undo)
     :redo => @act(:redo)
   }
-}
-
-fn sheet_of(shown: Page) -> Sheet {
-  var sheet = Sheet {
-    nodes: nodes_of(shown.outline),
-    zoom: shown.zoomed_route().map(index => Int(index)),
-    cursor: shown.cursor.map(index => Int(index)),
-  }
-
-  match shown.held {
-    some(:cut(mark)) => sheet.nodes[mark.parent].children[mark.index].is_cut = true
-    some(:loose(link)) => sheet.held = Child { id: link.item, is_folded: link.is_folded }
-    none => {}
-  }
-
-  sheet
 }
 
 fn expect_agreement(outline: Outline, steps: [Step]) {

@@ -3,7 +3,7 @@
 // code.
 import random
 import ./outline { Outline }
-import ./page { Motion, Spot }
+import ./page { Motion, Page, Spot }
 
 // The mark of a cut is on the child itself, so it goes wherever that does.
 pub data Child { id: Int, is_folded: Bool = false, is_cut: Bool = false }
@@ -61,6 +61,22 @@ pub fn nodes_of(outline: Outline) -> List<Node> {
   })
 }
 
+pub fn sheet_of(shown: Page) -> Sheet {
+  var sheet = Sheet {
+    nodes: nodes_of(shown.outline),
+    zoom: shown.zoomed_route().map(index => Int(index)),
+    cursor: shown.cursor.map(index => Int(index)),
+  }
+
+  match shown.held {
+    some(:cut(mark)) => sheet.nodes[mark.parent].children[mark.index].is_cut = true
+    some(:loose(link)) => sheet.held = Child { id: link.item, is_folded: link.is_folded }
+    none => {}
+  }
+
+  sheet
+}
+
 pub fn Model.new(outline: Outline) -> Model {
   Model { sheet: Sheet { nodes: nodes_of(outline) }.moved(:first) }
 }
@@ -70,9 +86,8 @@ pub fn Model.take_step(edit self, step: Step) -> Bool {
   match step {
     :go(motion) => @sheet = @sheet.moved(motion)
     :hold => {
-      id = @sheet.selected() else return false
-      @sheet.let_go()
-      @sheet.held = Child { id }
+      if @sheet.selected() is none { return false }
+      @hold(@sheet.cursor)
     }
     :cut => {
       if @sheet.selected() is none { return false }
@@ -95,14 +110,28 @@ pub fn Model.take_step(edit self, step: Step) -> Bool {
     else => {
       var edited = @sheet.edited(step) else return false
       if step is :remove | :put(_) { edited.tick_emptied_branches(@sheet) }
-      @past.push((@sheet, edited))
-      @future.clear()
-      @sheet = edited
+      @record(edited)
     }
   }
 
   true
 }
+
+fn Model.record(edit self, edited: Sheet) {
+  @past.push((@sheet, edited))
+  @future.clear()
+  @sheet = edited
+}
+
+// These are Enter, Ctrl-G and Ctrl-T on a list's line for this row.
+pub fn Model.jump(edit self, row: [Int]) { @sheet = @sheet.jumped_to(row) }
+
+pub fn Model.hold(edit self, row: [Int]) {
+  @sheet.let_go()
+  @sheet.held = Child { id: @sheet.child_at(row).id }
+}
+
+pub fn Model.tick(edit self, row: [Int]) { @record(@sheet.ticked(@sheet.child_at(row).id)) }
 
 fn up(route: [Int]) -> List<Int> { copy route[..route.size - 1] }
 fn last(route: [Int]) -> Int { route[route.size - 1] }
@@ -148,6 +177,17 @@ pub fn Sheet.item_rows(self) -> List<List<Int>> {
   }
 
   found
+}
+
+// Returns the rows of a list's items. It knows only ASCII.
+pub fn Sheet.listed(self, is_to_do: Bool, words: Str) -> List<List<Int>> {
+  counted = @tasks(@child_at(@zoom).id)
+  @item_rows().filter(row => {
+    id = @child_at(row).id
+    title = @nodes[id].title.lower_ascii()
+    words.words().all(word => title.contains(word.lower_ascii()))
+      and (not is_to_do or (counted.has(id) and not @nodes[id].is_done))
+  })
 }
 
 // Returns every appearance of a task in a branch, repeats and all.
@@ -279,11 +319,7 @@ fn Sheet.edited(self, step: Step) -> Sheet? {
     return next
   }
 
-  if step is :tick {
-    (done, total) = @totals(here)
-    for task in @tasks(here) { next.nodes[task].is_done = done < total }
-    return next
-  }
+  if step is :tick { return @ticked(here) }
 
   // Each of the other edits begins by taking the row out.
   next.nodes[@child_at(parent).id].children.remove(index)
@@ -311,6 +347,13 @@ fn Sheet.edited(self, step: Step) -> Sheet? {
       next
     }
   }
+}
+
+fn Sheet.ticked(self, id: Int) -> Sheet {
+  var next = copy self
+  (done, total) = @totals(id)
+  for task in @tasks(id) { next.nodes[task].is_done = done < total }
+  next
 }
 
 fn Sheet.tick_emptied_branches(edit self, before: Sheet) {

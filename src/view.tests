@@ -1,9 +1,10 @@
 // A Session runs the view with no terminal.
+import random
 import sim
 import ./export
-import ./model { Model, Sheet, Step, random_steps }
+import ./model { Model, Sheet, Step, random_steps, sheet_of }
 import ./outline { Outline, root }
-import ./samples { hall_of_mirrors, house_and_garden, projects, three_projects }
+import ./samples { Few, hall_of_mirrors, house_and_garden, projects, tangle, three_projects }
 
 const escape = "\x1b"
 const shift_tab = "\x1b[Z"
@@ -597,5 +598,92 @@ test "after each key, the screen shows the model's rows, totals, mirrors and cur
     first = selected - (line - 2)
     expect shown.size == min(routes.size, height)
     expect shown == routes[first..first + shown.size].map(route => expected_row(sheet, route))
+  }
+}
+
+// Returns a list's line as `list_after` should give it.
+fn expected_line(sheet: Sheet, row: [Int]) -> Text {
+  id = sheet.child_at(row).id
+  mark = if sheet.place_count(id) > 1 { "◇ " } else { "" }
+  trail =
+    List.filled_by(row.size - 1, at => copy sheet.nodes[sheet.child_at(row[..at + 1]).id].title)
+  "{sheet.checkbox(id)} {mark}{sheet.nodes[id].title} {trail.join(" › ")}".trim()
+}
+
+// Opens a list, and presses random keys until one closes it.
+fn Tester.search_like(edit self, edit plain: Model, edit rng: random.Rng) {
+  choices: List<Text> = [
+    up,
+    down,
+    down,
+    down,
+    "\t",
+    "E",
+    " ",
+    "1",
+    "\x7f",
+    "\r",
+    ctrl_g,
+    ctrl_t,
+    escape,
+  ]
+  var key = "/", is_to_do = false, words = "", chosen = 0
+  loop {
+    shown = @list_after(key)
+    listed = plain.sheet.listed(is_to_do, words)
+    expect shown[0].starts_with(if is_to_do { "To do:" } else { "Everything:" })
+    expect shown[0].ends_with(" {listed.size} found")
+    if listed.is_empty() {
+      expect shown[1..] == ["Nothing found."]
+    } else {
+      expect shown[1..] == listed.map(row => expected_line(plain.sheet, row))
+      expect @press("").runs().find_where(runs => runs.any(run => run.style.reverse)) == chosen + 3
+    }
+
+    (done, total) = plain.sheet.totals(plain.sheet.child_at(plain.sheet.zoom).id)
+    expect @heading().ends_with(" {done}/{total} done")
+    if is_to_do and words.is_blank() { expect listed.size == total - done }
+
+    key = choices[rng.below(choices.size)]
+    if key == escape { break }
+    if key == "\t" {
+      (is_to_do, chosen) = (not is_to_do, 0)
+    } else if key == "\x7f" {
+      if words.pop() is not none { chosen = 0 }
+    } else if key is "E" | " " | "1" {
+      (words, chosen) = (words + key, 0)
+    } else if listed.get(chosen) is some(row) {
+      if key == "\r" { plain.jump(row) }
+      if key == ctrl_g { plain.hold(row) }
+      if key == "\r" or key == ctrl_g { break }
+      if key == up and chosen > 0 { chosen -= 1 }
+      if key == down and chosen + 1 < listed.size { chosen += 1 }
+      if key == ctrl_t {
+        plain.tick(row)
+        left = plain.sheet.listed(is_to_do, words)
+        nearest = listed[chosen..] + listed[..chosen].reversed()
+        chosen = nearest.filter_map(near => left.find(near)).first() else 0
+      }
+    }
+  }
+
+  @press(key)
+  expect @state.search is none
+}
+
+test "lists, and what their keys do, agree with the model between any other steps" (
+  links: List<(Few, Few, Bool)>,
+  is_tangled: Bool,
+  seed: u32,
+) {
+  set_time_limit(120s)
+  outline = if is_tangled { tangle(links) } else { three_projects() }
+  var tester = Tester.new(outline, (200, 40)), plain = Model.new(outline), rng = random.new(seed)
+  for at, step in random_steps(seed, 24) {
+    tester.press(if plain.take_step(step) or step is not :rename { keys_for(step)[0] } else { "e" })
+    if at % 3 == 2 { tester.search_like(edit plain, edit rng) }
+    expect sheet_of(tester.state.history.page) == plain.sheet
+    expect tester.state.history.past.size == plain.past.size
+    expect tester.state.history.future.size == plain.future.size
   }
 }
