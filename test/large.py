@@ -4,33 +4,53 @@ import fcntl
 import json
 import os
 import pty
+import re
 import signal
 import struct
 import subprocess
 import termios
+import time
 
 PROGRAM = os.environ["PROGRAM"]
 signal.alarm(120)
 
 
-def write_outline(top, children):
+def write_outline(top, children, titles={}, folded=False):
     """`children[id]` lists the ids under that item."""
     def links(ids):
-        return [{"id": id} for id in ids]
+        return [{"id": id, "folded": folded} for id in ids]
 
-    items = [{"id": id, "title": f"Item {id}", "children": links(ids)} for id, ids in enumerate(children)]
+    items = [
+        {"id": id, "title": titles.get(id, f"Item {id}"), "children": links(ids)}
+        for id, ids in enumerate(children)
+    ]
     with open("plan.json", "w") as file:
         json.dump({"top": links(top), "items": items}, file)
 
 
-def type_and_quit(keys):
+def read_until(keyboard, text):
+    """Counts a run of spaces and escape codes as one space, since the cursor may skip a gap."""
+    screen = b""
+    while text not in re.sub(rb"(\x1b\[[0-9;?]*[A-Za-z]| )+", b" ", screen):
+        screen += os.read(keyboard, 4096)
+
+
+def type_and_quit(keys, timed=()):
+    """First types each of `timed`, which has keys, the text that they bring up and a time limit."""
     keyboard, terminal = pty.openpty()
     fcntl.ioctl(terminal, termios.TIOCSWINSZ, struct.pack("4H", 24, 80, 0, 0))
     program = subprocess.Popen([PROGRAM, "plan.json"], stdin=terminal, stdout=terminal)
     os.close(terminal)
-    screen = b""
-    while b"done" not in screen:
-        screen += os.read(keyboard, 4096)
+    read_until(keyboard, b"done")
+    for typed, text, seconds in timed:
+        start = time.monotonic()
+
+        # Only what has changed is drawn, so Ctrl-L asks for the whole screen.
+        os.write(keyboard, typed + b"\x0c")
+        read_until(keyboard, text.encode())
+        taken = time.monotonic() - start
+        print(f"{typed} took {taken:.3f} s")
+        assert taken < seconds
 
     os.write(keyboard, keys + b"q")
     try:
@@ -56,6 +76,13 @@ lines = exported_lines()
 assert len(lines) == 100_200
 assert sum(line.endswith("(1/1001)") for line in lines) == 100
 
+# With no chore, To do has 100,000 tasks, and keeps up with each letter.
+write_outline(range(100), [range(id, id + 1000) for id in range(100, 100_100, 1000)] + [[]] * 100_000)
+keys = [(b"/", "100,100 found"), (b"\t", "100,000 found"), (b"9", "40,951 found")]
+keys += [(b"9", "3,691 found"), (b"9", "280 found"), (b"\x14", "279 found"), (b"\r", "q quit")]
+type_and_quit(b"", [(typed, text, 0.5) for typed, text in keys])
+assert [line for line in exported_lines() if "[x]" in line] == ["  - [x] Item 999"]
+
 # Each level holds the next one twice, so the last has 2^1000 appearances.
 write_outline([0], [[id + 1, id + 1] for id in range(1000)] + [[]])
 type_and_quit(b"G kdu")
@@ -66,6 +93,16 @@ assert len(lines) == 2001 and lines[0] == "- [x] Item 0 (1/1)"
 type_and_quit(b"GdxgP")
 lines = exported_lines()
 assert len(lines) == 2000 and lines[:2] == ["- [x] Item 1000", "- [x] Item 0 (1/1)"]
+
+# Every level is folded, and the one task is found once. Enter opens the way to it, and n goes on.
+write_outline([0], [[id + 1, id + 1] for id in range(1000)] + [[]], {1000: "Needle"}, folded=True)
+type_and_quit(b"ne!\r", [(b"/needle", "needle", 1), (b"", " 1 found", 1), (b"\r", "Also in", 1)])
+assert exported_lines()[1000].strip() == "- [ ] Needle!"
+
+# 5,000 branches share the same 50,000 tasks, and each has a checkbox to work out.
+shared = [[5000]] * 5000 + [range(5001, 55_001)] + [[]] * 50_000
+write_outline(range(5000), shared, {id: "Branch" for id in range(5000)})
+type_and_quit(b"\r", [(b"/", "55,001 found", 1), (b"b", " 5,000 found", 1)])
 
 # One list has 100,000 tasks.
 write_outline(range(100_000), [[]] * 100_000)
