@@ -195,6 +195,8 @@ fn App.try_action(edit self, action: Action) {
 fn App.act_in_list(edit self, take search: Search, action: ListAction) -> Search? {
   proved require @search is none and search.is_about(@history.page)
 
+  claim never panics
+
   match action {
     :up => search.choose(search.chosen - 1)
     :down => search.choose(search.chosen + 1)

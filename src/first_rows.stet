@@ -4,7 +4,9 @@
 // Routes can be as long as the outline is large, so this keeps one place for each item, and works
 // out a route when it's asked.
 import ./mirrors
-import ./outline { Id, Outline, Place, root }
+import ./outline {
+  Id, Outline, Place, contains_chain, contains_child, no_item_is_inside_itself, root,
+}
 import ./rows { Route, item_at, item_of }
 
 pub type FirstRows {
@@ -17,8 +19,9 @@ pub type FirstRows {
 }
   claim rows.is_route(@outline, @zoomed)
   claim every id, place in @places { @outline.shows(place) and @outline.item_in(place) == id }
-  claim every id: Id {
-    @places.has(id) == (id != root and @outline.contains(root, id))
+  claim every id, _ in @places { id != root and @outline.contains(root, id) }
+  claim every id in 1..@outline.items.size {
+    if @outline.contains(root, id) { @places.has(id) }
   }
 
 pub fn FirstRows.new(outline: Outline, zoomed: [Size]) -> FirstRows {
@@ -29,8 +32,25 @@ pub fn FirstRows.new(outline: Outline, zoomed: [Size]) -> FirstRows {
 
   var in_order = mirrors.places_under(outline, item_at(outline, zoomed))
   if not zoomed.is_empty() { in_order.append(mirrors.places_under(outline, root)) }
+  prove every place in in_order { outline.shows(place) } by {
+    rows.route_stays_inside(outline, zoomed, 0)
+    contains_chain(outline, root, item_of(outline, zoomed), place.parent)
+  }
+
   var places = Map<Id, Place>()
-  for place in in_order { _ = places.get_or_insert(outline.item_in(place), place) }
+  for at, place in in_order {
+    invariant every id, first in places { outline.shows(first) and outline.item_in(first) == id }
+    invariant every id in 0..outline.items.size {
+      if mirrors.is_in_one_of(outline, in_order[..at], id) { places.has(id) }
+    }
+
+    invariant every id, _ in places { id != root and outline.contains(root, id) }
+
+    proof contains_child(outline, root, place.parent, place.index)
+    proof no_item_is_inside_itself(outline, place.parent)
+    _ = places.get_or_insert(outline.item_in(place), place)
+  }
+
   FirstRows { outline, zoomed: copy zoomed, places }
 }
 
@@ -47,11 +67,27 @@ pub fn FirstRows.route_to(self, place: Place) -> Route {
   zoomed_item = item_at(@outline, @zoomed)
   var climbed: List<Place> = [place], top = place.parent
   while top != zoomed_item and top != root {
+    invariant climbed.first() == place and climbed[climbed.size - 1].parent == top
+    invariant every step in climbed { @outline.shows(step) }
+    invariant every at in 1..climbed.size {
+      @outline.item_in(climbed[at]) == climbed[at - 1].parent
+    }
+
     climbed.push(@places[top])
     top = @places[top].parent
   }
 
   var route = if top == zoomed_item { copy @zoomed } else { Route() }
-  for _, step in reverse climbed { route.push(step.index) }
+  for at, step in reverse climbed {
+    invariant rows.is_route(@outline, route)
+    invariant if at > 0 {
+      item_of(@outline, route) == climbed[at - 1].parent
+    } else {
+      route.last() == place.index and item_of(@outline, route[..route.size - 1]) == place.parent
+    }
+
+    route.push(step.index)
+  }
+
   route
 }

@@ -131,15 +131,21 @@ pub fn Page.jump(edit self, row: [Size]) {
   claim never panics
   claim @is_jump_from(old self) and @cursor == row
   claim @selected_link().item == item_of(old @outline, row)
+  claim place_of(@outline, @cursor) == place_of(old @outline, row)
 
   if row.size <= @zoom or row[..@zoom] != @zoomed_route() { @zoom = 0 }
   var id = root
   for depth, index in parent_of(row) {
+    invariant id == item_of(old @outline, row[..depth])
+    invariant @outline.has_contents_of(old @outline)
+    invariant opens_just(old @outline, @outline, row[..depth], @zoom)
+
     link = @outline.items.at(id).children[index]
     if depth >= @zoom and link.is_folded { @outline.set_folded(Place { parent: id, index }, false) }
     id = link.item
   }
 
+  proof rows.route_ignores_folds(old @outline, @outline, row)
   @cursor = copy row
 }
 
@@ -147,6 +153,9 @@ pub fn Page.jump(edit self, row: [Size]) {
 pub fn Page.jump_to_next_place(edit self) {
   claim never panics
   claim if fails { identical(self, old self) }
+  claim succeeds
+    == ((old self).has_selection()
+      and mirrors.has_other_place(old @outline, place_of(old @outline, old @cursor)))
   claim if succeeds {
     @is_jump_from(old self)
       and @selected_link().item == (old self).selected_link().item
@@ -154,11 +163,9 @@ pub fn Page.jump_to_next_place(edit self) {
   }
 
   here = @selected_place()
-  id = @outline.item_in(here)
-  places = mirrors.places_under(@outline, root).filter(place => @outline.item_in(place) == id)
-  at = places.find(here) else panic("the cursor is on one of its item's places")
-  next = places[(at + 1) % places.size]
-  if next == here { fail Refusal.only_place }
+  proof rows.route_stays_inside(@outline, parent_of(@cursor), 0)
+  prove @outline.shows(here) and here == place_of(@outline, @cursor)
+  next = mirrors.next_place(@outline, here) else fail Refusal.only_place
   @jump(FirstRows.new(@outline, @zoomed_route()).route_to(next))
 }
 

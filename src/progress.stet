@@ -19,7 +19,7 @@ pub spec fn is_task_in(outline: Outline, top: Int, id: Int) -> Bool {
     and outline.items.all()[id].children.size == 0
 }
 
-spec fn is_done_in(outline: Outline, top: Int, id: Int) -> Bool {
+pub spec fn is_done_in(outline: Outline, top: Int, id: Int) -> Bool {
   is_task_in(outline, top, id) and outline.items.all()[id].is_done
 }
 

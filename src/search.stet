@@ -1,7 +1,9 @@
 // The list that `/` opens: the items whose titles have some words, and the one that's chosen.
+part proofs/search
+
 import unicode
 import ./first_rows { FirstRows }
-import ./outline { Id, Outline, root }
+import ./outline { Id, Outline, contains_chain, root }
 import ./page { Page }
 import ./progress
 import ./rows { Route, item_at, item_of }
@@ -38,7 +40,7 @@ spec fn is_match(first: FirstRows, scope: Scope, words: Str, id: Id) -> Bool {
     :to_do => progress.is_task_in(outline, zoomed_item, id) and not outline.items.all()[id].is_done
   }
 
-  is_covered and has_all(outline.items.all()[id].title, unicode.words(unicode.name_key(words)))
+  is_covered and has_all(outline.items.all()[id].title, keys_of(words))
 }
 
 // Whether the list was made from this page's outline and zoom.
@@ -70,14 +72,20 @@ fn matches(first: FirstRows, scope: Scope, words: Str) -> List<Id> {
   claim every id: Id { result.has(id) == is_match(first, scope, words, id) }
 
   outline = first.outline
+  prove every id in 0..outline.items.size {
+    if outline.contains(item_of(outline, first.zoomed), id) { outline.contains(root, id) }
+  } by {
+    rows.route_stays_inside(outline, first.zoomed, 0)
+    contains_chain(outline, root, item_of(outline, first.zoomed), id)
+  }
+
   var ids = first.places.keys()
   if scope is :to_do {
     counted = outline.branch(item_at(outline, first.zoomed))
     ids.retain(id => counted.has(id) and is_left_to_do(outline, id))
   }
 
-  key = unicode.name_key(words)
-  wanted = unicode.words(key)
+  wanted = keys_of(words)
   ids.filter(id => has_all(outline.items.at(id).title, wanted))
 }
 
@@ -85,11 +93,19 @@ fn is_left_to_do(outline: Outline, id: Id) -> Bool {
   progress.is_task(outline, id) and not outline.items.at(id).is_done
 }
 
-// The words have been through `name_key`, which drops case but keeps accents.
-fn has_all(title: Str, words: [Str]) -> Bool {
-  if words.is_empty() { return true }
-  key = unicode.name_key(title)
-  words.all(word => key.contains(word))
+// Returns a key for each word, which drops its case but keeps its accents.
+fn keys_of(words: Str) -> List<Text> {
+  claim never panics
+  claim terminates
+  claim if words.is_empty() { result.is_empty() }
+
+  unicode.words(words).map(word => unicode.name_key(word))
+}
+
+fn has_all(title: Str, keys: [Text]) -> Bool {
+  if keys.is_empty() { return true }
+  title_key = unicode.name_key(title)
+  keys.all(key => title_key.contains(key))
 }
 
 // Chooses a line, and stops at the ends.
@@ -105,6 +121,8 @@ pub fn Search.row_of(self, id: Id) -> Route {
   claim rows.is_route(@rows.outline, result) and not result.is_empty()
   claim item_of(@rows.outline, result) == id
 
+  proof rows.route_stays_inside(@rows.outline, @rows.zoomed, 0)
+  proof contains_chain(@rows.outline, root, item_of(@rows.outline, @rows.zoomed), id)
   @rows.value.route_to(@rows.places[id])
 }
 
@@ -112,6 +130,26 @@ pub fn Search.row_of(self, id: Id) -> Route {
 pub proof fn to_do_has_the_tasks_left(search: Search, page: Page) {
   require search.is_about(page) and search.scope is :to_do and search.words == ""
 
-  spec work = progress.of(page.outline, page.zoomed_item())
-  claim search.lines.value.size == work.total - work.done
+  claim if progress.of(page.outline, page.zoomed_item()) returns work {
+    search.lines.value.size == work.total - work.done
+  }
+
+  (outline, top, lines) = (page.outline, page.zoomed_item(), search.lines.value.map(id => Int(id)))
+  ids = range_list(0, outline.items.size)
+  prove keys_of(search.words).is_empty()
+  prove every id in 0..outline.items.size {
+    lines.has(id)
+      == (progress.is_task_in(outline, top, id) and not progress.is_done_in(outline, top, id))
+  } by {
+    prove lines.has(id) == search.lines.value.has(id)
+    prove search.lines.value.has(id) == is_match(search.rows.value, :to_do, search.words, id)
+  }
+
+  lines_are_counted(lines, outline.items.size)
+  count_splits(
+    ids,
+    id => progress.is_task_in(outline, top, id),
+    id => progress.is_done_in(outline, top, id),
+    id => lines.has(id),
+  )
 }

@@ -29,11 +29,11 @@ pub proof fn contains_child(outline: Outline, outer: Int, parent: Int, index: In
   }
 }
 
-spec fn has_children_of(ids: Set<Id>, item: Item) -> Bool {
+pub spec fn has_children_of(ids: Set<Id>, item: Item) -> Bool {
   every link in item.children { ids.has(link.item) }
 }
 
-proof fn closed_set_has_contents(outline: Outline, ids: Set<Id>, outer: Id, inner: Id) {
+pub proof fn closed_set_has_contents(outline: Outline, ids: Set<Id>, outer: Id, inner: Id) {
   require every id in ids {
     id < outline.items.size and has_children_of(ids, outline.items.all()[id])
   }

@@ -85,3 +85,16 @@ pub proof fn route_survives_removal(before: Outline, after: Outline, route: [Siz
     prove route_without(before, parent, gone) == shifted[..route.size - 1]
   }
 }
+
+// Folds don't change where a route leads.
+pub proof fn route_ignores_folds(before: Outline, after: Outline, route: [Size]) {
+  require is_route(before, route) and after.has_contents_of(before)
+  decreases route.size
+
+  claim is_route(after, route) and item_of(after, route) == item_of(before, route)
+  claim every depth in 0..route.size {
+    item_of(after, route[..depth]) == item_of(before, route[..depth])
+  }
+
+  if route.size > 0 { route_ignores_folds(before, after, route[..route.size - 1]) }
+}
