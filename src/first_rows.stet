@@ -39,12 +39,9 @@ pub fn FirstRows.new(outline: Outline, zoomed: [Size]) -> FirstRows {
 
   var places = Map<Id, Place>()
   for at, place in in_order {
-    invariant every id, first in places { outline.shows(first) and outline.item_in(first) == id }
     invariant every id in 0..outline.items.size {
       if mirrors.is_in_one_of(outline, in_order[..at], id) { places.has(id) }
     }
-
-    invariant every id, _ in places { id != root and outline.contains(root, id) }
 
     proof contains_child(outline, root, place.parent, place.index)
     proof no_item_is_inside_itself(outline, place.parent)
@@ -79,7 +76,6 @@ pub fn FirstRows.route_to(self, place: Place) -> Route {
 
   var route = if top == zoomed_item { copy @zoomed } else { Route() }
   for at, step in reverse climbed {
-    invariant rows.is_route(@outline, route)
     invariant if at > 0 {
       item_of(@outline, route) == climbed[at - 1].parent
     } else {

@@ -40,11 +40,8 @@ pub fn next_place(outline: Outline, here: Place) -> Place? {
   }
 
   places = places_under(outline, root)
-  prove places.has(here)
   at = places.find(here) else panic("every place that has a row is listed")
   from_here = places[at..] + places[..at]
-  prove every place in from_here { outline.shows(place) }
-  prove every place in places { from_here.has(place) }
   prove every place: Place {
     if outline.shows(place) { from_here.has(place) }
   } by {

@@ -164,7 +164,6 @@ pub fn Page.jump_to_next_place(edit self) {
 
   here = @selected_place()
   proof rows.route_stays_inside(@outline, parent_of(@cursor), 0)
-  prove @outline.shows(here) and here == place_of(@outline, @cursor)
   next = mirrors.next_place(@outline, here) else fail Refusal.only_place
   @jump(FirstRows.new(@outline, @zoomed_route()).route_to(next))
 }

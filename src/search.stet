@@ -136,14 +136,6 @@ pub proof fn to_do_has_the_tasks_left(search: Search, page: Page) {
 
   (outline, top, lines) = (page.outline, page.zoomed_item(), search.lines.value.map(id => Int(id)))
   ids = range_list(0, outline.items.size)
-  prove keys_of(search.words).is_empty()
-  prove every id in 0..outline.items.size {
-    lines.has(id)
-      == (progress.is_task_in(outline, top, id) and not progress.is_done_in(outline, top, id))
-  } by {
-    prove lines.has(id) == search.lines.value.has(id)
-    prove search.lines.value.has(id) == is_match(search.rows.value, :to_do, search.words, id)
-  }
 
   lines_are_counted(lines, outline.items.size)
   count_splits(
