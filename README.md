@@ -26,6 +26,8 @@ Press Enter, and type a list with Enter after each title. Tab and Shift-Tab inde
 | To | Press |
 |-|-|
 | move around | the arrows or `h` `j` `k` `l`, `g`, `G`, Home, End, Page Up, Page Down |
+| find an item, or list what's left to do | `/` |
+| go to the item's next place | `n` |
 | add an item below, above or inside | Enter or `o`, `O`, `a` |
 | edit a title, or tick | `e`, Space |
 | indent or outdent | Tab, Shift-Tab |
@@ -39,7 +41,18 @@ Press Enter, and type a list with Enter after each title. Tab and Shift-Tab inde
 | export the zoomed branch, or else everything | `E`, which writes a new `outline-N.txt` in the working folder |
 | list the keys, or quit | `?`, `q` |
 
-The window has to be at least five lines high to show a row. In a shorter one the keys still work, and what you type is kept.
+`/` opens a list, which narrows as you type. An item matches if its title contains every word, in any order and any case. Each has one line, with the branches above it. **Everything** covers the whole outline, whatever is folded or zoomed, and starts with what's in the zoomed branch. **To do** has just the unticked tasks that the heading counts.
+
+| In a list, to | Press |
+|-|-|
+| switch between Everything and To do | Tab |
+| choose a line | Up, Down, Page Up, Page Down |
+| go to the item | Enter |
+| pick it up, so that `p` mirrors it where you were | Ctrl-G |
+| tick or untick it | Ctrl-T |
+| close the list | Esc |
+
+The window has to be at least five lines high to show a row, or a line of a list. In a shorter one the keys still work, and what you type is kept.
 
 If a save fails, the screen says so. If another program overwrites or removes what you've saved, it says so after your next key. Whatever still can't be saved when you quit goes to a new `unsaved-outline-N.json` in the working folder, or is printed if that fails too.
 
@@ -59,6 +72,13 @@ If a save fails, the screen says so. If another program overwrites or removes wh
 - The cursor is always on a real row that no fold hides, unless there are no rows to show. That row is among those chosen for the screen, if it has room for any.
 - Moving around, zooming, folding and picking up change no title, tick or link, apart from its fold. Which row they go to, and which they fold, is only tested.
 
+**Finding and jumping** (src/search.stet, src/first_rows.stet, src/page.stet, src/app.stet)
+- A list has each matching item exactly once, however many places it has, and nothing else. It's always made from the outline and the zoom as they are now. Whether a title matches the words, and the order of the lines, is only tested.
+- With no words, To do has exactly as many lines as the zoomed branch has tasks left.
+- Enter lands on the chosen item, and `n` on another place of the selected one. `n` is refused only if there's no other. Which of the rows or places they go to is only tested.
+- A jump changes no title, tick or place, and keeps what's held or cut. It opens just the folds that hid its row, and ends the zoom only if that row is outside the zoomed branch.
+- Ctrl-G picks up the chosen item, and Ctrl-T ticks it by the same rule as Space, in one undo step. Neither moves the cursor or the zoom. Nothing else in a list adds an undo step or ends redoing, and nor does `n`.
+
 **Undo** (src/app.stet, src/history.stet)
 - Each edit is one undo step, and a refused edit changes nothing. A title and the indenting done while it's typed are one step together, or none if they change nothing. No other action adds a step.
 - Undo restores the outline, folds, cursor, zoom and held item exactly as they were before the edit, wherever you've moved since, and redo restores what the edit made.
@@ -72,9 +92,9 @@ If a save fails, the screen says so. If another program overwrites or removes wh
 No action panics, from a motion to an edit or an undo. The other proofs cover calls that return, and none says that a call ends. Indexes in the rest of the code, which keeps a typed title, draws, exports, reads and saves, are checked at run time. If one is ever wrong while the screen is up, that key is dropped and the outline stays as it was.
 
 ## What's only tested
-- That each key calls the right action, and that the screen shows the right rows, totals, marks and cursor. Random keys are compared with a plain model that has its own folds, cursor, zoom and history (src/model.tests).
+- That each key calls the right action, and that the screen shows the right rows, totals, marks, lists and cursor. Random keys are compared with a plain model that has its own folds, cursor, zoom, lists and history (src/model.tests).
 - That keys do the same in a window of any size, apart from Page Up and Page Down.
-- Scrolling, the messages, how typed text becomes a title, and the export.
+- Scrolling, which line of a list is chosen, how a wide line is shortened, the messages, how typed text becomes a title, and the export.
 - When a save happens, and that the program loads and saves the outline that you're editing. That a save survives a kill, a power loss, a failing disk and a second copy of the program, and that the next save makes up for one that failed.
 - That a damaged file is refused and left alone, and the exit code for a pipe.
-- Outlines of 100,000 items, and mirrors of mirrors 1,000 levels deep. A key takes about 3 ms with 10,000 items, and 30 to 40 ms with 100,000. The export counts each branch afresh, so it takes 15 s if 5,000 branches share the same 50,000 tasks.
+- Outlines of 100,000 items, and mirrors of mirrors 1,000 levels deep. A key takes about 3 ms with 10,000 items, and 30 to 40 ms with 100,000. A letter in a list takes about 50 ms with 100,000, or 150 ms if their titles are long and aren't ASCII. Each branch on the screen is counted afresh, so with 20 that each hold 100,000 tasks, any key takes 0.3 s. The export does the same, so it takes 15 s if 5,000 branches share the same 50,000 tasks.
