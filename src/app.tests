@@ -50,7 +50,10 @@ fn expect_agreement(outline: Outline, steps: [Step]) {
   }
 }
 
-test "the app agrees with a plain model" (steps: List<Step>) {
+// The model lists every row, and a few steps can double those, so it can't follow a longer run.
+type Steps = List<Step> where it.size <= 100
+
+test "the app agrees with a plain model" (steps: Steps) {
   set_time_limit(120s)
   expect_agreement(projects(), steps)
 }
