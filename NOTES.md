@@ -1,7 +1,7 @@
 # Notes
 
 ## Open questions
-None.
+- Should two items be mergeable when one is inside the other, at any depth? Done as the ticket describes, that would put the kept item inside itself, so rule 1 wins and `M` is refused. The other way would be to drop the places that close the loop, which breaks rule 13 or 14.
 
 ## Rules that must always hold
 1. An item never ends up inside itself, even through a mirror.
@@ -10,12 +10,14 @@ None.
 4. Removing one appearance leaves the others.
 5. Undo puts back exactly what I had, in its exact position.
 6. My outline comes back from its file as I left it, with its mirrors intact, and a save never destroys other work.
-7. Only removing, undo and redo can take an item out of my outline.
+7. Only removing, merging, undo and redo can take an item out of my outline.
 8. The put of a cut moves exactly the appearance that I marked, and leaves the item's other places alone.
 9. Removing a row from a finished branch leaves that branch finished.
 10. A list shows each matching item exactly once, however many places it has, and nothing else.
 11. With no words, To do has exactly as many lines as the heading has tasks left.
 12. A jump lands on the item that I chose, and changes no title, tick or place.
+13. After a merge, the duplicate is nowhere in my outline, and the kept item has the places of both.
+14. A merge loses nothing but the duplicate itself. Whatever was under either item is now under the kept one.
 
 ## Other rules
 - Only an item with no children is a task. A branch is done when all of its tasks are.
@@ -32,6 +34,10 @@ None.
 - The put of a cut is one undo step, and the cursor goes with the row. That's so even just above or below itself, where the row stays in place and the cut ends. A put inside itself is refused, and it stays marked.
 - A marked row that's removed, alone or with its branch, is still held, and a put brings it back.
 - A row keeps its fold when it's moved, or cut and put. A new mirror starts open, and so does each put after a cut's first. Putting an item inside a folded row opens that row.
+- A merge shows the kept item in each of the duplicate's places, in the same position and with the same fold, even under a parent that already has it. The duplicate's children go after the kept item's own, in their order and with their folds.
+- The kept item keeps its title and its own tick, whatever the duplicate's were. If it had been removed, the merge brings it back.
+- A merge is one undo step, and its message names both titles. The cursor and the zoom stay. The kept item is still held, and a put after that is a new mirror.
+- `M` changes nothing, and says why, with nothing held, with a row marked ✂, with no row selected, on the held item itself, or if either item is inside the other. A marked row that's been removed, alone or with its branch, shows no ✂, so it can be the kept item.
 - After a removal, the cursor goes to the next sibling, or else the one before, or else the parent.
 - `/` always starts in Everything, with no words. Everything leaves out what has been removed. Zoomed into a task, the heading counts that task, so To do lists it.
 - An item matches if its own title contains every word, in any order, even inside a longer word. Nothing is a wildcard. Case is ignored, so `STRASSE` finds Straße. Accents count, but not whether one was typed as one character or two.
