@@ -31,9 +31,18 @@ fn App.take_step(edit self, step: Step) {
   }
 }
 
-fn expect_agreement(outline: Outline, steps: [Step]) {
-  var state = App.new(outline), plain = Model.new(outline)
+// The model lists every row, and one step can multiply those.
+const max_rows = 300
+
+// Returns how many steps were skipped because they would have made too many rows.
+fn expect_agreement(outline: Outline, steps: [Step]) -> ignorable Int {
+  var state = App.new(outline), plain = Model.new(outline), skipped = 0
   for step in steps {
+    if plain.would_outgrow(step, max_rows) {
+      skipped += 1
+      continue
+    }
+
     state.take_step(step)
     if not plain.take_step(step) { expect not state.message.is_empty() }
     shown = state.history.page
@@ -48,12 +57,11 @@ fn expect_agreement(outline: Outline, steps: [Step]) {
       expect (work.done, work.total) == plain.sheet.totals(id)
     }
   }
+
+  skipped
 }
 
-// The model lists every row, and a few steps can double those, so it can't follow a longer run.
-type Steps = List<Step> where it.size <= 100
-
-test "the app agrees with a plain model" (steps: Steps) {
+test "the app agrees with a plain model" (steps: List<Step>) {
   set_time_limit(120s)
   expect_agreement(projects(), steps)
 }
@@ -63,7 +71,13 @@ test "the app agrees with the model over a long session" (
   seed: u32,
 ) {
   set_time_limit(120s)
-  expect_agreement(tangle(links), random_steps(seed, 100))
+  expect_agreement(tangle(links), random_steps(seed, 500))
+}
+
+test "the model follows a run that keeps doubling the rows, and skips only what makes too many" {
+  doubling: List<Step> = [:add(:above), :go(:down), :indent, :hold, :put(:below), :go(:first)]
+  expect expect_agreement(projects(), List.filled(5, doubling).flat_map(steps => steps)) == 0
+  expect expect_agreement(projects(), List.filled(80, doubling).flat_map(steps => steps)) > 0
 }
 
 test "the app agrees with the model for any two steps from any row, and their undo and redo" {

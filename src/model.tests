@@ -117,6 +117,14 @@ pub fn Model.take_step(edit self, step: Step) -> Bool {
   true
 }
 
+// Whether a step would leave any branch, even a removed one, with more rows than this. Undo and
+// redo only go back to a sheet that there has been before.
+pub fn Model.would_outgrow(self, step: Step, max_rows: Int) -> Bool {
+  if step is :go(_) | :hold | :cut | :next_place | :undo | :redo { return false }
+  edited = @sheet.edited(step) else return false
+  edited.nodes.any(node => edited.row_count(node) > max_rows)
+}
+
 fn Model.record(edit self, edited: Sheet) {
   @past.push((@sheet, edited))
   @future.clear()
@@ -167,6 +175,10 @@ pub fn Sheet.all_rows_under(self, route: [Int]) -> List<List<Int>> {
   }
 
   found
+}
+
+fn Sheet.row_count(self, node: Node) -> Int {
+  node.children.sum(child => 1 + @row_count(@nodes[child.id]))
 }
 
 // Lists each item's row: its first in the zoomed branch, or else its first in the whole outline.
