@@ -26,7 +26,7 @@ pub data Item { title: Title, is_done: Bool = false, children: List<Link> = [] }
 // A position among a parent's children.
 pub data Place { parent: Id, index: Size }
 
-// The link would have put an item inside itself.
+// The change would have put an item inside itself.
 pub data InsideItself {}
 
 // A number that's greater for a parent than for its children. Only proofs have these.
@@ -96,6 +96,35 @@ pub spec fn Outline.is_copy_of(self, original: Outline, old_ids: [Int]) -> Bool 
             and link.is_folded == was.children[index].is_folded
         }
     }
+}
+
+// Whether this is `before` with the duplicate merged into the kept item. The duplicate is left with
+// no places and no children.
+pub spec fn Outline.is_merge_of(self, before: Outline, kept: Id, duplicate: Id) -> Bool {
+  kept < before.items.size
+    and duplicate < before.items.size
+    and @items.size == before.items.size
+    and every id, item in before.items.all() {
+      now = @items.all()[id]
+      now.title == item.title
+        and now.is_done == item.is_done
+        and now.children
+          == if id == kept {
+            item.children + before.items.all()[duplicate].children
+          } else if id == duplicate {
+            []
+          } else {
+            redirected(item.children, duplicate, kept)
+          }
+    }
+}
+
+spec fn redirected(links: [Link], from: Id, to: Id) -> [Link] {
+  links.map(link => if link.item == from {
+    Link { item: to, is_folded: link.is_folded }
+  } else {
+    link
+  })
 }
 
 // **No item is inside itself,** at any depth, in any outline that the program can make.
@@ -204,6 +233,34 @@ pub fn Outline.remove(edit self, place: Place) -> Link {
   link = @items.at(place.parent).children[place.index]
   edit_item(edit @items, place.parent, item => _ = item.children.remove(place.index))
   link
+}
+
+// Gives the kept item all of the duplicate's places and children.
+pub fn Outline.merge(edit self, kept: Id, duplicate: Id) {
+  require kept < @items.size and duplicate < @items.size
+
+  claim fails == ((old self).contains(kept, duplicate) or (old self).contains(duplicate, kept))
+  claim if fails {
+    @items.all() == (old @items).all()
+  } else {
+    @is_merge_of(old self, kept, duplicate)
+  }
+
+  if @branch(kept).has(duplicate) or @branch(duplicate).has(kept) { fail InsideItself {} }
+
+  for parent in 0..@items.size {
+    // An item that isn't touched stays shared with the undo history.
+    if not @items.at(parent).children.any(link => link.item == duplicate) { continue }
+    edit_item(edit @items, parent, item => {
+      for edit link in item.children {
+        if link.item == duplicate { link.item = kept }
+      }
+    })
+  }
+
+  var adopted = List<Link>()
+  edit_item(edit @items, duplicate, item => swap(edit item.children, edit adopted))
+  edit_item(edit @items, kept, item => item.children.extend(adopted))
 }
 
 pub fn Outline.rename(edit self, id: Id, take title: Title) {
