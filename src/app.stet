@@ -240,6 +240,11 @@ fn describe(change: Edit, before: Page) -> Text {
 
   claim never panics
 
+  if change is :merge and before.held_link() is some(kept) {
+    duplicate = before.name_of(rows.item_at(before.outline, before.cursor))
+    return "Merged {duplicate} into {before.name_of(kept.item)}. Press u to undo."
+  }
+
   if change is not :remove { return "" }
   parent = before.name_of(rows.place_at(before.outline, before.cursor).parent)
   "Removed {before.name_of(rows.item_at(before.outline, before.cursor))} from {parent}. Press u to undo."
@@ -304,10 +309,15 @@ pub fn undo_takes_back_an_edit(take app: App, change: Edit, motions: [Motion]) -
   )
 }
 
-// **Only removing, undo and redo can take an item out of the outline.**
-pub proof fn only_removing_takes_an_item_out(before: App, action: Action, after: App, id: Id) {
+// **Only removing, merging, undo and redo can take an item out of the outline.**
+pub proof fn only_removing_or_merging_takes_an_item_out(
+  before: App,
+  action: Action,
+  after: App,
+  id: Id,
+) {
   require after.is_after(before, action)
-  require action is not :change(:remove) | :undo | :redo
+  require action is not :change(:remove | :merge) | :undo | :redo
   require before.history.page.outline.contains(root, id)
 
   claim after.history.page.outline.contains(root, id)

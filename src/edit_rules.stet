@@ -67,6 +67,11 @@ pub spec fn Page.allows(self, change: Edit) -> Bool {
     :toggle_item(id) => id < @outline.items.size
     :put_held(_) => @link_to_put() is some(link) and @has_room_for(link.item, change)
     :indent | :outdent | :move_up | :move_down => @has_room_for(@selected_link().item, change)
+    :merge => @has_selection()
+      and not (@held is some(:cut(mark)) and @outline.shows(mark))
+      and @link_to_put() is some(kept)
+      and not @outline.contains(kept.item, @selected_link().item)
+      and not @outline.contains(@selected_link().item, kept.item)
   }
 }
 
@@ -158,6 +163,10 @@ pub spec fn Page.becomes(self, after: Page, change: Edit) -> Bool {
     :toggle_done =>
       after.cursor == @cursor and progress.is_toggled(@outline, after.outline, selected.item)
     :toggle_item(id) => after.cursor == @cursor and progress.is_toggled(@outline, after.outline, id)
+    :merge => after.cursor == @cursor
+      and @link_to_put() is some(kept)
+      and after.outline.is_merge_of(@outline, kept.item, selected.item)
+      and after.selected_link() == Link { ..selected, item: kept.item }
   }
 }
 
@@ -170,12 +179,12 @@ spec fn texts_after_leaving(before: Outline, branch: Id, links: [[Link]]) -> [(T
   texts.with_item_at(branch, (texts[branch].0, true))
 }
 
-// The mark of a cut follows its appearance. After a put, any further puts are new mirrors, which
-// start open.
+// The mark of a cut follows its appearance. After a put or a merge, any further puts are new
+// mirrors, which start open.
 spec fn Page.held_after(self, change: Edit) -> Held? {
   match change {
     :add(_, _) => held_after_insert(@held, @place_for(try @target(change)))
-    :put_held(_) => :loose(Link { item: (try @link_to_put()).item })
+    :put_held(_) | :merge => :loose(Link { item: (try @link_to_put()).item })
     :indent | :outdent | :move_up | :move_down => @held_after_move(try @target(change))
     :remove => @held_after_removal()
     :rename(_) | :toggle_done | :toggle_item(_) => @held
@@ -220,7 +229,8 @@ pub spec fn place_count(links: [[Link]], id: Int) -> Int {
   links.sum(children => children.count(link => link.item == id))
 }
 
-// **A move neither loses nor copies an appearance,** and a removal takes just one.
+// **A move neither loses nor copies an appearance,** and a removal takes just one. A merge gives
+// all of the duplicate's to the kept item.
 pub proof fn edits_keep_count(page: Page, change: Edit, after: Page, id: Id) {
   require page.allows(change) and page.becomes(after, change)
 
@@ -229,6 +239,8 @@ pub proof fn edits_keep_count(page: Page, change: Edit, after: Page, id: Id) {
       :add(_, _) => Int(id == page.outline.items.size)
       :put_held(_) => Int(page.held is some(:loose(link)) and link.item == id)
       :remove => -Int(id == page.selected_link().item)
+      :merge => place_count(page.outline.links(), page.selected_link().item)
+        * (Int(page.link_to_put()?.item == id) - Int(page.selected_link().item == id))
       :rename(_) | :toggle_done | :toggle_item(_) | :indent | :outdent | :move_up | :move_down => 0
     }
 
@@ -259,9 +271,9 @@ spec fn Page.lifted_item(self, change: Edit) -> Int {
 }
 
 // **Nothing drops out of the outline** unless it was in a branch that the user removed, and that
-// branch has no other place.
+// branch has no other place. A merge has its own rule.
 pub proof fn edits_lose_nothing(page: Page, change: Edit, after: Page, id: Id) {
-  require page.allows(change) and page.becomes(after, change)
+  require page.allows(change) and page.becomes(after, change) and change is not :merge
   require page.outline.contains(root, id) and not after.outline.contains(root, id)
 
   spec selected = page.lifted_item(change)

@@ -2,7 +2,8 @@
 //
 // An edit at the cursor only changes the children of items at or below the zoom. No item is twice
 // on one route, so however it shows in other mirrors, the route to the cursor's parent stays valid.
-// But a row that's cut can come from anywhere, so its put has to mend the route.
+// But a row that's cut can come from anywhere, so its put has to mend the route. A merge changes
+// links anywhere too, but moves none that's on the way to the cursor.
 part of page
 
 // Where an item goes, from the selected row.
@@ -19,6 +20,7 @@ pub type Edit =
   | move_down
   | remove
   | put_held(Spot)
+  | merge  // the selected item into the held one
 
 pub table Refusal  | message: Str {
   nothing_selected | "There's no item here yet."
@@ -27,6 +29,8 @@ pub table Refusal  | message: Str {
   nothing_below    | "It's already last in its branch."
   outermost        | "It's already at the outermost level on this screen."
   inside_itself    | "That would put an item inside itself."
+  still_cut        | "A row is marked ✂. To merge, pick up the item to keep with m."
+  same_item        | "That's the item you're holding. Press M on its duplicate."
   only_place       | "It has no other place."
 }
 
@@ -76,6 +80,7 @@ pub fn Page.edited(self, change: Edit) -> Page {
 
       page.held = :loose(Link { item: link.item })
     }
+    :merge => page.merge()
   }
 
   page
@@ -215,6 +220,17 @@ fn Page.move(edit self, take parent: Route, index: Size) {
   link = @lift()
   @insert(parent, index, link)
   if is_marked { @held = :cut(place_at(@outline, @cursor)) }
+}
+
+fn Page.merge(edit self) {
+  kept = @held_link()?.item else fail Refusal.nothing_held
+
+  // A mark in a branch that has been removed is on no row, so its item is only held.
+  if @held is some(:cut(mark)) and @outline.branch(root).has(mark.parent) { fail Refusal.still_cut }
+  duplicate = @selected() else fail Refusal.nothing_selected
+  if duplicate == kept { fail Refusal.same_item }
+  @outline.merge(kept, duplicate) catch _ { fail Refusal.inside_itself }
+  @held = :loose(Link { item: kept })
 }
 
 fn Page.indent(edit self) {

@@ -3,7 +3,9 @@ import extra/tui
 import server/scenarios {
   HostProcess, becomes_true, main_host, read_file, run_command, start_command, wait, write_file,
 }
+import ./mirrors
 import ./outline { root }
+import ./samples { id_of, typed_twice }
 
 fn screen(program: HostProcess) -> Text {
   var pane = tui.Pane.new(80, 24, 0)
@@ -42,6 +44,37 @@ test "a mirror is still live after a restart" with scenarios {
     second = open()
     press(second, " ", "1/1 done")
     expect screen(second).count("[x] ◇ Sweep") == 2
+  })
+}
+
+test "merges are saved, and the file has neither duplicate" with scenarios {
+  scenarios.run(main, autostart: false, () => {
+    write_file("plan.json", saved.encode(typed_twice()))
+    first = open()
+    first.type_text("Ghz/buy\x07jMkMq")
+    expect first.wait_for_exit(2s) == 0
+
+    press(open(), "", "1/6 done")
+    contents = read_file("plan.json") else panic("it was saved")
+    outline = saved.decode(contents)
+    expect mirrors.places_of(outline, id_of(outline, "Buy paint")).size == 4
+    expect not contents.contains("Get paint") and not contents.contains("Wash")
+  })
+}
+
+test "refused merges leave the file byte for byte as it was" with scenarios {
+  scenarios.run(main, autostart: false, () => {
+    // A save would drop the blank line.
+    contents = saved.encode(typed_twice()) + "\n"
+    write_file("plan.json", contents)
+    program = open()
+    press(program, "jjM", "Pick up an item first.")
+    press(program, "jjjjjjmGM", "That's the item you're holding.")
+    press(program, "kxgjjM", "A row is marked ✂.")
+    press(program, "u", "nothing to undo")
+    expect screen(program).contains("✂ Wash")
+    program.type_text("q")
+    expect program.wait_for_exit(2s) == 0 and read_file("plan.json") == contents
   })
 }
 

@@ -104,3 +104,30 @@ pub fn three_projects() -> Outline {
 
   outline
 }
+
+// House (Paint the hall, Buy paint, Hardware store (Brushes, Bin bags))
+// Garden (Mow the lawn, Get paint, DIY shop (Twine, Brushes))
+// Car (Wash, Get paint)
+//
+// Only DIY shop is folded, and only Bin bags is ticked.
+pub fn typed_twice() -> Outline {
+  var outline = Outline.new()
+  house = add(edit outline, root, "House")
+  _ = add(edit outline, house, "Paint the hall")
+  _ = add(edit outline, house, "Buy paint")
+  store = add(edit outline, house, "Hardware store")
+  brushes = add(edit outline, store, "Brushes")
+  bags = add(edit outline, store, "Bin bags")
+  garden = add(edit outline, root, "Garden")
+  _ = add(edit outline, garden, "Mow the lawn")
+  paint = add(edit outline, garden, "Get paint")
+  shop = add(edit outline, garden, "DIY shop")
+  _ = add(edit outline, shop, "Twine")
+  mirror(edit outline, shop, brushes)
+  car = add(edit outline, root, "Car")
+  _ = add(edit outline, car, "Wash")
+  mirror(edit outline, car, paint)
+  outline.set_done(bags, true)
+  outline.set_folded(Place { parent: garden, index: 2 }, true)
+  outline
+}

@@ -63,7 +63,7 @@ proof fn lifting_takes_one(page: Page, id: Int) {
 }
 
 proof fn links_survive(page: Page, change: Edit, after: Page) {
-  require page.allows(change) and page.becomes(after, change)
+  require page.allows(change) and page.becomes(after, change) and change is not :merge
 
   claim page.outline.items.size <= after.outline.items.size
   claim every parent, links in page.outline.links() {
