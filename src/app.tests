@@ -1,7 +1,7 @@
 // Compares the app with the plain model in model.tests, after each of many sequences of steps.
 import ./model { Model, Step, all_steps, random_steps, sheet_of }
 import ./progress
-import ./samples { Few, projects, tangle }
+import ./samples { Few, projects, tangle, typed_twice }
 
 fn App.type_and_stop(edit self, action: Action, typed: Str) {
   @act(action)
@@ -23,6 +23,7 @@ fn App.take_step(edit self, step: Step) {
     :move_up => @act(:change(:move_up))
     :move_down => @act(:change(:move_down))
     :remove => @act(:change(:remove))
+    :merge => @act(:change(:merge))
     :cut => @act(:cut)
     :hold => @act(:hold)
     :next_place => @act(:next_place)
@@ -98,6 +99,17 @@ test "the app agrees with the model for a cut of any row, any step at any row, a
     for step in all_steps() {
       expect_agreement(projects(), cut + to_row + [step, :put(:below), :undo, :put(:inside)])
     }
+  }
+}
+
+test "the app agrees with the model for a merge of any two rows, even if one was removed" {
+  set_time_limit(120s)
+  pick_up = List.filled(each(0..13), Step.go(:down)) + [each(Step.hold, Step.cut)]
+  meanwhile: List<Step> = each([], [:remove], [:go(:left), :remove])
+  for row in 0..13 {
+    to_row = [Step.go(:first)] + List.filled(row, Step.go(:down))
+    merge: List<Step> = [:merge, :put(:below), :undo, :undo, :redo]
+    expect_agreement(typed_twice(), pick_up + meanwhile + to_row + merge)
   }
 }
 

@@ -32,6 +32,7 @@ pub type Step =
   | move_up
   | move_down
   | remove
+  | merge
   | cut
   | hold
   | next_place
@@ -40,7 +41,7 @@ pub type Step =
 
 pub fn all_steps() -> List<Step> {
   var steps: List<Step> = [:rename, :tick, :indent, :outdent, :move_up, :move_down, :remove, :cut]
-  steps.append([:hold, :next_place, :undo, :redo])
+  steps.append([:hold, :merge, :next_place, :undo, :redo])
   for motion in Motion.all { steps.push(:go(motion)) }
   for spot in Spot.all { steps.append([:add(spot), :put(spot)]) }
   steps
@@ -332,6 +333,7 @@ fn Sheet.edited(self, step: Step) -> Sheet? {
   }
 
   if step is :tick { return @ticked(here) }
+  if step is :merge { return @merged(here) }
 
   // Each of the other edits begins by taking the row out.
   next.nodes[@child_at(parent).id].children.remove(index)
@@ -365,6 +367,25 @@ fn Sheet.ticked(self, id: Int) -> Sheet {
   var next = copy self
   (done, total) = @totals(id)
   for task in @tasks(id) { next.nodes[task].is_done = done < total }
+  next
+}
+
+fn Sheet.merged(self, duplicate: Int) -> Sheet? {
+  if @all_rows_under([]).any(row => @child_at(row).is_cut) { return none }
+  kept = (try (@marked() else @held)).id
+  if kept == duplicate or @holds(kept, duplicate) or @holds(duplicate, kept) { return none }
+
+  var next = copy self
+  next.let_go()
+  next.held = Child { id: kept }
+  next.nodes[kept].children.extend(@nodes[duplicate].children)
+  next.nodes[duplicate].children.clear()
+  for edit node in next.nodes {
+    for edit child in node.children {
+      if child.id == duplicate { child.id = kept }
+    }
+  }
+
   next
 }
 

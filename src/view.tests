@@ -629,6 +629,7 @@ fn keys_for(step: Step) -> List<Text> {
     :move_up => ["K", "\x1b[1;3A"]
     :move_down => ["J", "\x1b[1;3B"]
     :remove => ["d", "\x1b[3~"]
+    :merge => ["M"]
     :cut => ["x"]
     :hold => ["m"]
     :next_place => ["n"]
@@ -637,10 +638,14 @@ fn keys_for(step: Step) -> List<Text> {
   }
 }
 
-test "only removing, undo and redo take an item out of the outline" (seed: u32) {
+test "only removing, undo and redo take an item out, and a merge just its duplicate" (seed: u32) {
   var tester = Tester.new(projects())
   for step in random_steps(seed, 40) {
-    before = tester.state.history.page.outline.branch(root)
+    var before = tester.state.history.page.outline.branch(root)
+    if step is :merge and tester.state.history.page.selected() is some(duplicate) {
+      _ = before.swap_remove(duplicate)
+    }
+
     tester.press(sim.one_of(keys_for(step)))
     if step is not :remove | :undo | :redo {
       expect tester.state.history.page.outline.branch(root).has_all(before)
