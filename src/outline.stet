@@ -248,15 +248,15 @@ pub fn Outline.merge(edit self, kept: Id, duplicate: Id) {
 
   if @branch(kept).has(duplicate) or @branch(duplicate).has(kept) { fail InsideItself {} }
 
-  for parent in 0..@items.size {
-    // An item that isn't touched stays shared with the undo history.
-    if not @items.at(parent).children.any(link => link.item == duplicate) { continue }
-    edit_item(edit @items, parent, item => {
-      for edit link in item.children {
-        if link.item == duplicate { link.item = kept }
-      }
-    })
-  }
+  // During a key, each `edit_item` copies a chunk, which is too slow for 100,000 places.
+  @items = @items.map(item => Item {
+    ..item,
+    children: item.children.map(link => if link.item == duplicate {
+      Link { ..link, item: kept }
+    } else {
+      link
+    }),
+  })
 
   var adopted = List<Link>()
   edit_item(edit @items, duplicate, item => swap(edit item.children, edit adopted))

@@ -3,7 +3,7 @@
 
 const chunk_size = 64
 
-pub type SharedList<T: Copy + Owned> {
+pub type SharedList<T: Copy + Owned + Equal> {
   pub readonly size: Size = 0,
   chunks: List<Frozen<List<T>>> = [],
 }
@@ -32,7 +32,7 @@ pub proof fn same_items_are_equal<T: Copy + Owned + Equal>(a: SharedList<T>, b: 
   }
 }
 
-pub fn SharedList.new<T: Copy + Owned>() -> SharedList<T> { SharedList {} }
+pub fn SharedList.new<T: Copy + Owned + Equal>() -> SharedList<T> { SharedList {} }
 
 pub fn SharedList.at(self, index: Size) -> read T {
   require index < @size
@@ -58,6 +58,18 @@ pub fn SharedList.exchange(edit self, index: Size, take value: T) -> T {
   @chunks[index / chunk_size].edit_value(chunk => replace(edit chunk[index % chunk_size], value))
 }
 
+// Changes every value, with one pass over each chunk. One that comes out the same stays shared.
+pub fn SharedList.map(self, change: fn(T) -> T) -> SharedList<T> {
+  claim result.all() == @all().map(value => change(value))
+
+  chunks = @chunks.map(chunk => {
+    values = chunk.value.map(value => change(value))
+    if values == chunk.value { chunk } else { Frozen.of(values) }
+  })
+
+  SharedList { size: @size, chunks }
+}
+
 test "a change to a copy leaves the original alone" (size: u8, index: u8) {
   var original = SharedList.new<Int>()
   for number in 0..=Int(size) { original.push(number) }
@@ -68,5 +80,15 @@ test "a change to a copy leaves the original alone" (size: u8, index: u8) {
   expect later.at(original.size) == -2
   for at in 0..original.size {
     expect original.at(at) == at and later.at(at) == if at == changed { -1 } else { at }
+  }
+}
+
+test "a map changes every value, and leaves the original alone" (size: u8, from: u8) {
+  var original = SharedList.new<Int>()
+  for number in 0..Int(size) { original.push(number) }
+  mapped = original.map(number => if number < from { number } else { -number })
+  expect mapped.size == original.size
+  for at in 0..original.size {
+    expect original.at(at) == at and mapped.at(at) == if at < from { at } else { -at }
   }
 }

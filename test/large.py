@@ -110,3 +110,31 @@ type_and_quit(b"GK\tgxGp")
 lines = exported_lines()
 assert lines[-4:-1] == ["- [ ] Item 99997 (0/1)", "  - [ ] Item 99999", "- [ ] Item 99998"]
 assert (lines[0], lines[-1]) == ("- [ ] Item 1", "- [ ] Item 0")
+
+# 100 projects of 1,000 tasks share Get paint, which is merged into Buy paint at the top level.
+titles = {0: "Get paint", 100_101: "Buy paint"}
+write_outline([100_101, *projects], [[]] + tasks + [[]] * 100_001, titles)
+type_and_quit(b"", [(b"mjj", "0/100002 done", 5), (b"M", "0/100001 done", 1)])
+lines = exported_lines()
+assert sum("Buy paint" in line for line in lines) == 101
+assert not any("Get paint" in line for line in lines)
+
+# The duplicate has a place in each of 100,000 branches.
+write_outline([0, *range(2, 100_002)], [[], []] + [[1]] * 100_000)
+type_and_quit(b"", [(b"mjj", "0/2 done", 5), (b"M", "0/1 done", 1)])
+assert sum("Item 0 " in line for line in exported_lines()) == 100_000
+
+# Two lists of 50,000 tasks become one.
+write_outline([0, 1], [range(2, 50_002), range(50_002, 100_002)] + [[]] * 100_000, folded=True)
+type_and_quit(b"", [(b"mj", "0/100000 done", 5), (b"M", "Merged", 1)])
+assert exported_lines()[1:-1] == [f"  - [ ] Item {id}" for id in range(2, 100_002)]
+
+# A task takes the 2^1000 appearances of the last level. The first level holds it, and so can't.
+write_outline([1001, 0], [[id + 1, id + 1] for id in range(1000)] + [[], []])
+keys = [(b"mG", "0/2 done", 5), (b"M", "0/1 done", 1), (b"gjM", "inside itself", 1)]
+type_and_quit(b"", keys)
+assert exported_lines()[1001].strip() == "- [ ] Item 1001 (mirror of line 1)"
+
+# The 50,000 tasks that 5,000 branches share go to another item.
+write_outline([55_001, *range(5000)], shared + [[]])
+type_and_quit(b"", [(b"mjj", "0/50001 done", 5), (b"M", "0/50000 done", 1)])
