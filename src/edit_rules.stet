@@ -259,6 +259,16 @@ pub proof fn edits_keep_count(page: Page, change: Edit, after: Page, id: Id) {
   }
 
   if page.has_selection() { lifting_takes_one(page, id) }
+  if change is :merge and page.link_to_put() is some(kept) {
+    merging_moves_places(
+      page.outline,
+      after.outline,
+      kept.item,
+      page.selected_link().item,
+      id,
+      page.outline.items.size,
+    )
+  }
 }
 
 // The item whose link an edit takes out, for good or to move it, or -1 if it takes out none.
@@ -294,6 +304,48 @@ pub proof fn edits_lose_nothing(page: Page, change: Edit, after: Page, id: Id) {
 
   rows.route_stays_inside(after.outline, after.cursor, 0)
   contains_chain(after.outline, root, selected, id)
+}
+
+// **After a merge, the duplicate is nowhere in the outline, and the kept item has the places of
+// both,** each with its fold.
+pub proof fn a_merge_leaves_one_item(page: Page, after: Page, kept: Link, place: Place) {
+  require page.link_to_put() == kept and page.allows(:merge) and page.becomes(after, :merge)
+
+  spec duplicate = page.selected_link().item
+  spec was = link_in(page.outline, place)
+  claim not after.outline.contains(root, duplicate)
+  claim if page.outline.shows(place) and (was.item == kept.item or was.item == duplicate) {
+    after.outline.shows(place) and link_in(after.outline, place) == Link { ..was, item: kept.item }
+  }
+
+  rows.route_has_no_repeats(page.outline, page.cursor)
+  prove item_of(page.outline, page.cursor[..0]) == root
+  no_item_is_inside_itself(page.outline, duplicate)
+  unlinked_is_nowhere(after.outline, root, duplicate)
+  merge_keeps_contents(page.outline, after.outline, kept.item, duplicate, root, place.parent)
+}
+
+// **A merge loses nothing but the duplicate itself.** Whatever was under either item is now under
+// the kept one, which is in the outline even if it had been removed.
+pub proof fn a_merge_loses_only_the_duplicate(page: Page, after: Page, kept: Link, id: Id) {
+  require page.link_to_put() == kept and page.allows(:merge) and page.becomes(after, :merge)
+
+  spec duplicate = page.selected_link().item
+
+  require id != duplicate
+
+  claim after.outline.texts() == page.outline.texts() and after.outline.contains(root, kept.item)
+  claim if page.outline.contains(root, id) { after.outline.contains(root, id) }
+  claim if page.outline.contains(kept.item, id) or page.outline.contains(duplicate, id) {
+    after.outline.contains(kept.item, id)
+  }
+
+  rows.route_has_no_repeats(page.outline, page.cursor)
+  prove item_of(page.outline, page.cursor[..0]) == root
+  rows.route_stays_inside(after.outline, after.cursor, 0)
+  merge_keeps_contents(page.outline, after.outline, kept.item, duplicate, root, id)
+  merge_keeps_contents(page.outline, after.outline, kept.item, duplicate, kept.item, id)
+  merge_keeps_contents(page.outline, after.outline, kept.item, duplicate, duplicate, id)
 }
 
 // **Removing a row leaves every finished branch finished,** however deep in it the row was.

@@ -223,6 +223,10 @@ fn Page.move(edit self, take parent: Route, index: Size) {
 }
 
 fn Page.merge(edit self) {
+  claim never panics
+  claim succeeds == (old self).allows(:merge)
+  claim if succeeds { (old self).becomes(self, :merge) }
+
   kept = @held_link()?.item else fail Refusal.nothing_held
 
   // A mark in a branch that has been removed is on no row, so its item is only held.
@@ -230,6 +234,7 @@ fn Page.merge(edit self) {
   duplicate = @selected() else fail Refusal.nothing_selected
   if duplicate == kept { fail Refusal.same_item }
   @outline.merge(kept, duplicate) catch _ { fail Refusal.inside_itself }
+  proof cursor_survives_merge(old self, @outline, kept)
   @held = :loose(Link { item: kept })
 }
 

@@ -119,7 +119,7 @@ pub spec fn Outline.is_merge_of(self, before: Outline, kept: Id, duplicate: Id) 
     }
 }
 
-spec fn redirected(links: [Link], from: Id, to: Id) -> [Link] {
+pub spec fn redirected(links: [Link], from: Id, to: Id) -> [Link] {
   links.map(link => if link.item == from {
     Link { item: to, is_folded: link.is_folded }
   } else {
@@ -247,6 +247,9 @@ pub fn Outline.merge(edit self, kept: Id, duplicate: Id) {
   }
 
   if @branch(kept).has(duplicate) or @branch(duplicate).has(kept) { fail InsideItself {} }
+
+  proof merging_keeps_links_downhill(self, kept, duplicate)
+  @heights = proof_only(raised_for_merge(self, kept, duplicate))
 
   // During a key, each `edit_item` copies a chunk, which is too slow for 100,000 places.
   @items = @items.map(item => Item {

@@ -5,7 +5,7 @@ import ./first_rows { FirstRows }
 import ./mirrors
 import ./outline {
   Id, Item, Link, Outline, Place, Title, contains_chain, contains_child, contents_survive,
-  no_item_is_inside_itself, root,
+  merge_keeps_contents, no_item_is_inside_itself, redirected, root, unlinked_is_nowhere,
 }
 import ./progress
 import ./rows {

@@ -5,7 +5,9 @@
 // outline.
 part proofs/rows
 
-import ./outline { Id, Link, Outline, Place, contains_child, no_item_is_inside_itself, root }
+import ./outline {
+  Id, Link, Outline, Place, contains_child, merged_id, no_item_is_inside_itself, root,
+}
 
 // Names a row by the child to take at each level, from the root down. Of two rows, the one that's
 // higher on the screen has the lesser route.

@@ -72,6 +72,85 @@ proof fn raising_keeps_links_downhill(outline: Outline, top: Int) {
   }
 }
 
+// Lifts the kept item above the children of both, and all that holds either above that.
+spec fn raised_for_merge(outline: Outline, kept: Int, duplicate: Int) -> [Height] {
+  require 0 <= kept < outline.items.size and 0 <= duplicate < outline.items.size
+
+  merged = outline.heights[kept].value + outline.heights[duplicate].value
+  range_list(0, outline.items.size).map(id => Height {
+    value: if id == kept {
+      merged
+    } else if outline.contains(id, kept) or outline.contains(id, duplicate) {
+      outline.heights[id].value + merged + 1
+    } else {
+      outline.heights[id].value
+    },
+  })
+}
+
+proof fn merging_keeps_links_downhill(outline: Outline, kept: Id, duplicate: Id) {
+  require kept < outline.items.size and duplicate < outline.items.size
+  require not outline.contains(kept, duplicate) and not outline.contains(duplicate, kept)
+
+  spec raised = raised_for_merge(outline, kept, duplicate)
+  claim every parent in 0..outline.items.size {
+    every link in outline.items.all()[parent].children {
+      raised[merged_id(link.item, kept, duplicate)].value
+        < raised[merged_id(parent, kept, duplicate)].value
+    }
+  } by {
+    no_item_is_inside_itself(outline, parent)
+  }
+}
+
+// The item that stands for this one after a merge.
+pub spec fn merged_id(id: Int, kept: Int, duplicate: Int) -> Int {
+  if id == duplicate { kept } else { id }
+}
+
+pub proof fn merge_keeps_contents(
+  before: Outline,
+  after: Outline,
+  kept: Id,
+  duplicate: Id,
+  outer: Int,
+  inner: Int,
+) {
+  require after.is_merge_of(before, kept, duplicate) and 0 <= outer < before.items.size
+  require not before.contains(kept, duplicate) and not before.contains(duplicate, kept)
+  decreases before.heights[outer].value
+
+  claim if before.contains(outer, inner) {
+    after.contains(merged_id(outer, kept, duplicate), merged_id(inner, kept, duplicate))
+  }
+
+  links = before.items.all()[outer].children
+  if links.find_where(link => before.contains(link.item, inner)) is some(index) {
+    merge_keeps_contents(before, after, kept, duplicate, links[index].item, inner)
+    no_item_is_inside_itself(before, outer)
+    at = if outer == duplicate { before.items.all()[kept].children.size + index } else { index }
+    prove after.items.all()[merged_id(outer, kept, duplicate)].children[at].item
+      == merged_id(links[index].item, kept, duplicate)
+  }
+}
+
+// An item that has no links to it is inside nothing else.
+pub proof fn unlinked_is_nowhere(outline: Outline, outer: Int, inner: Int) {
+  require 0 <= outer < outline.items.size
+  require every item in outline.items.all() {
+    every link in item.children { link.item != inner }
+  }
+
+  decreases outline.heights[outer].value
+
+  claim outline.contains(outer, inner) == (outer == inner)
+
+  if outline.items.all()[outer].children.first_where(link => outline.contains(link.item, inner))
+      is some(link) {
+    unlinked_is_nowhere(outline, link.item, inner)
+  }
+}
+
 pub proof fn contains_chain(outline: Outline, outer: Int, middle: Int, inner: Int) {
   decreases if 0 <= outer < outline.items.size { outline.heights[outer].value } else { 0 }
 

@@ -151,3 +151,60 @@ proof fn route_avoids_the_mark(page: Page, mark: Place) {
     }
   }
 }
+
+// The way to the duplicate's row leads through neither item, or one would be inside the other.
+proof fn cursor_survives_merge(page: Page, after: Outline, kept: Id) {
+  spec duplicate = page.selected_link().item
+
+  require page.has_selection() and after.is_merge_of(page.outline, kept, duplicate)
+  require not page.outline.contains(kept, duplicate)
+
+  claim rows.is_cursor(after, page.zoom, page.cursor)
+  claim link_in(after, place_of(after, page.cursor)) == Link { ..page.selected_link(), item: kept }
+
+  rows.route_has_no_repeats(page.outline, page.cursor)
+  prove every depth in 0..page.cursor.size {
+    item_of(page.outline, page.cursor[..depth]) != kept
+  } by {
+    rows.route_stays_inside(page.outline, page.cursor, depth)
+  }
+
+  prove item_of(page.outline, page.cursor[..0]) == root
+  rows.route_survives_merge(page.outline, after, kept, duplicate, page.cursor)
+}
+
+// Counts the places under the first `parents` items, which may have only one of the two.
+proof fn merging_moves_places(
+  before: Outline,
+  after: Outline,
+  kept: Id,
+  duplicate: Id,
+  id: Id,
+  parents: Int,
+) {
+  require after.is_merge_of(before, kept, duplicate) and 0 <= parents <= before.items.size
+  require not before.contains(kept, duplicate) and not before.contains(duplicate, kept)
+  decreases parents
+
+  spec moved = place_count(before.links()[..parents], duplicate)
+  spec adopted = before.links()[duplicate].count(link => link.item == id)
+  claim place_count(after.links()[..parents], id) - place_count(before.links()[..parents], id)
+    == (if id == kept { moved } else if id == duplicate { -moved } else { 0 })
+      + (if kept < parents { adopted } else { 0 })
+      - (if duplicate < parents { adopted } else { 0 })
+
+  if parents > 0 {
+    merging_moves_places(before, after, kept, duplicate, id, parents - 1)
+    no_item_is_inside_itself(before, duplicate)
+    redirecting_moves_places(before.links()[parents - 1], kept, duplicate, id)
+  }
+}
+
+proof fn redirecting_moves_places(links: [Link], kept: Id, duplicate: Id, id: Id) {
+  require kept != duplicate
+
+  spec moved = links.count(link => link.item == duplicate)
+  claim redirected(links, duplicate, kept).count(link => link.item == id)
+    == links.count(link => link.item == id)
+      + if id == kept { moved } else if id == duplicate { -moved } else { 0 }
+}

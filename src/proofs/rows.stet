@@ -86,6 +86,36 @@ pub proof fn route_survives_removal(before: Outline, after: Outline, route: [Siz
   }
 }
 
+// A merge leaves the way to any row that isn't under one of the two items.
+pub proof fn route_survives_merge(
+  before: Outline,
+  after: Outline,
+  kept: Id,
+  duplicate: Id,
+  route: [Size],
+) {
+  require is_route(before, route) and after.is_merge_of(before, kept, duplicate)
+  require every depth in 0..route.size {
+    item_of(before, route[..depth]) != kept and item_of(before, route[..depth]) != duplicate
+  }
+
+  require duplicate != root
+
+  decreases route.size
+
+  claim is_route(after, route)
+    and item_of(after, route) == merged_id(item_of(before, route), kept, duplicate)
+  claim every depth in 0..route.size {
+    item_of(after, route[..depth]) == item_of(before, route[..depth])
+      and children_of(after, route[..depth])[route[depth]].is_folded
+        == children_of(before, route[..depth])[route[depth]].is_folded
+  }
+
+  if route.size > 0 {
+    route_survives_merge(before, after, kept, duplicate, route[..route.size - 1])
+  }
+}
+
 // Folds don't change where a route leads.
 pub proof fn route_ignores_folds(before: Outline, after: Outline, route: [Size]) {
   require is_route(before, route) and after.has_contents_of(before)
