@@ -340,8 +340,6 @@ pub proof fn a_merge_loses_only_the_duplicate(page: Page, after: Page, kept: Lin
     after.outline.contains(kept.item, id)
   }
 
-  rows.route_has_no_repeats(page.outline, page.cursor)
-  prove item_of(page.outline, page.cursor[..0]) == root
   rows.route_stays_inside(after.outline, after.cursor, 0)
   merge_keeps_contents(page.outline, after.outline, kept.item, duplicate, root, id)
   merge_keeps_contents(page.outline, after.outline, kept.item, duplicate, kept.item, id)

@@ -127,10 +127,6 @@ pub proof fn merge_keeps_contents(
   links = before.items.all()[outer].children
   if links.find_where(link => before.contains(link.item, inner)) is some(index) {
     merge_keeps_contents(before, after, kept, duplicate, links[index].item, inner)
-    no_item_is_inside_itself(before, outer)
-    at = if outer == duplicate { before.items.all()[kept].children.size + index } else { index }
-    prove after.items.all()[merged_id(outer, kept, duplicate)].children[at].item
-      == merged_id(links[index].item, kept, duplicate)
   }
 }
 
