@@ -23,6 +23,8 @@ To be edited, the file has to be an ordinary one, a link to one, or missing. Any
 
 Press Enter, and type a list with Enter after each title. Tab and Shift-Tab indent as you type, and Enter on a blank line ends the list. To mirror an item, press `m` on it, go somewhere else and press `p`. A ◇ marks an item that has several places. To move a row, press `x` in place of `m`. It stays where it is, marked with a ✂, until you put it, and any further puts are mirrors.
 
+If you typed a chore twice, pick up the one to keep, by `m` or Ctrl-G, and press `M` on the duplicate. Each of the duplicate's places then shows the kept item, and its children go after the kept item's own. Its title and tick are gone. Two items can't be merged if one is inside the other.
+
 | To | Press |
 |-|-|
 | move around | the arrows or `h` `j` `k` `l`, `g`, `G`, Home, End, Page Up, Page Down |
@@ -36,6 +38,7 @@ Press Enter, and type a list with Enter after each title. Tab and Shift-Tab inde
 | pick up an item to mirror, or cut it to move | `m`, `x` |
 | put it below, above or inside | `p`, `P`, `i` |
 | cancel a cut | `x` on the marked row |
+| merge this item into the one that you picked up | `M` |
 | remove this appearance | `d` or Delete |
 | undo or redo | `u`, `U` or Ctrl-R |
 | export the zoomed branch, or else everything | `E`, which writes a new `outline-N.txt` in the working folder |
@@ -62,10 +65,12 @@ If a save fails, the screen says so. If another program overwrites or removes wh
 - A branch's total is the number of distinct tasks in it, and its done count is how many of those are ticked. It's complete just when all of them are.
 
 **Each edit** (src/edit_rules.stet, src/page.stet)
-- Adding, renaming, ticking, indenting, outdenting, moving, removing and putting each make exactly their own change, and leave the cursor on the expected row. An edit is refused only if it has nothing to act on, has nowhere to go or would put an item inside itself.
+- Adding, renaming, ticking, indenting, outdenting, moving, removing, putting and merging each make exactly their own change, and leave the cursor on the expected row. An edit is refused only if it has nothing to act on, has nowhere to go or would put an item inside itself, or if it's a merge while a row is marked ✂.
 - A mirror is a link to the same item, so a new title, a tick or a new child is there in all of its places.
 - `d` removes just the appearance under the cursor. Nothing else drops out of the outline but what's under it, and not even that if the item has another place. A row inside a mirrored branch is one appearance, so it goes from everywhere that the branch is shown.
-- No other edit takes an item out of the outline, and nor does any other action but undo and redo. That keeping a typed title doesn't either is only tested.
+- After a merge, the duplicate is nowhere in the outline, and the kept item has the places of both, each with its position and fold.
+- A merge loses nothing but the duplicate itself, and changes no other title or tick. Whatever was under either item is under the kept one, with the kept item's own children first.
+- No edit but a removal or a merge takes an item out of the outline, and nor does any other action but undo and redo. That keeping a typed title doesn't either is only tested.
 - Removing a row leaves every finished branch finished. A finished branch that's emptied by a removal, or by the put of a cut, is ticked, and they change no other tick.
 - A move neither loses nor copies an appearance, and keeps its fold.
 - A cut changes nothing in the outline, and its mark follows the appearance through every edit. Its put moves just that appearance, with the fold that it has by then, and leaves the item's other places alone.
@@ -92,9 +97,9 @@ If a save fails, the screen says so. If another program overwrites or removes wh
 No action panics, from a motion to an edit or an undo. The other proofs cover calls that return, and none says that a call ends. Indexes in the rest of the code, which keeps a typed title, draws, exports, reads and saves, are checked at run time. If one is ever wrong while the screen is up, that key is dropped and the outline stays as it was.
 
 ## What's only tested
-- That each key calls the right action, and that the screen shows the right rows, totals, marks, lists and cursor. Random keys are compared with a plain model that has its own folds, cursor, zoom, lists and history (src/model.tests).
+- That each key calls the right action, and that the screen shows the right rows, totals, marks, lists and cursor. Random keys are compared with a plain model that has its own folds, cursor, zoom, lists and history (src/model.tests). Runs go to 500 steps or so, and those skip any step that would give a branch over 300 rows.
 - That keys do the same in a window of any size, apart from Page Up and Page Down.
 - Scrolling, which line of a list is chosen, how a wide line is shortened, the messages, how typed text becomes a title, and the export.
 - When a save happens, and that the program loads and saves the outline that you're editing. That a save survives a kill, a power loss, a failing disk and a second copy of the program, and that the next save makes up for one that failed.
 - That a damaged file is refused and left alone, and the exit code for a pipe.
-- Outlines of 100,000 items, and mirrors of mirrors 1,000 levels deep. A key takes about 3 ms with 10,000 items, and 30 to 40 ms with 100,000. A letter in a list takes about 50 ms with 100,000, or 150 ms if their titles are long and aren't ASCII. Each branch on the screen is counted afresh, so with 20 that each hold 100,000 tasks, any key takes 0.3 s. The export does the same, so it takes 15 s if 5,000 branches share the same 50,000 tasks.
+- Outlines of 100,000 items, and mirrors of mirrors 1,000 levels deep. A key takes about 3 ms with 10,000 items, and 30 to 40 ms with 100,000. A letter in a list takes about 50 ms with 100,000, or 150 ms if their titles are long and aren't ASCII. A merge takes under 0.2 s, even if the duplicate has 100,000 places. Each branch on the screen is counted afresh, so with 20 that each hold 100,000 tasks, any key takes 0.3 s. The export does the same, so it takes 15 s if 5,000 branches share the same 50,000 tasks.

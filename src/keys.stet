@@ -32,7 +32,7 @@ pub const bindings: List<Binding> = [
   Binding { keys: "p", action: :change(:put_held(:below)), help: "put it below" },
   Binding { keys: "P", action: :change(:put_held(:above)), help: "put it above" },
   Binding { keys: "i", action: :change(:put_held(:inside)), help: "put it inside" },
-  Binding { keys: "M", action: :change(:merge), help: "merge this into it" },
+  Binding { keys: "M", action: :change(:merge), help: "merge into what's held" },
   Binding { keys: "d delete", action: :change(:remove), help: "remove from here" },
   Binding { keys: "u", action: :undo, help: "undo" },
   Binding { keys: "U ctrl+r", action: :redo, help: "redo" },
