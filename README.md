@@ -60,22 +60,26 @@ The window has to be at least five lines high to show a row, or a line of a list
 If a save fails, the screen says so. If another program overwrites or removes what you've saved, it says so after your next key. Whatever still can't be saved when you quit goes to a new `unsaved-outline-N.json` in the working folder, or is printed if that fails too.
 
 ## What's proved
+These rules are proved of the actions behind the keys. That each key runs its action, that the screen shows the result, and that the result gets saved are only tested.
+
 **The outline** (src/outline.stet, src/progress.stet)
 - No item is ever inside itself, even through a mirror or in an outline that was read from a file.
 - A branch's total is the number of distinct tasks in it, and its done count is how many of those are ticked. It's complete just when all of them are.
 
 **Each edit** (src/edit_rules.stet, src/page.stet)
-- Adding, renaming, ticking, indenting, outdenting, moving, removing, putting and merging each make exactly their own change, and leave the cursor on the expected row. An edit is refused only if it has nothing to act on, has nowhere to go or would put an item inside itself, or if it's a merge while a row is marked ✂.
+- Adding, renaming, ticking, indenting, outdenting, moving, removing, putting and merging each change the outline and move the cursor exactly as src/edit_rules.stet says.
+- An edit is refused only if it has nothing to act on, has nowhere to go or would put an item inside itself, or if it's a merge while a row is marked ✂.
 - A mirror is a link to the same item, so a new title, a tick or a new child is there in all of its places.
 - `d` removes just the appearance under the cursor. Nothing else drops out of the outline but what's under it, and not even that if the item has another place. A row inside a mirrored branch is one appearance, so it goes from everywhere that the branch is shown.
 - After a merge, the duplicate is nowhere in the outline, and the kept item has the places of both, each with its position and fold.
-- A merge loses nothing but the duplicate itself, and changes no other title or tick. Whatever was under either item is under the kept one, with the kept item's own children first.
-- No edit but a removal or a merge takes an item out of the outline, and nor does any other action but undo and redo. That keeping a typed title doesn't either is only tested.
-- Removing a row leaves every finished branch finished. A finished branch that's emptied by a removal, or by the put of a cut, is ticked, and they change no other tick.
+- A merge loses nothing but the duplicate itself. Whatever was under either item is under the kept one, with the kept item's own children first.
+- A merge leaves every other item its own title and tick. But a branch's checkbox comes from its tasks, so an open task shows `[x]` once a finished branch is merged into it.
+- Only removing, merging, undo and redo can take an item out of the outline. For the Enter that ends a typed title, this is only tested.
+- Removing a row leaves every finished branch finished. If you remove a finished branch's last row, or cut it and put it elsewhere, the branch becomes a ticked task. No other item's own tick changes.
 - A move neither loses nor copies an appearance, and keeps its fold.
 - A cut changes nothing in the outline, and its mark follows the appearance through every edit. Its put moves just that appearance, with the fold that it has by then, and leaves the item's other places alone.
-- The cursor is always on a real row that no fold hides, unless there are no rows to show. That row is among those chosen for the screen, if it has room for any.
-- Moving around, zooming, folding and picking up change no title, tick or link, apart from its fold. Which row they go to, and which they fold, is only tested.
+- The cursor is always on a real row that no fold hides, unless there are no rows to show. The rows that are picked for drawing include it, if there's room for any.
+- Moving around, zooming, folding and picking up change no title, tick or place. Which row they go to, and which they fold, is only tested.
 
 **Finding and jumping** (src/search.stet, src/first_rows.stet, src/page.stet, src/app.stet)
 - A list has each matching item exactly once, however many places it has, and nothing else. It's always made from the outline and the zoom as they are now. Whether a title matches the words, and the order of the lines, is only tested.
@@ -89,17 +93,17 @@ If a save fails, the screen says so. If another program overwrites or removes wh
 - Undo restores the outline, folds, cursor, zoom and held item exactly as they were before the edit, wherever you've moved since, and redo restores what the edit made.
 
 **The file** (src/saved.stet, src/storage.stet, src/main.stet)
-- Reading the text that's written for an outline gives the same titles, ticks, order, folds and mirrors. That text is never refused, unless the graph library reports a loop in it. That it reports only real loops, and that reading doesn't panic, is only tested.
-- Once a run has written the file, a save reports success only if it writes the outline again or finds it still there.
-- A save asks to replace the file only if that holds what this run has read or tried to write, and nothing else in the program overwrites or removes a file. The comparison is the standard library's, made just before the write, so a write by a different program in that instant could be lost.
-- Before the editor reads the file, it checks that it isn't a pipe, a socket or a device. One that's put there just after the check would still be read. That a save's own comparison refuses them is only tested.
+- Reading the text that's written for an outline gives the same titles, ticks, order, folds and mirrors. Only the check for an item inside itself could refuse that text. That this check raises no false alarm, and that reading doesn't crash, is only tested.
+- Once a run has written the file, a save reports success only if it writes the outline again or finds it still there. What's proved is that it compares the file with the text that it remembers. That this text is what it last saved is only tested.
+- A save replaces the file only if it still holds what this run has read or tried to write. Nothing else in the program overwrites or removes a file. The standard library is trusted to make that check just before the write, and another program's write in between could be lost.
+- Before the editor reads the file, it checks that it isn't a pipe, a socket or a device. One that's put there just after the check would still be read. That a save refuses to replace one is only tested.
 
-No action panics, from a motion to an edit or an undo. The other proofs cover calls that return, and none says that a call ends. Indexes in the rest of the code, which keeps a typed title, draws, exports, reads and saves, are checked at run time. If one is ever wrong while the screen is up, that key is dropped and the outline stays as it was.
+No action crashes, whether it moves the cursor, edits or undoes. That isn't proved of keeping a typed title, drawing, exporting, reading or saving. If one of those crashes while the screen is up, that key is dropped and the outline stays as it was. No proof says that an action finishes, or how soon.
 
 ## What's only tested
 - That each key calls the right action, and that the screen shows the right rows, totals, marks, lists and cursor. Random keys are compared with a plain model that has its own folds, cursor, zoom, lists and history (src/model.tests). Runs go to 500 steps or so, and those skip any step that would give a branch over 300 rows.
 - That keys do the same in a window of any size, apart from Page Up and Page Down.
 - Scrolling, which line of a list is chosen, how a wide line is shortened, the messages, how typed text becomes a title, and the export.
-- When a save happens, and that the program loads and saves the outline that you're editing. That a save survives a kill, a power loss, a failing disk and a second copy of the program, and that the next save makes up for one that failed.
+- When a save happens, and that the program loads and saves the outline that you're editing. That a save survives a kill, a power loss, a failing disk and a second copy of the program, and that the next save makes up for one that failed. On the largest outlines, an export or a backlog of keys can hold up a save, and closing the terminal meanwhile can lose the latest changes (REVIEWS.md).
 - That a damaged file is refused and left alone, and the exit code for a pipe.
 - Outlines of 100,000 items, and mirrors of mirrors 1,000 levels deep. A key takes about 3 ms with 10,000 items, and 30 to 40 ms with 100,000. A letter in a list takes about 50 ms with 100,000, or 150 ms if their titles are long and aren't ASCII. A merge takes under 0.2 s, even if the duplicate has 100,000 places. Each branch on the screen is counted afresh, so with 20 that each hold 100,000 tasks, any key takes 0.3 s. The export does the same, so it takes 15 s if 5,000 branches share the same 50,000 tasks.
