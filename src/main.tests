@@ -392,3 +392,53 @@ test "a jump's folds are saved, and so is a tick while its list is still open" w
     expect screen(second).contains("▾ [ ] Garden")
   })
 }
+
+const paint_and_mow =
+  `{"top":[{"id":1},{"id":2}],"items":[{"id":1,"title":"Buy paint"},{"id":2,"title":"Mow"}]}`
+
+// Types each run of keys at once, with this long between them, and quits.
+fn titles_after(runs: [Str], gap: Duration = 30ms) -> List<Text> {
+  write_file("plan.json", paint_and_mow)
+  program = open()
+  for keys in runs {
+    program.type_text(keys)
+    wait(gap)
+  }
+
+  wait(1s)
+  program.type_text("q")
+  expect program.wait_for_exit(2s) == 0
+  titles_in("plan.json")
+}
+
+test "Esc cancels a title even if another key is right behind it" with scenarios {
+  scenarios.run(main, autostart: false, () => {
+    expect titles_after(["e\x15Bu\x1b", "j", "oMilk\r\x1b"]) == ["Buy paint", "Mow", "Milk"]
+    expect titles_after(["e\x15Bu", "\x1bj", "oMilk\r\x1b"]) == ["Buy paint", "Mow", "Milk"]
+    expect titles_after(["e\x15Bu", "\x1b\r", "Milk\r\r"]) == ["Buy paint", "Milk", "Mow"]
+  })
+}
+
+test "Esc and a key that comes with it are two keys, in the outline, a list or help"
+    with scenarios {
+  scenarios.run(main, autostart: false, () => {
+    (opening, together) = (each("", "/buy", "?"), each("\x1bj", "\x1b\x1b[B"))
+    expect titles_after([opening, together, "e!\r"]) == ["Buy paint", "Mow!"]
+    expect titles_after([opening, together, "d"]) == ["Buy paint"]
+  })
+}
+
+test "Alt with an arrow moves a row if it's sent as one sequence" with scenarios {
+  scenarios.run(main, autostart: false, () => {
+    expect titles_after(["\x1b[1;3B"]) == ["Mow", "Buy paint"]
+  })
+}
+
+test "Ctrl-W, and Ctrl or Alt with an arrow, edit a title by words" with scenarios {
+  scenarios.run(main, autostart: false, () => {
+    expect titles_after(["e\x17X\r"])[0] == "Buy X"
+    held = each(5, 3)  // Ctrl, or Alt
+    expect titles_after(["e\x1b[1;{held}DX\r"])[0] == "Buy Xpaint"
+    expect titles_after(["e\x01\x1b[1;{held}CX\r"])[0] == "BuyX paint"
+  })
+}
