@@ -442,3 +442,43 @@ test "Ctrl-W, and Ctrl or Alt with an arrow, edit a title by words" with scenari
     expect titles_after(["e\x01\x1b[1;{held}CX\r"])[0] == "BuyX paint"
   })
 }
+
+// Zooms in, opens a title, a list, the help or nothing, and presses Esc. The keys come after the
+// gap.
+fn after_escape(opening: Str, gap: Duration, keys: [u8]) -> (Text, Text?) {
+  main_host().edit_disk(disk => disk.files.clear())
+  write_file("plan.json", house_and_garden)
+  program = open()
+  program.type_text("jmkz{opening}\x1b")
+  wait(gap)
+  program.type_bytes(keys)
+  wait(2s)
+  shown = screen(program)
+  program.signal(:kill)
+  (shown, read_file("plan.json"))
+}
+
+const openings: List<Text> = ["", "e\x15Bu", "oBu", "/bru", "?"]
+
+test "Esc and any key but [ or O do the same together as they do far apart" with scenarios {
+  set_time_limit(120s)
+
+  single = List.filled_by(128, code => "{Char(u8(code))}").filter(key => key is not "[" | "O")
+  keys = single + ["é", "\x1b[A", "\x1bOB", "\x1b[1;3B", "\x1b[3~", "\x1b[Z", "\x1b[200~d\x1b[201~"]
+  (opening, key) = (each(openings), each(keys))
+  scenarios.run(main, autostart: false, () => {
+    expect after_escape(opening, 0s, key) == after_escape(opening, 1s, key)
+  })
+}
+
+// Some of these keys, with the Esc, look like the start of a terminal's reply to a query.
+test "Esc closes what's open, whichever two keys are right behind it" with scenarios {
+  opening = each(openings)
+  keys = each("P", "]", "_", "X", "^", "N") + each("1", ">", "!", "G", "l")
+  scenarios.run(main, autostart: false, () => {
+    (shown, saved_text) = after_escape(opening, each(0s, 30ms), "{keys}\r\r")
+    expect shown.contains("q quit") and not shown.contains("Esc closes this")
+    expect shown.contains("› House") == (opening != "")
+    expect saved_text is some(text) and text.contains("Paint") and not text.contains("Bu")
+  })
+}
