@@ -1,7 +1,7 @@
 # Notes
 
 ## Open questions
-- Should two items be mergeable when one is inside the other, at any depth? Done as the ticket describes, that would put the kept item inside itself, so rule 1 wins and `M` is refused. The other way would be to drop the places that close the loop, which breaks rule 13 or 14.
+None.
 
 ## Rules that must always hold
 1. An item never ends up inside itself, even through a mirror.
@@ -18,6 +18,7 @@
 12. A jump lands on the item that I chose, and changes no title, tick or place.
 13. After a merge, the duplicate is nowhere in my outline, and the kept item has the places of both.
 14. A merge loses nothing but the duplicate itself. Whatever was under either item is now under the kept one.
+15. A title that I cancel by Esc never replaces the good one, however soon the next key comes, unless that's `[` or `O`.
 
 ## Other rules
 - Only an item with no children is a task. A branch is done when all of its tasks are.

@@ -55,6 +55,13 @@ If you typed a chore twice, pick up the one to keep, by `m` or Ctrl-G, and press
 | tick or untick it | Ctrl-T |
 | close the list | Esc |
 
+Esc and the key after it are two keys, however close, in a title, a list, the help and the outline. That has these limits:
+- Alt with a letter or Backspace is read as Esc and that key, so it cancels a title. So is Alt with an arrow, on a terminal that sends it as Esc and the arrow. There, use `K` and `J` to move an item.
+- Esc followed at once by `[` or `O` may begin a key such as an arrow, and then doesn't count as Esc.
+- Esc followed at once by `P`, `]` or `_` and then by a key such as a digit looks like a terminal's reply. The Esc counts, but the characters right behind it are dropped.
+
+To edit a title by words, press Ctrl-W to delete the word before the cursor, and Ctrl-Left or Ctrl-Right to move by one.
+
 The window has to be at least five lines high to show a row, or a line of a list. In a shorter one the keys still work, and what you type is kept.
 
 If a save fails, the screen says so. If another program overwrites or removes what you've saved, it says so after your next key. Whatever still can't be saved when you quit goes to a new `unsaved-outline-N.json` in the working folder, or is printed if that fails too.
@@ -102,6 +109,7 @@ No action crashes, whether it moves the cursor, edits or undoes. That isn't prov
 
 ## What's only tested
 - That each key calls the right action, and that the screen shows the right rows, totals, marks, lists and cursor. Random keys are compared with a plain model that has its own folds, cursor, zoom, lists and history (src/model.tests). Runs go to 500 steps or so, and those skip any step that would give a branch over 300 rows.
+- That Esc does the same however soon the next key comes.
 - That keys do the same in a window of any size, apart from Page Up and Page Down.
 - Scrolling, which line of a list is chosen, how a wide line is shortened, the messages, how typed text becomes a title, and the export.
 - When a save happens, and that the program loads and saves the outline that you're editing. That a save survives a kill, a power loss, a failing disk and a second copy of the program, and that the next save makes up for one that failed. On the largest outlines, an export or a backlog of keys can hold up a save, and closing the terminal meanwhile can lose the latest changes (REVIEWS.md).

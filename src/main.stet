@@ -73,7 +73,8 @@ fn export_if_wanted(edit app: App) {
 
 // Takes over the terminal, runs the view until it ends, and then puts the terminal back.
 fn run_on_screen(path: Path, edit state: State) -> ui.Ending {
-  options = ui.Options { uses_mouse: false }
+  // Without Alt, Esc is a key of its own however soon the next one comes.
+  options = ui.Options { uses_mouse: false, uses_alt: false }
   (ending, received) = terminal.full_screen(time_to_stop, screen => with ScreenIo = screen.io() {
     ui.run(edit state, options, (edit draft, edit provider) => with ui.View = edit provider {
       autosave(path, edit draft)

@@ -24,6 +24,7 @@ const min_columns_for_bars = 50
 
 pub fn show(edit state: App) {
   ui.intercept_keys(event => handle_key(edit state, event))
+  if is_escape_disguised() { _ = handle_key(edit state, :key(:escape, :plain)) }
   if state.has_quit { ui.quit() }
 
   ui.column(padding: (1, 0), () => {
@@ -66,6 +67,18 @@ fn handle_key(edit state: App, event: Event) -> Bool {
   }
 
   true
+}
+
+// Esc with keys such as `]1` right behind it is read as a terminal's reply. This program asks the
+// terminal nothing, so the Esc still counts.
+fn is_escape_disguised() -> Bool {
+  var is_found = false
+  ui.on_event(event => {
+    is_found = event is :unknown([0x1b, 'P' | ']' | '_', ..])
+    is_found
+  })
+
+  is_found
 }
 
 fn hints(state: App) -> Str {
@@ -114,7 +127,10 @@ fn help_dialog(edit state: App) {
       help_column(lines[half..])
     })
 
-    if ui.is_pressed(:escape) or ui.is_pressed(:char('?')) or ui.is_pressed(:char('q')) {
+    if ui.is_pressed(:escape)
+        or is_escape_disguised()
+        or ui.is_pressed(:char('?'))
+        or ui.is_pressed(:char('q')) {
       state.is_showing_help = false
     }
   })

@@ -24,7 +24,7 @@ fn Tester.new(take outline: Outline, size: (Int, Int) = (60, 16)) -> Tester {
 }
 
 fn Tester.press(edit self, typed: Str) -> ignorable tui.Frame {
-  @session.send_keys(typed)
+  @session.send_keys(typed, uses_alt: false)
   @session.render((edit provider) => with ui.View = edit provider { show(edit @state) })
 }
 
