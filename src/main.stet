@@ -29,6 +29,9 @@ claim never uses Snapshot.replace_if_unchanged except [Stored.save]
 // **The editor reads a file only once it has seen that it isn't a pipe or a device.**
 claim never uses file_changes.snapshot except [storage.read_ordinary_file]
 
+// The editor has only one way to export, which saves first.
+claim never uses export.text_of except [export_if_wanted, print_export]
+
 // How long the program has to finish after a signal such as SIGTERM.
 const time_to_stop = 5s
 const save_delay = 500ms
@@ -65,6 +68,12 @@ fn save_now(path: Path, edit state: State) {
 }
 
 fn export_if_wanted(edit app: App) {
+  // **An export can be slow, so it never begins before a save of its outline has been tried.**
+  claim before export.text_of(exported, _) {
+    any Stored.save(_, _, tried) returned _ { tried.items == exported.items }
+      or any Stored.save(_, _, tried) failed { tried.items == exported.items }
+  }
+
   if not replace(edit app.wants_export, false) { return }
   page = app.history.page
   text = export.text_of(page.outline, page.zoomed_item())
