@@ -103,6 +103,7 @@ These rules are proved of the actions behind the keys. That each key runs its ac
 - Reading the text that's written for an outline gives the same titles, ticks, order, folds and mirrors. Only the check for an item inside itself could refuse that text. That this check raises no false alarm, and that reading doesn't crash, is only tested.
 - Once a run has written the file, a save reports success only if it writes the outline again or finds it still there. What's proved is that it compares the file with the text that it remembers. That this text is what it last saved is only tested.
 - A save replaces the file only if it still holds what this run has read or tried to write. Nothing else in the program overwrites or removes a file. The standard library is trusted to make that check just before the write, and another program's write in between could be lost.
+- `E` tries to save the outline before it begins to export it.
 - Before the editor reads the file, it checks that it isn't a pipe, a socket or a device. One that's put there just after the check would still be read. That a save refuses to replace one is only tested.
 
 No action crashes, whether it moves the cursor, edits or undoes. That isn't proved of keeping a typed title, drawing, exporting, reading or saving. If one of those crashes while the screen is up, that key is dropped and the outline stays as it was. No proof says that an action finishes, or how soon.
@@ -112,6 +113,6 @@ No action crashes, whether it moves the cursor, edits or undoes. That isn't prov
 - That Esc does the same however soon the next key comes.
 - That keys do the same in a window of any size, apart from Page Up and Page Down.
 - Scrolling, which line of a list is chosen, how a wide line is shortened, the messages, how typed text becomes a title, and the export.
-- When a save happens, and that the program loads and saves the outline that you're editing. That a save survives a kill, a power loss, a failing disk and a second copy of the program, and that the next save makes up for one that failed. On the largest outlines, an export or a backlog of keys can hold up a save, and closing the terminal meanwhile can lose the latest changes (REVIEWS.md).
+- When a save happens, and that the program loads and saves the outline that you're editing. That a save survives a kill, a power loss, a failing disk and a second copy of the program, and that the next save makes up for one that failed. On the largest outlines, a backlog of keys can hold up a save, and closing the terminal meanwhile can lose the latest changes (REVIEWS.md).
 - That a damaged file is refused and left alone, and the exit code for a pipe.
 - Outlines of 100,000 items, and mirrors of mirrors 1,000 levels deep. A key takes about 3 ms with 10,000 items, and 30 to 40 ms with 100,000. A letter in a list takes about 50 ms with 100,000, or 150 ms if their titles are long and aren't ASCII. A merge takes under 0.2 s, even if the duplicate has 100,000 places. Each branch on the screen is counted afresh, so with 20 that each hold 100,000 tasks, any key takes 0.3 s. The export does the same, so it takes 15 s if 5,000 branches share the same 50,000 tasks.

@@ -2,6 +2,7 @@
 //
 // Edits the outline in FILE on the terminal, and saves it there as it changes.
 import cli
+import cores
 import file_changes { Snapshot }
 import io
 import screen_io { ScreenIo }
@@ -67,17 +68,20 @@ fn save_now(path: Path, edit state: State) {
   state.is_save_due = false
 }
 
-fn export_if_wanted(edit app: App) {
+fn export_if_wanted(path: Path, edit state: State) {
   // **An export can be slow, so it never begins before a save of its outline has been tried.**
   claim before export.text_of(exported, _) {
     any Stored.save(_, _, tried) returned _ { tried.items == exported.items }
       or any Stored.save(_, _, tried) failed { tried.items == exported.items }
   }
 
-  if not replace(edit app.wants_export, false) { return }
-  page = app.history.page
-  text = export.text_of(page.outline, page.zoomed_item())
-  app.message = "Exported to {storage.save_export(text)}" catch e { "Not exported. {e}" }
+  if not replace(edit state.app.wants_export, false) { return }
+  save_now(path, edit state)
+
+  // A signal stops this, which leaves time to rescue the work if the save failed.
+  page = state.app.history.page
+  text = cores.compute(() => export.text_of(page.outline, page.zoomed_item())) else return
+  state.app.message = "Exported to {storage.save_export(text)}" catch e { "Not exported. {e}" }
 }
 
 // Takes over the terminal, runs the view until it ends, and then puts the terminal back.
@@ -88,7 +92,7 @@ fn run_on_screen(path: Path, edit state: State) -> ui.Ending {
     ui.run(edit state, options, (edit draft, edit provider) => with ui.View = edit provider {
       autosave(path, edit draft)
       view.show(edit draft.app)
-      export_if_wanted(edit draft.app)
+      export_if_wanted(path, edit draft)
     })
   })
 
