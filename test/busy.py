@@ -112,3 +112,11 @@ for ending in [signal.SIGHUP, signal.SIGTERM]:
     editor.press(b"e!\rE", 1)
     editor.end(ending)
     expect_rescue("Item 0!")
+
+long_list = outline(range(100_000), [[]] * 100_000)
+
+# A tick is saved, though 400 keys are waiting behind it.
+editor = Editor(long_list)
+editor.press(b" " + b"j" * 400, 2)
+editor.end(signal.SIGHUP)
+assert saved()[1] == ["Item 0"]
