@@ -120,3 +120,30 @@ editor = Editor(long_list)
 editor.press(b" " + b"j" * 400, 2)
 editor.end(signal.SIGHUP)
 assert saved()[1] == ["Item 0"]
+
+# Whatever is waiting, the change before it is soon in the file. The limit leaves time for the edit
+# and the save themselves, on a slow machine.
+backlogs = {
+    "moves": b"jk" * 1500,
+    "screens": b"\x1b[6~" * 750,
+    "redraws": b"\x0c" * 3000,
+    "ticks": b" " * 3000,
+    "removals and undos": b"du" * 1500,
+    "new items": b"o" + b"x\r" * 1500,
+    "letters in a title": b"e" + b"x" * 3000,
+    "letters in a list": b"/" + b"9\x7f" * 1500,
+    "exports": b"E" * 3000,
+}
+for name, backlog in backlogs.items():
+    editor = Editor(long_list)
+    editor.press(b"e!\rj" + backlog, 1.5)
+    editor.end(signal.SIGKILL)
+    assert saved()[0][0] == "Item 0!", name
+
+# If it can't be saved, the keys that are waiting don't use up the time for a rescue.
+for ending in [signal.SIGHUP, signal.SIGTERM]:
+    editor = Editor(long_list)
+    write("their work")
+    editor.press(b"e!\rj" + backlogs["removals and undos"], 1)
+    editor.end(ending)
+    expect_rescue("Item 0!")
