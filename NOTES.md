@@ -19,6 +19,7 @@ None.
 13. After a merge, the duplicate is nowhere in my outline, and the kept item has the places of both.
 14. A merge loses nothing but the duplicate itself. Whatever was under either item is now under the kept one.
 15. A title that I cancel by Esc never replaces the good one, however soon the next key comes, unless that's `[` or `O`.
+16. A change that the program has made is saved within about half a second, even if an export or more keys follow it.
 
 ## Other rules
 - Only an item with no children is a task. A branch is done when all of its tasks are.
@@ -49,7 +50,7 @@ None.
 - `n` goes through an item's places in the order of their first rows in the whole outline, whatever the zoom, and from the last round to the first. A place's row is chosen as an item's is.
 - A title is one line. It's trimmed, and each control character or direction mark becomes a space.
 - Esc, a blank title or the end of the program, as by Ctrl-C or a closed terminal, discards a title that's being typed, along with any indenting done meanwhile. Half of an edit shouldn't replace a good title.
-- A change is saved within about half a second, before an export begins, before Ctrl-Z suspends the program, and at the end. A file that's missing or empty starts a new outline, and isn't written until there's a change.
+- A change is also saved before an export begins, before Ctrl-Z suspends the program, and at the end. A file that's missing or empty starts a new outline, and isn't written until there's a change.
 - Another program's change to the file counts as a failed save even if all of my work had been saved, so quitting keeps mine in a new file. That may be a spare copy, as when a second outliner built on my work. A run that hasn't changed the outline says nothing, and leaves no file.
 - A link to a missing file counts as a missing file. If the file is replaced by a pipe or a device while it's being edited, that's a failed save.
 - A file is refused, and left alone, if it has a loop, an unknown field, a repeated or missing id, an item with no place or a control character in a title.

@@ -64,6 +64,8 @@ To edit a title by words, press Ctrl-W to delete the word before the cursor, and
 
 The window has to be at least five lines high to show a row, or a line of a list. In a shorter one the keys still work, and what you type is kept.
 
+A change is saved within about half a second, even if an export or more keys follow it. On a very large outline the program can fall behind your keys, and those that it hadn't reached when the terminal closed, or a signal ended it, may be lost.
+
 If a save fails, the screen says so. If another program overwrites or removes what you've saved, it says so after your next key. Whatever still can't be saved when you quit goes to a new `unsaved-outline-N.json` in the working folder, or is printed if that fails too.
 
 ## What's proved
@@ -113,6 +115,6 @@ No action crashes, whether it moves the cursor, edits or undoes. That isn't prov
 - That Esc does the same however soon the next key comes.
 - That keys do the same in a window of any size, apart from Page Up and Page Down.
 - Scrolling, which line of a list is chosen, how a wide line is shortened, the messages, how typed text becomes a title, and the export.
-- When a save happens, and that the program loads and saves the outline that you're editing. That a save survives a kill, a power loss, a failing disk and a second copy of the program, and that the next save makes up for one that failed. On the largest outlines, a backlog of keys can hold up a save, and closing the terminal meanwhile can lose the latest changes (REVIEWS.md).
+- When a save happens, and that the program loads and saves the outline that you're editing. That a save survives a kill, a power loss, a failing disk and a second copy of the program, and that the next save makes up for one that failed. That neither an export nor waiting keys hold up a save or a rescue (test/busy.py).
 - That a damaged file is refused and left alone, and the exit code for a pipe.
 - Outlines of 100,000 items, and mirrors of mirrors 1,000 levels deep. A key takes about 3 ms with 10,000 items, and 30 to 40 ms with 100,000. A letter in a list takes about 50 ms with 100,000, or 150 ms if their titles are long and aren't ASCII. A merge takes under 0.2 s, even if the duplicate has 100,000 places. Each branch on the screen is counted afresh, so with 20 that each hold 100,000 tasks, any key takes 0.3 s. The export does the same, so it takes 15 s if 5,000 branches share the same 50,000 tasks.

@@ -6,6 +6,7 @@ import cores
 import file_changes { Snapshot }
 import io
 import screen_io { ScreenIo }
+import tasks
 import terminal
 import extra/term_ui as ui
 import ./app { App }
@@ -37,20 +38,29 @@ claim never uses export.text_of except [export_if_wanted, print_export]
 const time_to_stop = 5s
 const save_delay = 500ms
 
-type State { app: App, stored: Stored, is_save_due: Bool = false }
+// `save_by` is none if there has been no key since a save succeeded.
+type State { app: App, stored: Stored, save_by: MonotonicTime? = none }
 
 // Saves soon after any key, and keeps trying if that fails. This has to come before the view, which
 // takes the keys.
 fn autosave(path: Path, edit state: State) {
   ui.intercept_keys(event => {
-    state.is_save_due = true
+    // While keys are waiting, the event loop fires no timer and notices no signal.
+    if state.save_by is some(deadline) and Clock.monotonic() >= deadline {
+      save_now(path, edit state)
+      _ = tasks.sleep(0s)
+    }
+
+    // After a signal, the time that's left is for the last save, and not for those keys.
+    if tasks.is_canceled() { ui.quit() }
+    if state.save_by is none { state.save_by = Clock.monotonic() + save_delay }
 
     // Ctrl-Z suspends the program, and its timers too.
     if event is :key(:char('z'), :ctrl) { save_now(path, edit state) }
     false
   })
 
-  if state.is_save_due and ui.every("save", save_delay) { save_now(path, edit state) }
+  if state.save_by is not none and ui.every("save", save_delay) { save_now(path, edit state) }
 }
 
 fn save_now(path: Path, edit state: State) {
@@ -61,11 +71,12 @@ fn save_now(path: Path, edit state: State) {
       "{e}"
     }
 
+    state.save_by = Clock.monotonic() + save_delay
     return
   }
 
   state.app.save_problem = none
-  state.is_save_due = false
+  state.save_by = none
 }
 
 fn export_if_wanted(path: Path, edit state: State) {
