@@ -147,3 +147,24 @@ for ending in [signal.SIGHUP, signal.SIGTERM]:
     editor.press(b"e!\rj" + backlogs["removals and undos"], 1)
     editor.end(ending)
     expect_rescue("Item 0!")
+
+large_branches = sharing(20, 100_000, folded=True)
+
+# A title is typed after j has been held for 5 s.
+editor = Editor(large_branches)
+for key in b" " + b"j" * 150 + b"e!\r":
+    editor.press(bytes([key]), 1 / 30)
+
+editor.press(b"", 2)
+editor.end(signal.SIGHUP)
+titles, ticked = saved()
+assert titles[19] == "Item 19!" and len(ticked) == 100_000
+
+# A title is canceled, at five keys a second.
+editor = Editor(large_branches)
+for key in b"e\x15Bu\x1bjoMilk\r":
+    editor.press(bytes([key]), 0.5 if key == 0x1B else 0.2)
+
+editor.press(b"", 2)
+editor.end(signal.SIGHUP)
+assert saved()[0][:3] == ["Item 0", "Item 1", "Milk"]
