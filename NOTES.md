@@ -48,6 +48,7 @@ None.
 - A jump opens just the folds that hide its row. If that row isn't in the zoomed branch, it ends the whole zoom.
 - In a list, changing the words or the list chooses the first line. If Ctrl-T takes the item off the list, the next line is chosen, or else the one before. With nothing found, Enter, Ctrl-G and Ctrl-T do nothing.
 - `n` goes through an item's places in the order of their first rows in the whole outline, whatever the zoom, and from the last round to the first. A place's row is chosen as an item's is.
+- Moving the cursor and typing a title keep up with 30 keys a second, even with 20 branches of 100,000 tasks on the screen.
 - A title is one line. It's trimmed, and each control character or direction mark becomes a space.
 - Esc, a blank title or the end of the program, as by Ctrl-C or a closed terminal, discards a title that's being typed, along with any indenting done meanwhile. Half of an edit shouldn't replace a good title.
 - A change is also saved before an export begins, before Ctrl-Z suspends the program, and at the end. A file that's missing or empty starts a new outline, and isn't written until there's a change.

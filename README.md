@@ -71,9 +71,10 @@ If a save fails, the screen says so. If another program overwrites or removes wh
 ## What's proved
 These rules are proved of the actions behind the keys. That each key runs its action, that the screen shows the result, and that the result gets saved are only tested.
 
-**The outline** (src/outline.stet, src/progress.stet)
+**The outline** (src/outline.stet, src/progress.stet, src/tally.stet)
 - No item is ever inside itself, even through a mirror or in an outline that was read from a file.
 - A branch's total is the number of distinct tasks in it, and its done count is how many of those are ticked. It's complete just when all of them are.
+- A total that the screen keeps from one key to the next is right for the outline that was last tallied. That this is the one on the screen, and that the places kept with it are right, is only tested.
 
 **Each edit** (src/edit_rules.stet, src/page.stet)
 - Adding, renaming, ticking, indenting, outdenting, moving, removing, putting and merging each change the outline and move the cursor exactly as src/edit_rules.stet says.
@@ -117,4 +118,4 @@ No action crashes, whether it moves the cursor, edits or undoes. That isn't prov
 - Scrolling, which line of a list is chosen, how a wide line is shortened, the messages, how typed text becomes a title, and the export.
 - When a save happens, and that the program loads and saves the outline that you're editing. That a save survives a kill, a power loss, a failing disk and a second copy of the program, and that the next save makes up for one that failed. That neither an export nor waiting keys hold up a save or a rescue (test/busy.py).
 - That a damaged file is refused and left alone, and the exit code for a pipe.
-- Outlines of 100,000 items, and mirrors of mirrors 1,000 levels deep. A key takes about 3 ms with 10,000 items, and 30 to 40 ms with 100,000. A letter in a list takes about 50 ms with 100,000, or 150 ms if their titles are long and aren't ASCII. A merge takes under 0.2 s, even if the duplicate has 100,000 places. Each branch on the screen is counted afresh, so with 20 that each hold 100,000 tasks, any key takes 0.3 s. The export does the same, so it takes 15 s if 5,000 branches share the same 50,000 tasks.
+- Outlines of 100,000 items, and mirrors of mirrors 1,000 levels deep. With 100,000, moving the cursor or typing a letter of a title takes about 1 ms, or 70 ms on an item that has 100,000 places, and an edit takes about 25 ms. A letter in a list takes about 50 ms with 100,000, or 150 ms if their titles are long and aren't ASCII. A merge takes under 0.2 s, even if the duplicate has 100,000 places. After an edit, each branch on the screen is counted afresh, so with 20 that each hold 100,000 tasks, an edit takes 0.2 to 0.3 s. So does opening or canceling a new item's title. The export counts every branch, so it takes 15 s if 5,000 branches share the same 50,000 tasks.

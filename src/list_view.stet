@@ -17,7 +17,7 @@ fn words_line(edit state: App) {
   state.set_words(words)
 }
 
-fn list_lines(edit state: App, columns: Size, height: Size) {
+fn list_lines(edit state: App, edit tally: Tally, columns: Size, height: Size) {
   search = state.search else return
   lines = search.lines.value
   if lines.is_empty() { ui.text("Nothing found.", style: muted) }
@@ -28,19 +28,18 @@ fn list_lines(edit state: App, columns: Size, height: Size) {
     min(min(state.top_line, search.chosen), lines.size - count),
     search.chosen + 1 - max(count, 1),
   )
-  place_counts = mirrors.place_counts(search.rows.outline)
-  for at in top..top + count { list_line(search, at, columns, place_counts) }
+  for at in top..top + count { list_line(search, edit tally, at, columns) }
   (state.top_line, state.height) = (top, height)
 }
 
-fn list_line(search: Search, at: Size, columns: Size, place_counts: [Int]) {
+fn list_line(search: Search, edit tally: Tally, at: Size, columns: Size) {
   require at < search.lines.value.size
 
   (outline, id) = (search.rows.outline, search.lines.value[at])
   item = outline.items.at(id)
-  work = progress.of(outline, id)
+  work = tally.progress_of(id)
   var runs: List<Run> = [checkbox(work)]
-  if place_counts[id] > 1 { runs.push(mirror_mark()) }
+  if tally.is_mirrored(id) { runs.push(mirror_mark()) }
   runs.push(Run { text: item.title, style: title_style(item, work, at == search.chosen) })
 
   // The branches get what the title leaves.

@@ -14,6 +14,7 @@ import ./export
 import ./outline { Outline, root }
 import ./saved
 import ./storage { Stored }
+import ./tally { Tally }
 import ./view
 
 // A keyboard outliner in which an item can appear in several places. FILE is made if it's missing.
@@ -39,7 +40,7 @@ const time_to_stop = 5s
 const save_delay = 500ms
 
 // `save_by` is none if there has been no key since a save succeeded.
-type State { app: App, stored: Stored, save_by: MonotonicTime? = none }
+type State { app: App, tally: Tally, stored: Stored, save_by: MonotonicTime? = none }
 
 // Saves soon after any key, and keeps trying if that fails. This has to come before the view, which
 // takes the keys.
@@ -102,7 +103,7 @@ fn run_on_screen(path: Path, edit state: State) -> ui.Ending {
   (ending, received) = terminal.full_screen(time_to_stop, screen => with ScreenIo = screen.io() {
     ui.run(edit state, options, (edit draft, edit provider) => with ui.View = edit provider {
       autosave(path, edit draft)
-      view.show(edit draft.app)
+      view.show(edit draft.app, edit draft.tally)
       export_if_wanted(path, edit draft)
     })
   })
@@ -130,7 +131,7 @@ fn edit_outline(path: Path, take stored: Stored) -> u8 {
     io.save_new,
   ]
 
-  var state = State { app: App.new(stored.outline), stored }
+  var state = State { app: App.new(stored.outline), tally: Tally.new(stored.outline), stored }
   code: u8 = match run_on_screen(path, edit state) {
     :quit => 0
     :interrupted => 130  // as a shell reports Ctrl-C

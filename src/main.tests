@@ -57,7 +57,7 @@ test "merges are saved, and the file has neither duplicate" with scenarios {
     press(open(), "", "1/6 done")
     contents = read_file("plan.json") else panic("it was saved")
     outline = saved.decode(contents)
-    expect mirrors.places_of(outline, id_of(outline, "Buy paint")).size == 4
+    expect mirrors.places_by_item(outline)[id_of(outline, "Buy paint")].size == 4
     expect not contents.contains("Get paint") and not contents.contains("Wash")
   })
 }

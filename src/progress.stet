@@ -1,5 +1,5 @@
 // How much of a branch's work is done. A task is an item with nothing under it.
-import ./outline { Id, Item, Outline, root }
+import ./outline { Id, Item, Outline, contents_survive, root }
 
 pub data Progress { done: Int, total: Int }
 
@@ -28,6 +28,13 @@ pub spec fn is_finished(outline: Outline, top: Int) -> Bool {
   every id in 0..outline.items.size {
     if is_task_in(outline, top, id) { outline.items.all()[id].is_done }
   }
+}
+
+// Whether these are the totals that `of` has to give.
+pub spec fn is_count_of(work: Progress, outline: Outline, top: Int) -> Bool {
+  ids = range_list(0, outline.items.size)
+  work.total == ids.count(id => is_task_in(outline, top, id))
+    and work.done == ids.count(id => is_done_in(outline, top, id))
 }
 
 pub fn is_task(outline: Outline, id: Id) -> Bool {
@@ -112,4 +119,21 @@ pub fn toggle(edit outline: Outline, top: Id) {
 
     if is_task(outline, id) { outline.set_done(id, is_done) }
   }
+}
+
+pub proof fn folds_change_no_count(before: Outline, after: Outline, work: Progress, top: Int) {
+  require after.has_contents_of(before) and is_count_of(work, before, top)
+
+  claim is_count_of(work, after, top)
+
+  ids = range_list(0, before.items.size)
+  prove every id in ids { before.contains(top, id) == after.contains(top, id) } by {
+    if 0 <= top < before.items.size {
+      contents_survive(before, after, -1, top, id)
+      contents_survive(after, before, -1, top, id)
+    }
+  }
+
+  count_same(ids, id => is_task_in(before, top, id), id => is_task_in(after, top, id))
+  count_same(ids, id => is_done_in(before, top, id), id => is_done_in(after, top, id))
 }

@@ -7,12 +7,12 @@ import extra/term_ui as ui
 import extra/tui { Event, Keystroke, Run, Style }
 import ./app { App }
 import ./keys
-import ./mirrors
 import ./outline { Id, Item, Outline, root }
 import ./page { Held, Page }
 import ./progress { Progress }
 import ./rows
 import ./search { Search }
+import ./tally { Tally }
 
 const muted = Style { dim: true }
 const mirror_style = Style { color: :magenta }
@@ -22,26 +22,27 @@ const bar_cells = 10
 // Below this width there's only room for the numbers.
 const min_columns_for_bars = 50
 
-pub fn show(edit state: App) {
+pub fn show(edit state: App, edit tally: Tally) {
   ui.intercept_keys(event => handle_key(edit state, event))
   if is_escape_disguised() { _ = handle_key(edit state, :key(:escape, :plain)) }
   if state.has_quit { ui.quit() }
+  tally.follow(state.shown_page().outline)
 
   ui.column(padding: (1, 0), () => {
-    heading(state.shown_page())
+    heading(state.shown_page(), edit tally)
     ui.separator()
     if state.search is none {
-      ui.with_size((columns, height) => outline_rows(edit state, columns, height))
+      ui.with_size((columns, height) => outline_rows(edit state, edit tally, columns, height))
     } else {
       words_line(edit state)
-      ui.with_size((columns, height) => list_lines(edit state, columns, height))
+      ui.with_size((columns, height) => list_lines(edit state, edit tally, columns, height))
     }
 
     if state.save_problem is some(problem) {
       ui.text("Not saved. {problem}", style: Style { color: :red, bold: true })
     }
 
-    if state.search is none { status_line(state) }
+    if state.search is none { status_line(state, tally) }
     ui.label(hints(state), style: muted)
   })
 
@@ -93,14 +94,14 @@ fn hints(state: App) -> Str {
   "? keys · / find · n next · enter add · space tick · m mirror · u undo · q quit"
 }
 
-fn status_line(state: App) {
+fn status_line(state: App, tally: Tally) {
   if not state.message.is_empty() {
     return ui.label(state.message, style: Style { color: :yellow })
   }
 
   page = state.shown_page()
   ui.row(gap: 2, () => {
-    ui.label(other_places(page), style: mirror_style, width: :fill)
+    ui.label(other_places(page, tally), style: mirror_style, width: :fill)
     if page.held_link() is some(link) {
       verb = if page.held is some(:cut(_)) { "Moving" } else { "Holding" }
       ui.label("{verb} {page.name_of(link.item)}", width: :at_most(30))
@@ -108,10 +109,10 @@ fn status_line(state: App) {
   })
 }
 
-fn other_places(page: Page) -> Text {
+fn other_places(page: Page, tally: Tally) -> Text {
   id = page.selected() else return ""
   here = rows.place_at(page.outline, page.cursor)
-  others = mirrors.places_of(page.outline, id).filter(place => place != here)
+  others = tally.places_of(id).filter(place => place != here)
   if others.is_empty() { return "" }
   "◇ Also in {others.map(place => page.name_of(place.parent)).join(", ")}"
 }
@@ -147,7 +148,7 @@ fn help_column(lines: [List<Run>]) {
   ui.column(width: :fill, () => for line in lines { ui.styled_text(line, wraps: false) })
 }
 
-fn heading(page: Page) {
+fn heading(page: Page, edit tally: Tally) {
   var id = root, trail = "Outline"
   for index in page.zoomed_route() {
     id = page.outline.items.at(id).children[index].item
@@ -161,11 +162,11 @@ fn heading(page: Page) {
       ui.label(trail, style: Style { bold: true }, first_column: hidden)
     })
 
-    ui.label("{progress.of(page.outline, id)} done", style: Style { bold: true })
+    ui.label("{tally.progress_of(id)} done", style: Style { bold: true })
   })
 }
 
-fn outline_rows(edit state: App, columns: Size, height: Size) {
+fn outline_rows(edit state: App, edit tally: Tally, columns: Size, height: Size) {
   page = state.shown_page()
 
   // The selected row is laid out even if there's no room to see it, since it holds the input that
@@ -177,9 +178,8 @@ fn outline_rows(edit state: App, columns: Size, height: Size) {
 
   // Deep rows slide left, so that the selected one starts in the first third of the screen.
   first_level = max(page.zoom + 1, page.cursor.size - columns / 6)
-  place_counts = mirrors.place_counts(page.outline)
   for route in shown {
-    outline_row(edit state, route, route.size - first_level, columns, place_counts)
+    outline_row(edit state, edit tally, route, route.size - first_level, columns)
   }
 
   if shown.first() is some(first) { state.top = first }
@@ -187,7 +187,7 @@ fn outline_rows(edit state: App, columns: Size, height: Size) {
 }
 
 // `level` is negative for a row that has slid off the left edge.
-fn outline_row(edit state: App, route: [Size], level: Int, columns: Size, place_counts: [Int]) {
+fn outline_row(edit state: App, edit tally: Tally, route: [Size], level: Int, columns: Size) {
   proved require rows.is_route(state.shown_page().outline, route)
 
   claim identical(state.shown_page(), (old state).shown_page())
@@ -195,7 +195,7 @@ fn outline_row(edit state: App, route: [Size], level: Int, columns: Size, place_
   page = state.shown_page()
   link = rows.link_at(page.outline, route)
   item = page.outline.items.at(link.item)
-  work = progress.of(page.outline, link.item)
+  work = tally.progress_of(link.item)
   is_branch = not item.children.is_empty()
   is_selected = route == page.cursor
   arrow = if not is_branch { " " } else if link.is_folded { "▸" } else { "▾" }
@@ -210,7 +210,7 @@ fn outline_row(edit state: App, route: [Size], level: Int, columns: Size, place_
     margin.push(Run { text: "✂ ", style: cut_style })
   }
 
-  if place_counts[link.item] > 1 { margin.push(mirror_mark()) }
+  if tally.is_mirrored(link.item) { margin.push(mirror_mark()) }
 
   title = copy item.title
   ui.row(height: :fixed(1), () => {

@@ -17,15 +17,17 @@ const down = "\x1b[B"
 const page_up = "\x1b[5~"
 const page_down = "\x1b[6~"
 
-type Tester { state: App, session: ui.Session }
+type Tester { state: App, tally: Tally, session: ui.Session }
 
 fn Tester.new(take outline: Outline, size: (Int, Int) = (60, 16)) -> Tester {
-  Tester { state: App.new(outline), session: ui.Session.new(size) }
+  Tester { tally: Tally.new(outline), state: App.new(outline), session: ui.Session.new(size) }
 }
 
 fn Tester.press(edit self, typed: Str) -> ignorable tui.Frame {
   @session.send_keys(typed, uses_alt: false)
-  @session.render((edit provider) => with ui.View = edit provider { show(edit @state) })
+  @session.render((edit provider) => with ui.View = edit provider {
+    show(edit @state, edit @tally)
+  })
 }
 
 // Returns the rows of the outline, with each run of spaces cut to one and without the bars.
