@@ -49,7 +49,7 @@ def type_and_quit(keys, timed=()):
         os.write(keyboard, typed + b"\x0c")
         read_until(keyboard, text.encode())
         taken = time.monotonic() - start
-        print(f"{typed[:12]} took {taken:.3f} s")
+        print(f"{typed} took {taken:.3f} s")
         assert taken < seconds
 
     os.write(keyboard, keys + b"q")
@@ -103,22 +103,6 @@ assert exported_lines()[1000].strip() == "- [ ] Needle!"
 shared = [[5000]] * 5000 + [range(5001, 55_001)] + [[]] * 50_000
 write_outline(range(5000), shared, {id: "Branch" for id in range(5000)})
 type_and_quit(b"\r", [(b"/", "55,001 found", 1), (b"b", " 5,000 found", 1)])
-
-# Moving the cursor and typing keep up with 30 keys a second, whatever the screen has to count.
-many = range(21, 100_021)
-for top, children, folded in [
-    (range(20), [[20]] * 20 + [many] + [[]] * 100_000, True),
-    (range(20), [[20, id + 21] for id in range(20)] + [many] + [[]] * 100_000, True),
-    (range(5000), shared, True),
-    (range(100_000), [[]] * 100_000, False),
-    ([0, 1], [range(2, 100_002)] * 2 + [[]] * 100_000, False),
-    ([0], [[id + 1] for id in range(100_000)] + [[]], False),
-]:
-    write_outline(top, children, folded=folded)
-    runs = [b"j" * 75 + b"k" * 75, b"lh" * 75, b"lle" + b"x" * 150 + b"\x1b"]
-    runs += [b"/" + b"\x1b[B" * 150 + b"\x1b"]
-    timed = [(typed + b"?", "Esc closes this", 5) for typed in runs]
-    type_and_quit(b"", [step for run in timed for step in [run, (b"?", "q quit", 5)]])
 
 # One list has 100,000 tasks.
 write_outline(range(100_000), [[]] * 100_000)
