@@ -1,4 +1,5 @@
 // These tests run the real main on a simulated machine.
+import file_details
 import extra/tui
 import server/scenarios {
   HostProcess, becomes_true, main_host, read_file, run_command, start_command, wait, write_file,
@@ -23,8 +24,8 @@ fn has_left_the_screen(program: HostProcess) -> Bool {
   program.terminal_output().contains("\x1b[?1049l")
 }
 
-fn open() -> HostProcess {
-  program = start_command("plan.json", has_terminal: true)
+fn open(path: Str = "plan.json") -> HostProcess {
+  program = start_command(path, has_terminal: true)
   press(program, "", "Outline")
   program
 }
@@ -480,5 +481,35 @@ test "Esc closes what's open, whichever two keys are right behind it" with scena
     expect shown.contains("q quit") and not shown.contains("Esc closes this")
     expect shown.contains("› House") == (opening != "")
     expect saved_text is some(text) and text.contains("Paint") and not text.contains("Bu")
+  })
+}
+
+fn mode_of(path: Path) -> Int? {
+  main_host().run_function(() => file_details.metadata(path, false)?.mode catch _ { none })
+}
+
+test "a rescue file is private, and the outline and an export keep their modes" with scenarios {
+  scenarios.run(main, autostart: false, () => {
+    write_file("private/plan.json", paint_and_mow)
+    main_host()
+      .run_function(
+        () => {
+          file_details.chmod("private", 0o700)
+          file_details.chmod("private/plan.json", 0o600)
+        } catch e {
+          panic("{e}")
+        }
+      )
+
+    (first, second) = (open("private/plan.json"), open("private/plan.json"))
+    first.type_text(" Eq")
+    expect first.wait_for_exit(2s) == 0
+    second.type_text("e!\rq")
+    expect second.wait_for_exit(2s) == 1
+
+    expect titles_in("unsaved-outline-1.json") == ["Buy paint!", "Mow"]
+    expect run_command("private/plan.json --export").stdout == "- [x] Buy paint\n- [ ] Mow\n"
+    expect mode_of("private/plan.json") == 0o600 and mode_of("outline-1.txt") == 0o644
+    expect mode_of("unsaved-outline-1.json") == 0o600
   })
 }
