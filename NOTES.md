@@ -20,6 +20,7 @@ None.
 14. A merge loses nothing but the duplicate itself. Whatever was under either item is now under the kept one.
 15. A title that I cancel by Esc never replaces the good one, however soon the next key comes, unless that's `[` or `O`.
 16. A change that the program has made is saved within about half a second, even if an export or more keys follow it.
+17. No other user can read a rescue file.
 
 ## Other rules
 - Only an item with no children is a task. A branch is done when all of its tasks are.

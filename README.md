@@ -66,7 +66,7 @@ The window has to be at least five lines high to show a row, or a line of a list
 
 A change is saved within about half a second, even if an export or more keys follow it. On a very large outline the program can fall behind your keys, and those that it hadn't reached when the terminal closed, or a signal ended it, may be lost.
 
-If a save fails, the screen says so. If another program overwrites or removes what you've saved, it says so after your next key. Whatever still can't be saved when you quit goes to a new `unsaved-outline-N.json` in the working folder, or is printed if that fails too.
+If a save fails, the screen says so. If another program overwrites or removes what you've saved, it says so after your next key. Whatever still can't be saved when you quit goes to a new `unsaved-outline-N.json` in the working folder, or is printed if that fails too. That file is private to you, with mode 600, from the moment that it exists. An export has the usual mode of a new file.
 
 ## What's proved
 These rules are proved of the actions behind the keys. That each key runs its action, that the screen shows the result, and that the result gets saved are only tested.
@@ -106,6 +106,7 @@ These rules are proved of the actions behind the keys. That each key runs its ac
 - Reading the text that's written for an outline gives the same titles, ticks, order, folds and mirrors. Only the check for an item inside itself could refuse that text. That this check raises no false alarm, and that reading doesn't crash, is only tested.
 - Once a run has written the file, a save reports success only if it writes the outline again or finds it still there. What's proved is that it compares the file with the text that it remembers. That this text is what it last saved is only tested.
 - A save replaces the file only if it still holds what this run has read or tried to write. Nothing else in the program overwrites or removes a file. The standard library is trusted to make that check just before the write, and another program's write in between could be lost.
+- A rescue file is made only by the standard library's call for a new private file. That its mode is then 600 is only tested.
 - `E` tries to save the outline before it begins to export it.
 - Before the editor reads the file, it checks that it isn't a pipe, a socket or a device. One that's put there just after the check would still be read. That a save refuses to replace one is only tested.
 

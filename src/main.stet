@@ -26,8 +26,17 @@ data Options {
 Options is cli.Cli { file as "FILE" }
 
 // **No file is ever overwritten or removed, except by a save that checks it first.**
-claim never uses files except [files.read, Snapshot.replace_if_unchanged, io.save_new]
+claim never uses files except [
+  files.read,
+  Snapshot.replace_if_unchanged,
+  io.save_new,
+  io.save_new_private,
+]
+
 claim never uses Snapshot.replace_if_unchanged except [Stored.save]
+
+// **Apart from the outline's own file and an export, every new file is private.**
+claim never uses io.save_new except [storage.save_export]
 
 // **The editor reads a file only once it has seen that it isn't a pipe or a device.**
 claim never uses file_changes.snapshot except [storage.read_ordinary_file]
@@ -129,6 +138,7 @@ fn edit_outline(path: Path, take stored: Stored) -> u8 {
     file_changes.snapshot,
     Snapshot.replace_if_unchanged,
     io.save_new,
+    io.save_new_private,
   ]
 
   var state = State { app: App.new(stored.outline), tally: Tally.new(stored.outline), stored }

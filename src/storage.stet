@@ -108,11 +108,12 @@ fn Stored.check_failed_write(edit self, path: Path) {
   @failed_write = none
 }
 
-// Saves an outline that can't go in its own file, and returns the new file's name.
+// Saves an outline that can't go in its own file, and returns the new file's name. The user didn't
+// ask for this copy, so nobody else may read it.
 pub fn rescue(outline: Outline) -> Text {
   contents = saved.encode(outline)
   save_numbered(number => {
-    io.save_new("unsaved-outline-{number}.json", contents)
+    io.save_new_private("unsaved-outline-{number}.json", contents)
     "unsaved-outline-{number}.json"
   })
 }
