@@ -3,7 +3,7 @@ import random
 import sim
 import ./export
 import ./model { Model, Sheet, Step, random_steps, sheet_of }
-import ./outline { Outline, root }
+import ./outline { Outline, Title, root }
 import ./samples {
   Few, hall_of_mirrors, house_and_garden, projects, tangle, three_projects, typed_twice,
 }
@@ -806,4 +806,27 @@ test "lists, and what their keys do, agree with the model between any other step
     expect tester.state.history.past.size == plain.past.size
     expect tester.state.history.future.size == plain.future.size
   }
+}
+
+const buy_tins = "Buy two tins of white matt paint for the hall"
+const get_tins = "Get two tins of white matt paint for the hall from the hardware store on Friday"
+
+// Makes two items at the top level, presses the keys from the first, and returns the status line.
+fn message_after(first: Str, second: Str, typed: Str, columns: Int = 80) -> Text {
+  var outline = Outline.new()
+  for title in [first, second] { _ = samples.add(edit outline, root, Title(title)) }
+  var tester = Tester.new(outline, (columns, 24))
+  tester.press(typed).text().lines()[22].trim()
+}
+
+test "a merge's or a removal's message shows the start of two long titles, and how to undo" {
+  message = message_after(buy_tins, get_tins, each("mjM", "j\td"))
+  expect ["“Get two tins", "“Buy two tins", "Press u to undo."].all(part => message.contains(part))
+}
+
+test "a message leaves a short title whole" {
+  expect message_after("Buy paint", get_tins, "mjM")
+    .ends_with("…” into “Buy paint”. Press u to undo.")
+  expect message_after("Buy paint", "Get paint", "mjM")
+    == "Merged “Get paint” into “Buy paint”. Press u to undo."
 }
