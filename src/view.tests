@@ -830,3 +830,58 @@ test "a message leaves a short title whole" {
   expect message_after("Buy paint", "Get paint", "mjM")
     == "Merged “Get paint” into “Buy paint”. Press u to undo."
 }
+
+// Characters of each width, and ones that join the character before them.
+type Letter = narrow | wide | accented | joined
+type WideColumns = Int where 80 <= it <= 200
+
+fn title_from(letters: [Letter]) -> Text {
+  "T"
+    + letters.first_items(120)
+      .map(letter => match letter {
+        :narrow => "a"
+        :wide => "塗"
+        :accented => "e\u{301}"
+        :joined => "👩\u{200d}🔧"
+      })
+      .join("")
+}
+
+// Whether this is the whole title, or enough of its start to know it by and then an ellipsis.
+fn stands_for(shown: Str, title: Str) -> Bool {
+  start = shown.strip_suffix("…") else return shown == title
+  title.starts_with(start) and tui.display_width(start) >= 18
+}
+
+test "in 80 columns or more, no title pushes anything out of a merge's or a removal's message" (
+  first_letters: List<Letter>,
+  second_letters: List<Letter>,
+  columns: WideColumns,
+) {
+  (first, second) = (title_from(first_letters), title_from(second_letters))
+  (typed, wording) = each(
+    ("mjM", "Merged “2” into “1”. Press u to undo."),
+    ("j\td", "Removed “2” from “1”. Press u to undo."),
+    ("jd", "Removed “2” from the top level. Press u to undo."),
+  )
+  message = message_after(first, second, typed, columns)
+  whole = wording.replace("1", first).replace("2", second)
+
+  // The screen has a margin on each side.
+  room = columns - 2
+  if tui.display_width(whole) <= room {
+    expect message == whole
+    return
+  }
+
+  // It uses the room that there is, but for half of a wide character in each title.
+  expect tui.display_width(message) >= room - 2
+  var titles = [second, first], filled = copy wording
+  for at, quoted in message.split_text("“").list()[1..] {
+    shown = quoted.cut_text("”").0
+    expect stands_for(shown, titles[at])
+    filled = filled.replace("{2 - at}", shown)
+  }
+
+  expect message == filled
+}
