@@ -40,6 +40,7 @@ None.
 - A merge shows the kept item in each of the duplicate's places, in the same position and with the same fold, even under a parent that already has it. The duplicate's children go after the kept item's own, in their order and with their folds.
 - The kept item keeps its title and its own tick, whatever the duplicate's were. If it had been removed, the merge brings it back.
 - A merge is one undo step, and its message names both titles. The cursor and the zoom stay. The kept item is still held, and a put after that is a new mirror.
+- In 80 columns or more, a merge's or a removal's message shows the start of both titles, and how to undo. A title is shortened at its end, with `…`, only if the message wouldn't fit. The two share the room equally, unless one needs less. In a narrower window neither is cut below ten columns, and the message then loses its end.
 - `M` changes nothing, and says why, with nothing held, with a row marked ✂, with no row selected, on the held item itself, or if either item is inside the other. A marked row that's been removed, alone or with its branch, shows no ✂, so it can be the kept item.
 - After a removal, the cursor goes to the next sibling, or else the one before, or else the parent.
 - `/` always starts in Everything, with no words. Everything leaves out what has been removed. Zoomed into a task, the heading counts that task, so To do lists it.

@@ -116,7 +116,7 @@ No action crashes, whether it moves the cursor, edits or undoes. That isn't prov
 - That each key calls the right action, and that the screen shows the right rows, totals, marks, lists and cursor. Random keys are compared with a plain model that has its own folds, cursor, zoom, lists and history (src/model.tests). Runs go to 500 steps or so, and those skip any step that would give a branch over 300 rows.
 - That Esc does the same however soon the next key comes.
 - That keys do the same in a window of any size, apart from Page Up and Page Down.
-- Scrolling, which line of a list is chosen, how a wide line is shortened, the messages, how typed text becomes a title, and the export.
+- Scrolling, which line of a list is chosen, how a wide line or message is shortened, the messages, how typed text becomes a title, and the export.
 - When a save happens, and that the program loads and saves the outline that you're editing. That a save survives a kill, a power loss, a failing disk and a second copy of the program, and that the next save makes up for one that failed. That neither an export nor waiting keys hold up a save or a rescue (test/busy.py).
 - That a damaged file is refused and left alone, and the exit code for a pipe.
 - Outlines of 100,000 items, and mirrors of mirrors 1,000 levels deep. With 100,000, moving the cursor or typing a letter of a title takes about 1 ms, or 70 ms on an item that has 100,000 places, and an edit takes about 25 ms. A letter in a list takes about 50 ms with 100,000, or 150 ms if their titles are long and aren't ASCII. A merge takes under 0.2 s, even if the duplicate has 100,000 places. After an edit, each branch on the screen is counted afresh, so with 20 that each hold 100,000 tasks, an edit takes 0.2 to 0.3 s. So does opening or canceling a new item's title. The export counts every branch, so it takes 15 s if 5,000 branches share the same 50,000 tasks.

@@ -1,5 +1,6 @@
 // The state of the interface, and what the user can do to it.
 import ./history { History }
+import ./message { Message, Part }
 import ./outline { Id, Link, Outline, contents_survive, root, title_of }
 import ./page { Edit, Held, Motion, Page, Spot }
 import ./rows { Route }
@@ -8,6 +9,7 @@ import ./shared_list
 
 const how_to_put = "Press p to put it below a row, P above it, or i inside it."
 const picked_up = "Picked up. {how_to_put}"
+const how_to_undo = Part.words(". Press u to undo.")
 
 pub type Action =
   | go(Motion)
@@ -40,7 +42,7 @@ pub type App {
   // The list that's open in place of the rows.
   pub readonly search: Search? = none,
   // Shown until the next key.
-  pub message: Text = "",
+  pub message: Message = [],
   // Shown until a save succeeds.
   pub save_problem: Text? = none,
   // The first row on the screen, or the first line of a list, and how many there's room for.
@@ -136,7 +138,7 @@ pub fn App.act(edit self, action: Action) {
   claim @is_after(old self, action)
 
   @message.clear()
-  @try_action(action) catch refusal { @message = refusal.message }
+  @try_action(action) catch refusal { @message = message.of(refusal.message) }
 }
 
 fn App.try_action(edit self, action: Action) {
@@ -173,18 +175,20 @@ fn App.try_action(edit self, action: Action) {
     }
     :hold => {
       @history.hold_selected()
-      @message = picked_up
+      @message = message.of(picked_up)
     }
     :cut => {
       @history.toggle_cut()
       @message = if @history.page.held_link() is some(link) {
-        "Moving {@history.page.name_of(link.item)}. {how_to_put}"
+        message.of("Moving {@history.page.name_of(link.item)}. {how_to_put}")
       } else {
-        "The cut is canceled."
+        message.of("The cut is canceled.")
       }
     }
-    :undo => @message = if @history.undo() { "Undone." } else { "There's nothing to undo." }
-    :redo => @message = if @history.redo() { "Redone." } else { "There's nothing to redo." }
+    :undo =>
+      @message = message.of(if @history.undo() { "Undone." } else { "There's nothing to undo." })
+    :redo =>
+      @message = message.of(if @history.redo() { "Redone." } else { "There's nothing to redo." })
     :export => @wants_export = true
     :show_help => @is_showing_help = true
     :quit => @has_quit = true
@@ -209,7 +213,7 @@ fn App.act_in_list(edit self, take search: Search, action: ListAction) -> Search
     }
     :hold => if search.chosen_item() is some(id) {
       @history.hold(id)
-      @message = picked_up
+      @message = message.of(picked_up)
       return none
     }
     :tick => if search.chosen_item() is some(id) {
@@ -235,19 +239,20 @@ pub fn App.set_words(edit self, words: Str) {
 }
 
 // Most edits speak for themselves, but one that takes something off the screen doesn't.
-fn describe(change: Edit, before: Page) -> Text {
+fn describe(change: Edit, before: Page) -> Message {
   proved require before.allows(change)
 
   claim never panics
 
   if change is :merge and before.held_link() is some(kept) {
     duplicate = before.name_of(rows.item_at(before.outline, before.cursor))
-    return "Merged {duplicate} into {before.name_of(kept.item)}. Press u to undo."
+    return [:words("Merged "), duplicate, :words(" into "), before.name_of(kept.item), how_to_undo]
   }
 
-  if change is not :remove { return "" }
+  if change is not :remove { return [] }
   parent = before.name_of(rows.place_at(before.outline, before.cursor).parent)
-  "Removed {before.name_of(rows.item_at(before.outline, before.cursor))} from {parent}. Press u to undo."
+  removed = before.name_of(rows.item_at(before.outline, before.cursor))
+  [:words("Removed "), removed, :words(" from "), parent, how_to_undo]
 }
 
 // Keeps the title unless it's blank. After a new item it begins the next, so that a list can be

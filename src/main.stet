@@ -11,6 +11,7 @@ import terminal
 import extra/term_ui as ui
 import ./app { App }
 import ./export
+import ./message
 import ./outline { Outline, root }
 import ./saved
 import ./storage { Stored }
@@ -102,7 +103,8 @@ fn export_if_wanted(path: Path, edit state: State) {
   // A signal stops this, which leaves time to rescue the work if the save failed.
   page = state.app.history.page
   text = cores.compute(() => export.text_of(page.outline, page.zoomed_item())) else return
-  state.app.message = "Exported to {storage.save_export(text)}" catch e { "Not exported. {e}" }
+  outcome = "Exported to {storage.save_export(text)}" catch e { "Not exported. {e}" }
+  state.app.message = message.of(outcome)
 }
 
 // Takes over the terminal, runs the view until it ends, and then puts the terminal back.

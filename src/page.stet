@@ -2,6 +2,7 @@
 part editing, edit_rules, proofs/page
 
 import ./first_rows { FirstRows }
+import ./message { Part }
 import ./mirrors
 import ./outline {
   Id, Item, Link, Outline, Place, Title, contains_chain, contains_child, contents_survive,
@@ -48,8 +49,8 @@ pub fn Page.selected(self) -> Id? {
 }
 
 // What a message calls an item.
-pub fn Page.name_of(self, id: Id) -> Text {
-  if id == root { "the top level" } else { "“{@outline.items.at(id).title}”" }
+pub fn Page.name_of(self, id: Id) -> Part {
+  if id == root { :words("the top level") } else { :title(@outline.items.at(id).title) }
 }
 
 pub fn Page.held_link(self) -> Link? {

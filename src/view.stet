@@ -7,6 +7,7 @@ import extra/term_ui as ui
 import extra/tui { Event, Keystroke, Run, Style }
 import ./app { App }
 import ./keys
+import ./message
 import ./outline { Id, Item, Outline, root }
 import ./page { Held, Page }
 import ./progress { Progress }
@@ -96,7 +97,9 @@ fn hints(state: App) -> Str {
 
 fn status_line(state: App, tally: Tally) {
   if not state.message.is_empty() {
-    return ui.label(state.message, style: Style { color: :yellow })
+    return ui.with_size(height: :fixed(1), (columns, _) => {
+      ui.label(message.fit(state.message, columns), style: Style { color: :yellow })
+    })
   }
 
   page = state.shown_page()
@@ -114,7 +117,8 @@ fn other_places(page: Page, tally: Tally) -> Text {
   here = rows.place_at(page.outline, page.cursor)
   others = tally.places_of(id).filter(place => place != here)
   if others.is_empty() { return "" }
-  "◇ Also in {others.map(place => page.name_of(place.parent)).join(", ")}"
+  names = others.map(place => "{page.name_of(place.parent)}")
+  "◇ Also in {names.join(", ")}"
 }
 
 fn help_dialog(edit state: App) {

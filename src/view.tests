@@ -885,3 +885,10 @@ test "in 80 columns or more, no title pushes anything out of a merge's or a remo
 
   expect message == filled
 }
+
+test "in a narrow window, the titles keep their start and the message loses its end" {
+  expect message_after(buy_tins, get_tins, "mjM", 60)
+    == "Merged “Get two tin…” into “Buy two ti…”. Press u to undo."
+  expect message_after(buy_tins, get_tins, "mjM", 44)
+    == "Merged “Get two t…” into “Buy two t…”. Pr…"
+}
