@@ -1,7 +1,7 @@
 # Notes
 
 ## Open questions
-None.
+- Should a cut's message shorten its title too? In 80 columns, a title of more than nine pushes out the end of how to put the row. It's left whole, since making room would shorten nearly every title.
 
 ## Rules that must always hold
 1. An item never ends up inside itself, even through a mirror.

@@ -57,7 +57,7 @@ If you typed a chore twice, pick up the one to keep, by `m` or Ctrl-G, and press
 
 Esc and the key after it are two keys, however close, in a title, a list, the help and the outline. That has these limits:
 - Alt with a letter or Backspace is read as Esc and that key, so it cancels a title. So is Alt with an arrow, on a terminal that sends it as Esc and the arrow. There, use `K` and `J` to move an item.
-- Esc followed at once by `[` or `O` may begin a key such as an arrow, and then doesn't count as Esc.
+- Esc followed at once by `[` or `O` may begin a key such as an arrow, and then doesn't count as Esc. Keys that were waiting while the program was busy count as coming at once.
 - Esc followed at once by `P`, `]` or `_` and then by a key such as a digit looks like a terminal's reply. The Esc counts, but the characters right behind it are dropped.
 
 To edit a title by words, press Ctrl-W to delete the word before the cursor, and Ctrl-Left or Ctrl-Right to move by one.

@@ -111,6 +111,8 @@ fn Stored.check_failed_write(edit self, path: Path) {
 // Saves an outline that can't go in its own file, and returns the new file's name. The user didn't
 // ask for this copy, so nobody else may read it.
 pub fn rescue(outline: Outline) -> Text {
+  claim never uses files except [io.save_new_private]
+
   contents = saved.encode(outline)
   save_numbered(number => {
     io.save_new_private("unsaved-outline-{number}.json", contents)
