@@ -64,6 +64,8 @@ To edit a title by words, press Ctrl-W to delete the word before the cursor, and
 
 The window has to be at least five lines high to show a row, or a line of a list. In a shorter one the keys still work, and what you type is kept.
 
+A cut's message doesn't shorten its title. In 80 columns, a title that's wider than nine pushes out the end of how to put the row.
+
 A change is saved within about half a second, even if an export or more keys follow it. On a very large outline the program can fall behind your keys, and those that it hadn't reached when the terminal closed, or a signal ended it, may be lost.
 
 If a save fails, the screen says so. If another program overwrites or removes what you've saved, it says so after your next key. Whatever still can't be saved when you quit goes to a new `unsaved-outline-N.json` in the working folder, or is printed if that fails too. That file is private to you, with mode 600, from the moment that it exists. An export has the usual mode of a new file.
