@@ -18,6 +18,20 @@ pub fn id_of(outline: Outline, title: Str) -> Id {
     else panic("there's no {title}")
 }
 
+// Each of these is a task at the top level.
+pub fn side_by_side(titles: [Text]) -> Outline {
+  var outline = Outline.new()
+  for title in titles { _ = add(edit outline, root, Title(title)) }
+  outline
+}
+
+// Each of these holds the next.
+pub fn nested(titles: [Text]) -> Outline {
+  var outline = Outline.new(), parent = root
+  for title in titles { parent = add(edit outline, parent, Title(title)) }
+  outline
+}
+
 // House
 //   Paint
 //   Errands

@@ -3,9 +3,10 @@ import random
 import sim
 import ./export
 import ./model { Model, Sheet, Step, random_steps, sheet_of }
-import ./outline { Outline, Title, root }
+import ./outline { Outline, root }
 import ./samples {
-  Few, hall_of_mirrors, house_and_garden, projects, tangle, three_projects, typed_twice,
+  Few, add, hall_of_mirrors, house_and_garden, id_of, mirror, nested, projects, side_by_side,
+  tangle, three_projects, typed_twice,
 }
 
 const escape = "\x1b"
@@ -46,6 +47,12 @@ fn Tester.list_after(edit self, typed: Str) -> List<Text> {
   lines[2..lines.size - 1]
     .filter(line => not line.is_blank())
     .map(line => line.words().list().join(" "))
+}
+
+// Returns the line above the hints.
+fn Tester.status_after(edit self, typed: Str) -> Text {
+  lines = @press(typed).text().lines()
+  lines[lines.size - 2].trim()
 }
 
 fn Tester.cursor(self) -> List<Size> { @state.history.page.cursor }
@@ -813,10 +820,8 @@ const get_tins = "Get two tins of white matt paint for the hall from the hardwar
 
 // Makes two items at the top level, presses the keys from the first, and returns the status line.
 fn message_after(first: Str, second: Str, typed: Str, columns: Int = 80) -> Text {
-  var outline = Outline.new()
-  for title in [first, second] { _ = samples.add(edit outline, root, Title(title)) }
-  var tester = Tester.new(outline, (columns, 24))
-  tester.press(typed).text().lines()[22].trim()
+  var tester = Tester.new(side_by_side([first, second]), (columns, 24))
+  tester.status_after(typed)
 }
 
 test "a merge's or a removal's message shows the start of two long titles, and how to undo" {
@@ -891,4 +896,63 @@ test "in a narrow window, the titles keep their start and the message loses its 
     == "Merged “Get two tin…” into “Buy two ti…”. Press u to undo."
   expect message_after(buy_tins, get_tins, "mjM", 44)
     == "Merged “Get two t…” into “Buy two t…”. Pr…"
+}
+
+test "a cut's message keeps its title whole, and loses its own end" {
+  var tester = Tester.new(side_by_side(["Paint the hall"]), (80, 24))
+  expect tester.status_after("x")
+    == "Moving “Paint the hall”. Press p to put it below a row, P above it, or i insi…"
+  expect tester.status_after("x") == "The cut is canceled."
+}
+
+test "the status line names a parent once for each other place under it" {
+  var outline = nested(["House", "Paint"])
+  (house, paint) = (id_of(outline, "House"), id_of(outline, "Paint"))
+  mirror(edit outline, house, paint)
+  mirror(edit outline, root, paint)
+  var tester = Tester.new(outline, (80, 24))
+  expect tester.status_after("G") == "◇ Also in “House”, “House”"
+  expect tester.status_after("k") == "◇ Also in the top level, “House”"
+}
+
+test "a bar is neither empty nor full while a branch is partly done, and needs 52 columns" {
+  (ticked, columns, row) = each(
+    (1, 80, "▾ [-] House 1/11 ━─────────"),
+    (10, 80, "▾ [-] House 10/11 ━━━━━━━━━─"),
+    (1, 52, "▾ [-] House 1/11 ━─────────"),
+    (1, 51, "▾ [-] House 1/11"),
+  )
+  var outline = Outline.new()
+  house = add(edit outline, root, "House")
+  for number in 1..=11 { _ = add(edit outline, house, "Task {number}") }
+  var tester = Tester.new(outline, (columns, 24))
+  expect tester.list_after("j ".repeat(ticked))[0] == row
+}
+
+test "a heading that's too wide loses the start of its trail" {
+  var tester = Tester.new(nested(["House", "Hardware store", "Brushes"]), (30, 24))
+  tester.press("zz")
+  expect tester.heading() == "se › Hardware store 0/1 done"
+}
+
+test "the rows slide left when the selected one is deep" {
+  var tester = Tester.new(nested(List.filled_by(16, at => "Level {at + 1}")), (80, 24))
+  shown = tester.rows_after("G")
+  expect shown[..3] == ["‹▾ [ ] Level 1 0/1", "‹▾ [ ] Level 2 0/1", "▾ [ ] Level 3 0/1"]
+  expect shown[15] == "│ ".repeat(13) + "[ ] Level 16"
+}
+
+test "an indent or an outdent that's refused in a title says why, and the title goes on" {
+  var tester = Tester.new(side_by_side(["Buy paint", "Mow"]), (80, 24))
+  expect tester.status_after("e!\t") == "It's already first in its branch."
+  expect tester.status_after(shift_tab) == "It's already at the outermost level on this screen."
+  expect tester.rows_after("\r") == ["[ ] Buy paint!", "[ ] Mow"]
+  expect tester.rows_after("u") == ["[ ] Buy paint", "[ ] Mow"]
+}
+
+test "q or ? closes the help, and the program goes on" {
+  var tester = Tester.new(projects(), (80, 24))
+  before = tester.press("").text()
+  expect tester.press("?").text().contains("Esc closes this")
+  expect tester.press(each("q", "?")).text() == before and not tester.session.has_quit()
 }
