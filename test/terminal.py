@@ -1,88 +1,122 @@
 """Runs the built program, $PROGRAM, on a terminal, for the scripts beside this."""
 import contextlib
 import fcntl
-import json
 import os
 import pty
+import re
 import select
 import signal
 import struct
 import subprocess
+import tempfile
 import termios
 import time
 
+from outlines import write
+
 PROGRAM = os.environ["PROGRAM"]
 
-
-def outline(top, children, folded=False):
-    """`children[id]` lists the ids under that item."""
-    def links(ids):
-        return [{"id": id, "folded": folded} for id in ids]
-
-    items = [
-        {"id": id, "title": f"Item {id}", "children": links(ids)} for id, ids in enumerate(children)
-    ]
-    return json.dumps({"top": links(top), "items": items})
+# The cursor may skip a gap, so a run of spaces and escape codes counts as one space.
+GAP = re.compile(rb"(?:\x1b\[[0-9;?]*[A-Za-z]| )+")
 
 
-def sharing(branches, tasks, folded=False):
-    """Each branch at the top level holds the one branch that has all of the tasks."""
-    shared = range(branches + 1, branches + 1 + tasks)
-    return outline(range(branches), [[branches]] * branches + [shared] + [[]] * tasks, folded)
+def run_checks(checks, seconds):
+    """Runs each in an empty folder of its own. Together they have this long."""
+    def give_up(*_):
+        raise AssertionError(f"the checks took over {seconds} s, so the program may be hanging")
 
-
-def write(text):
-    with open("plan.json", "w") as file:
-        file.write(text)
-
-
-def saved(path="plan.json"):
-    """Returns the titles at the top level, and the titles that are ticked."""
-    with open(path) as file:
-        contents = json.load(file)
-
-    titles = {item["id"]: item["title"] for item in contents["items"]}
-    ticked = [item["title"] for item in contents["items"] if item.get("done")]
-    return [titles[link["id"]] for link in contents["top"]], ticked
+    signal.signal(signal.SIGALRM, give_up)
+    signal.alarm(seconds)
+    start = os.getcwd()
+    for check in checks:
+        print(check.__name__)
+        with tempfile.TemporaryDirectory(dir=start) as folder:
+            os.chdir(folder)
+            check()
+            os.chdir(start)
 
 
 class Editor:
-    def __init__(self, text):
-        write(text)
-        self.keyboard, terminal = pty.openpty()
+    """The program, in an 80 by 24 window. It's killed if it outlives its `with` block."""
+
+    def __init__(self, path="plan.json"):
+        keyboard, terminal = pty.openpty()
+        self.keyboard = open(keyboard, "r+b", buffering=0)
         fcntl.ioctl(terminal, termios.TIOCSWINSZ, struct.pack("4H", 24, 80, 0, 0))
         self.program = subprocess.Popen(
-            [PROGRAM, "plan.json"],
+            [PROGRAM, path],
             stdin=terminal,
             stdout=terminal,
+            stderr=terminal,
             start_new_session=True,
             preexec_fn=lambda: fcntl.ioctl(0, termios.TIOCSCTTY, 0),
         )
         os.close(terminal)
-        self.wait_for(b"done")
 
-    def wait_for(self, word):
-        output = b""
-        while word not in output:
-            output += os.read(self.keyboard, 4096)
+    def __enter__(self):
+        return self
 
-    def press(self, keys, seconds):
+    def __exit__(self, *_):
+        self.program.kill()
+        self.keyboard.close()
+        self.program.wait()
+
+    def read(self):
+        """Waits for the next output, which is empty once the program has ended."""
+        try:
+            return self.keyboard.read(65536)
+        except OSError:
+            return b""  # On Linux, this is how a read says that the terminal was closed.
+
+    def wait_for(self, text):
+        """Takes the program's output until it has drawn this text."""
+        recent = b""
+        while text.encode() not in GAP.sub(b" ", recent):
+            output = self.read()
+            assert output, f"the program ended without showing {text!r}, after {recent}"
+            recent = recent[-500:] + output
+
+    def press(self, keys, seconds=0):
         """Sends the keys all at once, and then takes the program's output for this long."""
-        os.write(self.keyboard, keys)
+        self.keyboard.write(keys)
         end = time.monotonic() + seconds
         while (left := end - time.monotonic()) > 0:
             if select.select([self.keyboard], [], [], left)[0]:
-                os.read(self.keyboard, 65536)
+                assert self.read(), f"the program ended after {keys[:20]}"
+
+    def expect_within(self, seconds, keys, text):
+        """Sends the keys, which have this long to bring up the text."""
+        start = time.monotonic()
+        self.press(keys)
+        self.wait_for(text)
+        taken = time.monotonic() - start
+        print(f"  {keys[:20]} took {taken:.3f} s")
+        assert taken < seconds
+
+    def wait_for_end(self):
+        """Returns the exit code, and the rest of the output."""
+        output = b"".join(iter(self.read, b""))
+        return self.program.wait(), output
+
+    def quit(self):
+        """Returns the exit code."""
+        self.press(b"q")
+        return self.wait_for_end()[0]
 
     def end(self, by):
-        """Closes the terminal for SIGHUP, and otherwise sends the signal."""
-        if by != signal.SIGHUP:
-            self.program.send_signal(by)
+        """Closes the terminal for SIGHUP, and otherwise sends the signal. Returns the exit code."""
+        if by == signal.SIGHUP:
+            self.keyboard.close()
+            return self.program.wait()
 
-            # On Linux, a read fails once the program has closed the terminal.
-            with contextlib.suppress(OSError):
-                while os.read(self.keyboard, 4096):
-                    pass
+        self.program.send_signal(by)
+        return self.wait_for_end()[0]
 
-        os.close(self.keyboard)
-        self.program.wait()
+
+@contextlib.contextmanager
+def editing(text):
+    """Writes plan.json, and yields an Editor once that's on its screen."""
+    write(text)
+    with Editor() as editor:
+        editor.wait_for("done")
+        yield editor
