@@ -1,108 +1,80 @@
 #!/usr/bin/env python3
 """Gives the built program, $PROGRAM, a FILE that isn't an ordinary one, such as a named pipe."""
-import contextlib
-import fcntl
 import os
-import pty
-import signal
 import socket
-import struct
 import subprocess
-import termios
 import time
 
-PROGRAM = os.environ["PROGRAM"]
+from outlines import write
+from terminal import Editor, exported, run_checks
+
 MILK = '{"top":[{"id":1}],"items":[{"id":1,"title":"Milk"}]}'
-
-
-def give_up(*_):
-    raise AssertionError("the program hangs")
-
-
-signal.signal(signal.SIGALRM, give_up)
-
-
-@contextlib.contextmanager
-def running(*command, **options):
-    signal.alarm(20)
-    with subprocess.Popen(command, **options) as process:
-        try:
-            yield process
-        finally:
-            process.kill()
-
-
-@contextlib.contextmanager
-def editing(path):
-    """Yields the program, and the other end of its terminal."""
-    keyboard, terminal = pty.openpty()
-    fcntl.ioctl(terminal, termios.TIOCSWINSZ, struct.pack("4H", 24, 80, 0, 0))
-    with running(PROGRAM, path, stdin=terminal, stdout=terminal, stderr=terminal) as program:
-        os.close(terminal)
-        yield program, keyboard
-
-    os.close(keyboard)
-
-
-def wait_for(keyboard, text):
-    output = b""
-    while text not in output:
-        output += os.read(keyboard, 4096)
-
-
-def output_to_end(keyboard):
-    output = b""
-    # On Linux, a read fails once the program has closed the terminal.
-    with contextlib.suppress(OSError):
-        while chunk := os.read(keyboard, 4096):
-            output += chunk
-
-    return output
+TAKES_THE_SCREEN = b"\x1b[?1049h"
 
 
 def expect_refusal(path):
-    with editing(path) as (program, keyboard):
-        output = output_to_end(keyboard)
-        assert program.wait() == 1, path
-        assert b"it's a pipe, a socket or a device" in output and b"\x1b[?1049h" not in output, output
+    with Editor(path) as editor:
+        code, output = editor.wait_for_end()
+
+    assert code == 1, path
+    assert b"it's a pipe, a socket or a device" in output and TAKES_THE_SCREEN not in output, output
 
 
-os.mkfifo("pipe")
-expect_refusal("pipe")
-with running("sh", "-c", 'printf %s "$0" > pipe', MILK):
+def a_pipe_is_refused_but_can_be_exported():
+    os.mkfifo("pipe")
     expect_refusal("pipe")
+    with subprocess.Popen(["sh", "-c", 'printf %s "$0" > pipe', MILK]) as writer:
+        try:
+            expect_refusal("pipe")
 
-    # The writer is still waiting, since the refusal didn't open the pipe.
-    with running(PROGRAM, "pipe", "--export", stdout=subprocess.PIPE) as export:
-        assert export.stdout.read() == b"- [ ] Milk\n" and export.wait() == 0
+            # The writer is still waiting, since the refusal didn't open the pipe.
+            assert exported("pipe") == "- [ ] Milk\n"
+        finally:
+            writer.kill()
 
-os.symlink("pipe", "link-to-pipe")
-with socket.socket(socket.AF_UNIX) as listener:
-    listener.bind("socket")
-    for path in ["link-to-pipe", "socket", os.devnull]:
-        expect_refusal(path)
 
-# A link to an ordinary file is edited. If that file then becomes a pipe, the work goes elsewhere,
-# whether or not there's a change left to save.
-for number, keys in enumerate([b"k", b"oEggs\r\r"], 1):
-    path = f"plan-{number}.json"
-    with open(path, "w") as file:
-        file.write(MILK)
+def a_link_to_a_pipe_a_socket_and_a_device_are_refused():
+    os.mkfifo("pipe")
+    os.symlink("pipe", "link-to-pipe")
+    with socket.socket(socket.AF_UNIX) as listener:
+        listener.bind("socket")
+        for path in ["link-to-pipe", "socket", os.devnull]:
+            expect_refusal(path)
 
-    os.symlink(path, f"link-{number}")
-    with editing(f"link-{number}") as (program, keyboard):
-        wait_for(keyboard, b"Milk")
-        os.write(keyboard, b" ")
-        while os.path.getsize(path) == len(MILK):
+
+def rescued_once_the_file_is_a_pipe(keys):
+    """Ticks Milk through a link, and puts a pipe in the file's place before it sends the keys."""
+    write(MILK)
+    os.symlink("plan.json", "link")
+    with Editor("link") as editor:
+        editor.wait_for("Milk")
+        editor.press(b" ")
+        while os.path.getsize("plan.json") == len(MILK):
             time.sleep(0.05)
 
-        os.mkfifo("new-pipe")
-        os.rename("new-pipe", path)
-        os.write(keyboard, keys)
-        wait_for(keyboard, b"Not saved")
-        os.write(keyboard, b"q")
-        output_to_end(keyboard)
-        assert program.wait() == 1
+        os.mkfifo("pipe")
+        os.rename("pipe", "plan.json")
+        editor.press(keys)
+        editor.wait_for("Not saved")
+        assert editor.quit() == 1
 
-    rescued = subprocess.check_output([PROGRAM, f"unsaved-outline-{number}.json", "--export"])
-    assert rescued == b"- [x] Milk\n" + (b"- [ ] Eggs\n" if b"Eggs" in keys else b"")
+    return exported("unsaved-outline-1.json")
+
+
+def saved_work_is_rescued_if_its_file_becomes_a_pipe():
+    assert rescued_once_the_file_is_a_pipe(b"k") == "- [x] Milk\n"
+
+
+def unsaved_work_is_rescued_if_its_file_becomes_a_pipe():
+    assert rescued_once_the_file_is_a_pipe(b"oEggs\r\r") == "- [x] Milk\n- [ ] Eggs\n"
+
+
+run_checks(
+    [
+        a_pipe_is_refused_but_can_be_exported,
+        a_link_to_a_pipe_a_socket_and_a_device_are_refused,
+        saved_work_is_rescued_if_its_file_becomes_a_pipe,
+        unsaved_work_is_rescued_if_its_file_becomes_a_pipe,
+    ],
+    seconds=20,
+)

@@ -36,6 +36,10 @@ def run_checks(checks, seconds):
             os.chdir(start)
 
 
+def exported(path="plan.json"):
+    return subprocess.check_output([PROGRAM, path, "--export"]).decode()
+
+
 class Editor:
     """The program, in an 80 by 24 window. It's killed if it outlives its `with` block."""
 
