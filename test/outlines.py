@@ -18,11 +18,14 @@ def one_list(tasks):
     return outline(range(tasks), [[]] * tasks)
 
 
-def sharing(branches, tasks, titles={}, folded=False):
-    """Each branch at the top level holds the one branch that has all of the tasks."""
+def sharing_children(branches, tasks):
+    """Each of the first items is a branch, and holds the one branch that has all of the tasks."""
     shared = range(branches + 1, branches + 1 + tasks)
-    children = [[branches]] * branches + [shared] + [[]] * tasks
-    return outline(range(branches), children, titles, folded)
+    return [[branches]] * branches + [shared] + [[]] * tasks
+
+
+def sharing(branches, tasks, titles={}, folded=False):
+    return outline(range(branches), sharing_children(branches, tasks), titles, folded)
 
 
 def write(text, path="plan.json"):
