@@ -1,63 +1,17 @@
-// A Session runs the view with no terminal.
 import random
 import sim
 import ./export
+import ./key_codes {
+  alt_down, alt_up, backspace, ctrl_g, ctrl_r, ctrl_t, ctrl_u, delete, down, end, escape, home,
+  left, page_down, page_up, pasted, right, shift_tab, up,
+}
 import ./model { Model, Sheet, Step, random_steps, sheet_of }
 import ./outline { Outline, root }
 import ./samples {
   Few, add, hall_of_mirrors, house_and_garden, id_of, mirror, nested, projects, side_by_side,
   tangle, three_projects, typed_twice,
 }
-
-const escape = "\x1b"
-const shift_tab = "\x1b[Z"
-const ctrl_g = "\x07"
-const ctrl_t = "\x14"
-const up = "\x1b[A"
-const down = "\x1b[B"
-const page_up = "\x1b[5~"
-const page_down = "\x1b[6~"
-
-type Tester { state: App, tally: Tally, session: ui.Session }
-
-fn Tester.new(take outline: Outline, size: (Int, Int) = (60, 16)) -> Tester {
-  Tester { tally: Tally.new(outline), state: App.new(outline), session: ui.Session.new(size) }
-}
-
-fn Tester.press(edit self, typed: Str) -> ignorable tui.Frame {
-  @session.send_keys(typed, uses_alt: false)
-  @session.render((edit provider) => with ui.View = edit provider {
-    show(edit @state, edit @tally)
-  })
-}
-
-// Returns the rows of the outline, with each run of spaces cut to one and without the bars.
-fn Tester.rows_after(edit self, typed: Str) -> List<Text> {
-  lines = @press(typed).text().lines()
-  lines[2..lines.size - 2]
-    .filter(line => not line.is_blank())
-    .map(line => line.replace("━", "").replace("─", "").words().list().join(" "))
-}
-
-fn Tester.heading(edit self) -> Text { @press("").text().lines()[0].words().list().join(" ") }
-
-// Returns the line for typing words, and then the list's lines, with each run of spaces cut to one.
-fn Tester.list_after(edit self, typed: Str) -> List<Text> {
-  lines = @press(typed).text().lines()
-  lines[2..lines.size - 1]
-    .filter(line => not line.is_blank())
-    .map(line => line.words().list().join(" "))
-}
-
-// Returns the line above the hints.
-fn Tester.status_after(edit self, typed: Str) -> Text {
-  lines = @press(typed).text().lines()
-  lines[lines.size - 2].trim()
-}
-
-fn Tester.cursor(self) -> List<Size> { @state.history.page.cursor }
-
-fn Tester.selected_title(edit self) -> Text { ui.highlighted_text(@press("")).trim() }
+import ./tester { Columns, Lines, Tester }
 
 test "a nested list is typed in one go" {
   var tester = Tester.new(Outline.new())
@@ -68,8 +22,8 @@ test "a nested list is typed in one go" {
 
 test "Esc or a blank title leaves the outline as it was" {
   var tester = Tester.new(projects())
-  tester.press(each("oquit\t{escape}", "a  \r", "exyz{escape}", "e\x15\r"))
-  expect tester.state.history.page.outline.items == projects().items
+  tester.press(each("oquit\t{escape}", "a  \r", "exyz{escape}", "e{ctrl_u}\r"))
+  expect tester.outline().items == projects().items
   expect tester.state.typing is none and not tester.session.has_quit()
 }
 
@@ -80,8 +34,8 @@ test "a title is edited in place, and changes in its mirrors" {
 
 test "a zoom shows its trail and its own total" {
   var tester = Tester.new(projects())
-  expect tester.press("jjz ").text().lines()[0].words().list().join(" ")
-    == "Outline › House › Errands 1/2 done"
+  tester.press("jjz ")
+  expect tester.heading() == "Outline › House › Errands 1/2 done"
 }
 
 test "a refusal is explained until the next key" {
@@ -92,9 +46,12 @@ test "a refusal is explained until the next key" {
 
 test "the selected row stays in view, however far down or deep it is" {
   var tester = Tester.new(hall_of_mirrors(100))
-  expect ui.highlighted_text(tester.press(page_down)).trim() == "Level 13"
-  expect ui.highlighted_text(tester.press("G")).trim() == "Level 100"
-  expect ui.highlighted_text(tester.press("g{page_down}{page_down}{page_up}")).trim() == "Level 13"
+  tester.press(page_down)
+  expect tester.selected_title() == "Level 13"
+  tester.press("G")
+  expect tester.selected_title() == "Level 100"
+  tester.press("g{page_down}{page_down}{page_up}")
+  expect tester.selected_title() == "Level 13"
 }
 
 test "a screen of any size can be drawn" (columns: u8, height: u8) {
@@ -106,7 +63,7 @@ test "a title that's typed in a short window is kept" {
   var tester = Tester.new(Outline.new(), (80, each(4, 5)))
   tester.press("\rMilk\r\rq")
   expect tester.session.has_quit()
-  expect export.text_of(tester.state.history.page.outline, root) == "- [ ] Milk\n"
+  expect export.text_of(tester.outline(), root) == "- [ ] Milk\n"
 }
 
 test "undo puts a removed appearance back in its place, with its fold and the cursor" {
@@ -114,14 +71,14 @@ test "undo puts a removed appearance back in its place, with its fold and the cu
   before = tester.rows_after("jjf")
   expect tester.rows_after("dGz") != before
   expect tester.rows_after("u") == before
-  expect ui.highlighted_text(tester.press("")).trim() == "Errands"
+  expect tester.selected_title() == "Errands"
 }
 
 test "a new item, its title and its indent are one step" {
   var tester = Tester.new(projects())
   added = tester.rows_after("o\tTape\r\r")
   tester.press("u")
-  expect tester.state.history.page.outline.items == projects().items
+  expect tester.outline().items == projects().items
   expect tester.press("u").text().contains("nothing to undo")
   expect tester.rows_after("U") == added
 }
@@ -266,10 +223,10 @@ test "a finished branch stays ticked when its last task is removed or moved, but
 test "an emptied branch is ticked in all of its places, and one undo takes that back" {
   var tester = Tester.new(house_and_garden())
   tester.press("G kmgP")
-  before = copy tester.state.history.page.outline.items
+  before = copy tester.outline().items
   expect tester.press("jd").text().count("[x] ◇ Garden") == 2
   tester.press("u")
-  expect tester.state.history.page.outline.items == before
+  expect tester.outline().items == before
 }
 
 test "an emptied branch that wasn't finished shows its own tick" {
@@ -290,7 +247,7 @@ test "the status line shows what's held" {
 test "a list has a line for each item, narrows as words are typed, and closes with Esc" {
   var tester = Tester.new(three_projects())
   before = tester.rows_after("j")
-  expect tester.list_after("/") == [
+  expect tester.lines_after("/") == [
     "Everything: 10 found",
     "[-] House",
     "[ ] Paint the hall House",
@@ -304,27 +261,27 @@ test "a list has a line for each item, narrows as words are typed, and closes wi
     "[ ] Wash Car",
   ]
   expect tester.heading() == "Outline 1/6 done"
-  expect tester.list_after("PAINT")
+  expect tester.lines_after("PAINT")
     == ["Everything: PAINT 2 found", "[ ] Paint the hall House", "[ ] Buy paint Garden"]
-  expect tester.list_after(" bu") == ["Everything: PAINT bu 1 found", "[ ] Buy paint Garden"]
+  expect tester.lines_after(" bu") == ["Everything: PAINT bu 1 found", "[ ] Buy paint Garden"]
   words = each("q", ".*")
-  expect tester.list_after("\x15{words}") == ["Everything: {words} 0 found", "Nothing found."]
-  expect tester.list_after("\r")[1] == "Nothing found."
+  expect tester.lines_after("{ctrl_u}{words}") == ["Everything: {words} 0 found", "Nothing found."]
+  expect tester.lines_after("\r")[1] == "Nothing found."
   expect tester.rows_after(escape) == before and tester.selected_title() == "Garden"
-  expect tester.state.history.page.outline.items == three_projects().items
+  expect tester.outline().items == three_projects().items
 }
 
 test "Tab switches lists and keeps the words, and / starts afresh" {
   var tester = Tester.new(three_projects())
-  expect tester.list_after("/ha\t") == ["To do: ha 1 found", "[ ] Paint the hall House"]
-  expect tester.list_after("\t")[0] == "Everything: ha 2 found"
+  expect tester.lines_after("/ha\t") == ["To do: ha 1 found", "[ ] Paint the hall House"]
+  expect tester.lines_after("\t")[0] == "Everything: ha 2 found"
   tester.press("\t{escape}")
-  expect tester.list_after("/")[0] == "Everything: 10 found"
+  expect tester.lines_after("/")[0] == "Everything: 10 found"
 }
 
 test "every character is text in a list, and so is a paste" {
   var tester = Tester.new(three_projects())
-  expect tester.list_after("/q ?/ndu\x1b[200~a\rb\x1b[201~")[0] == "Everything: q ?/ndua b 0 found"
+  expect tester.lines_after("/q ?/ndu{pasted("a\rb")}")[0] == "Everything: q ?/ndua b 0 found"
   expect not tester.session.has_quit() and tester.state.history.past.is_empty()
 }
 
@@ -332,14 +289,14 @@ test "choosing a line scrolls, stops at the ends, and starts again when the list
   var tester = Tester.new(three_projects(), (60, 8))
   tester.press("/{up}{down}")
   expect tester.selected_title() == "Paint the hall"
-  expect tester.list_after(page_down)[1].contains("Hardware store")
+  expect tester.lines_after(page_down)[1].contains("Hardware store")
   expect tester.selected_title() == "Garden"
-  expect tester.list_after(up)[1].contains("Hardware store")
-  expect tester.list_after("{page_down}{page_down}{down}")[1..].size == 4
+  expect tester.lines_after(up)[1].contains("Hardware store")
+  expect tester.lines_after("{page_down}{page_down}{down}")[1..].size == 4
   expect tester.selected_title() == "Wash"
 
   // Moving around in the words doesn't change them.
-  tester.press("{page_up}\x1b[D\x1b[H")
+  tester.press("{page_up}{left}{home}")
   expect tester.selected_title() == "Garden"
   tester.press(each("{page_up}{page_up}", "h", "\t\t"))
   expect tester.selected_title() == "House"
@@ -354,7 +311,7 @@ test "a line that's too wide loses its farthest branches first, and then the end
     (13, "[ ] ◇ Brus…"),
   )
   var tester = Tester.new(three_projects(), (columns, 8))
-  expect tester.list_after("/brush")[1] == line
+  expect tester.lines_after("/brush")[1] == line
 }
 
 test "words are kept in a window of any size" (size: (Columns, Lines), is_unsaved: Bool) {
@@ -369,7 +326,7 @@ test "words are kept in a window of any size" (size: (Columns, Lines), is_unsave
 
 test "Enter goes to an item's row, n goes round its places, and neither is an undo step" {
   var tester = Tester.new(three_projects())
-  expect tester.list_after("/brush")[1..] == ["[ ] ◇ Brushes House › Hardware store"]
+  expect tester.lines_after("/brush")[1..] == ["[ ] ◇ Brushes House › Hardware store"]
   house = "▾ [-] House 1/3, │ [ ] Paint the hall, │ ▾ [-] ◇ Hardware store 1/2, "
     + "│ │ [ ] ◇ Brushes, │ │ [x] Bin bags"
   expect tester.rows_after("\r").join(", ") == "{house}, ▸ [-] Garden 1/4, ▸ [ ] Car 0/2"
@@ -385,7 +342,7 @@ test "Enter goes to an item's row, n goes round its places, and neither is an un
 
 test "a jump ends the zoom only if its row is outside the zoomed branch" {
   var tester = Tester.new(three_projects())
-  expect tester.list_after("jz/")[3] == "[ ] ◇ Brushes Garden › Hardware store"
+  expect tester.lines_after("jz/")[3] == "[ ] ◇ Brushes Garden › Hardware store"
   tester.press("{down}{down}\r")
   expect tester.cursor() == [1, 1, 0] and tester.heading() == "Outline › Garden 1/4 done"
   expect tester.rows_after("/wash\r")
@@ -401,8 +358,8 @@ test "a jump to the zoomed item ends the zoom, and leaves its own fold" {
 
 test "what's removed isn't found, and a jump keeps the undo history and a cut" {
   var tester = Tester.new(three_projects())
-  expect tester.list_after("Gd/wash")[1..] == ["Nothing found."]
-  expect tester.list_after("\x15brush")[1..] == ["[ ] Brushes House › Hardware store"]
+  expect tester.lines_after("Gd/wash")[1..] == ["Nothing found."]
+  expect tester.lines_after("{ctrl_u}brush")[1..] == ["[ ] Brushes House › Hardware store"]
   tester.press("\ru")
   expect tester.selected_title() == "Car"
   expect tester.rows_after("x/lawn\rp").join(", ")
@@ -426,7 +383,7 @@ test "Ctrl-G picks an item up, so that it can be mirrored right here" {
 
 test "Ctrl-G replaces a cut, unless nothing was found" {
   var tester = Tester.new(three_projects())
-  expect tester.list_after("x/q{ctrl_g}")[1] == "Nothing found."
+  expect tester.lines_after("x/q{ctrl_g}")[1] == "Nothing found."
   expect tester.rows_after(escape)[0] == "▸ [-] ✂ House 1/3"
   expect tester.rows_after("/wash{ctrl_g}")[0] == "▸ [-] House 1/3"
   expect tester.press("j").text().contains("Holding “Wash”")
@@ -434,8 +391,8 @@ test "Ctrl-G replaces a cut, unless nothing was found" {
 
 test "Ctrl-T ticks an item in one undo step, and leaves the list open and the cursor alone" {
   var tester = Tester.new(three_projects())
-  expect tester.list_after("/\t")[0] == "To do: 5 found"
-  expect tester.list_after("{down}{ctrl_t}") == [
+  expect tester.lines_after("/\t")[0] == "To do: 5 found"
+  expect tester.lines_after("{down}{ctrl_t}") == [
     "To do: 4 found",
     "[ ] Paint the hall House",
     "[ ] Mow the lawn Garden",
@@ -447,7 +404,7 @@ test "Ctrl-T ticks an item in one undo step, and leaves the list open and the cu
   expect tester.selected_title() == "House"
   tester.press("u")
   expect tester.heading() == "Outline 1/6 done"
-  expect tester.list_after("jz/\t")[1..]
+  expect tester.lines_after("jz/\t")[1..]
     == ["[ ] Mow the lawn Garden", "[ ] ◇ Brushes Garden › Hardware store", "[ ] Buy paint Garden"]
   expect tester.heading() == "Outline › Garden 1/4 done"
 }
@@ -460,18 +417,18 @@ test "ticking the last line of To do chooses the one before" {
 
 test "Ctrl-T on a branch ticks all of its tasks, and then clears them" {
   var tester = Tester.new(three_projects())
-  expect tester.list_after("/store{ctrl_t}")[1..] == ["[x] ◇ Hardware store House"]
+  expect tester.lines_after("/store{ctrl_t}")[1..] == ["[x] ◇ Hardware store House"]
   expect tester.heading() == "Outline 2/6 done"
-  expect tester.list_after(ctrl_t)[1..] == ["[ ] ◇ Hardware store House"]
+  expect tester.lines_after(ctrl_t)[1..] == ["[ ] ◇ Hardware store House"]
   expect tester.heading() == "Outline 0/6 done"
 }
 
 test "a ticked task stays in Everything, and leaves To do" {
   var tester = Tester.new(Outline.new())
-  expect tester.list_after("\rCafé Müller\r\r/cafe")[1..] == ["Nothing found."]
-  expect tester.list_after("\x15MÜL CAFÉ")[1..] == ["[ ] Café Müller"]
-  expect tester.list_after(ctrl_t)[1..] == ["[x] Café Müller"]
-  expect tester.list_after("\t")[1..] == ["Nothing found."]
+  expect tester.lines_after("\rCafé Müller\r\r/cafe")[1..] == ["Nothing found."]
+  expect tester.lines_after("{ctrl_u}MÜL CAFÉ")[1..] == ["[ ] Café Müller"]
+  expect tester.lines_after(ctrl_t)[1..] == ["[x] Café Müller"]
+  expect tester.lines_after("\t")[1..] == ["Nothing found."]
 }
 
 fn merge_tester() -> Tester { Tester.new(typed_twice(), (80, 24)) }
@@ -487,7 +444,7 @@ test "M makes a duplicate's places mirrors of the held item" {
       + "▾ [ ] Car 0/2, │ [ ] Wash, │ [ ] ◇ Buy paint"
   expect tester.press("").text().contains("Merged “Get paint” into “Buy paint”.")
   expect tester.heading() == "Outline 1/7 done" and tester.cursor() == [1, 1]
-  expect tester.list_after("/get")[1..] == ["Nothing found."]
+  expect tester.lines_after("/get")[1..] == ["Nothing found."]
   tester.press(escape)
   for (parent, index) in [(2, 1), (0, 1), (1, 1)] {
     tester.press("n")
@@ -508,11 +465,11 @@ test "merging two branches joins their children and keeps each fold, in one undo
       + "│ │ [ ] ◇ Brushes, │ │ [x] Bin bags, │ │ [ ] Twine, │ │ [ ] ◇ Brushes, "
       + "▾ [-] Garden 1/5, │ [ ] Mow the lawn, │ [ ] ◇ Get paint, │ ▸ [-] ◇ Hardware store 1/3"
   expect tester.heading() == "Outline 1/8 done"
-  expect export.text_of(tester.state.history.page.outline, root).lines()[11]
+  expect export.text_of(tester.outline(), root).lines()[11]
     == "  - [-] Hardware store (1/3) (mirror of line 4)"
 
   expect tester.rows_after("u") == before and tester.selected_title() == "DIY shop"
-  expect tester.state.history.page.outline.items == typed_twice().items
+  expect tester.outline().items == typed_twice().items
   expect tester.press("k").text().contains("Holding “Hardware store”")
   expect tester.rows_after("U") == merged
 }
@@ -600,7 +557,7 @@ test "the help lists every key, and none of them acts while it's open" {
   text = tester.press("?d").text()
   expect (keys.bindings + keys.list_bindings).all(binding => text.contains(binding.help))
   expect not tester.press(escape).text().contains("zoom in")
-  expect tester.state.history.page.outline.items == projects().items
+  expect tester.outline().items == projects().items
 }
 
 test "no keys break the screen" (choices: List<u8>) {
@@ -616,12 +573,12 @@ test "no keys break the screen" (choices: List<u8>) {
 // These come from README.md, and not from keys.stet. Where it gives several, any may be used.
 fn keys_for(step: Step) -> List<Text> {
   match step {
-    :go(:up) => ["k", "\x1b[A"]
-    :go(:down) => ["j", "\x1b[B"]
-    :go(:right) => ["l", "\x1b[C"]
-    :go(:left) => ["h", "\x1b[D"]
-    :go(:first) => ["g", "\x1b[H"]
-    :go(:last) => ["G", "\x1b[F"]
+    :go(:up) => ["k", up]
+    :go(:down) => ["j", down]
+    :go(:right) => ["l", right]
+    :go(:left) => ["h", left]
+    :go(:first) => ["g", home]
+    :go(:last) => ["G", end]
     :go(:toggle_fold) => ["f"]
     :go(:zoom_in) => ["z"]
     :go(:zoom_out) => ["Z", escape]
@@ -635,35 +592,30 @@ fn keys_for(step: Step) -> List<Text> {
     :tick => [" "]
     :indent => ["\t"]
     :outdent => [shift_tab]
-    :move_up => ["K", "\x1b[1;3A"]
-    :move_down => ["J", "\x1b[1;3B"]
-    :remove => ["d", "\x1b[3~"]
+    :move_up => ["K", alt_up]
+    :move_down => ["J", alt_down]
+    :remove => ["d", delete]
     :merge => ["M"]
     :cut => ["x"]
     :hold => ["m"]
     :next_place => ["n"]
     :undo => ["u"]
-    :redo => ["U", "\x12"]
+    :redo => ["U", ctrl_r]
   }
 }
 
 test "only removing, undo and redo take an item out, and a merge just its duplicate" (seed: u32) {
   var tester = Tester.new(projects())
   for step in random_steps(seed, 40) {
-    var before = tester.state.history.page.outline.branch(root)
+    var before = tester.outline().branch(root)
     if step is :merge and tester.state.history.page.selected() is some(duplicate) {
       _ = before.swap_remove(duplicate)
     }
 
     tester.press(sim.one_of(keys_for(step)))
-    if step is not :remove | :undo | :redo {
-      expect tester.state.history.page.outline.branch(root).has_all(before)
-    }
+    if step is not :remove | :undo | :redo { expect tester.outline().branch(root).has_all(before) }
   }
 }
-
-type Columns = Int where 0 <= it <= 40
-type Lines = Int where 0 <= it <= 8
 
 // The warning about a save takes lines from the outline, and more of them in a narrow window.
 test "keys do the same in a window of any size, even if that changes in the middle of a title" (
@@ -683,7 +635,7 @@ test "keys do the same in a window of any size, even if that changes in the midd
     small.session.resize(sim.one_of([first, second]))
     small.press(keys_at_once)
     large.press(keys_at_once)
-    expect small.state.history.page.outline.items == large.state.history.page.outline.items
+    expect small.outline().items == large.outline().items
     expect small.state.typing?.text == large.state.typing?.text
   }
 }
@@ -708,10 +660,9 @@ test "after each key, the screen shows the model's rows, totals, mirrors and cur
     // With no title to edit, the keys after the `e` would be commands.
     typed = if plain.take_step(step) or step is not :rename { keys_for(step) } else { ["e"] }
     shown = tester.rows_after(sim.one_of(typed))
-    frame = tester.press("")
     sheet = plain.sheet
     (done, total) = sheet.totals(sheet.child_at(sheet.zoom).id)
-    expect frame.text().lines()[0].trim().ends_with(" {done}/{total} done")
+    expect tester.heading().ends_with(" {done}/{total} done")
 
     routes = sheet.rows_under(sheet.zoom)
     selected = routes.find(sheet.cursor) else {
@@ -720,15 +671,14 @@ test "after each key, the screen shows the model's rows, totals, mirrors and cur
     }
 
     // The screen may have scrolled, so the highlight says which rows it has.
-    line = frame.runs().find_where(runs => runs.any(run => run.style.reverse))
-      else panic("no row is highlighted")
+    line = tester.highlighted_line() else panic("no row is highlighted")
     first = selected - (line - 2)
     expect shown.size == min(routes.size, height)
     expect shown == routes[first..first + shown.size].map(route => expected_row(sheet, route))
   }
 }
 
-// Returns a list's line as `list_after` should give it.
+// Returns a list's line as `lines_after` should give it.
 fn expected_line(sheet: Sheet, row: [Int]) -> Text {
   id = sheet.child_at(row).id
   mark = if sheet.place_count(id) > 1 { "◇ " } else { "" }
@@ -748,7 +698,7 @@ fn Tester.search_like(edit self, edit plain: Model, edit rng: random.Rng) {
     "E",
     " ",
     "1",
-    "\x7f",
+    backspace,
     "\r",
     ctrl_g,
     ctrl_t,
@@ -756,7 +706,7 @@ fn Tester.search_like(edit self, edit plain: Model, edit rng: random.Rng) {
   ]
   var key = "/", is_to_do = false, words = "", chosen = 0
   loop {
-    shown = @list_after(key)
+    shown = @lines_after(key)
     listed = plain.sheet.listed(is_to_do, words)
     expect shown[0].starts_with(if is_to_do { "To do:" } else { "Everything:" })
     expect shown[0].ends_with(" {listed.size} found")
@@ -764,7 +714,7 @@ fn Tester.search_like(edit self, edit plain: Model, edit rng: random.Rng) {
       expect shown[1..] == ["Nothing found."]
     } else {
       expect shown[1..] == listed.map(row => expected_line(plain.sheet, row))
-      expect @press("").runs().find_where(runs => runs.any(run => run.style.reverse)) == chosen + 3
+      expect @highlighted_line() == chosen + 3
     }
 
     (done, total) = plain.sheet.totals(plain.sheet.child_at(plain.sheet.zoom).id)
@@ -775,7 +725,7 @@ fn Tester.search_like(edit self, edit plain: Model, edit rng: random.Rng) {
     if key == escape { break }
     if key == "\t" {
       (is_to_do, chosen) = (not is_to_do, 0)
-    } else if key == "\x7f" {
+    } else if key == backspace {
       if words.pop() is not none { chosen = 0 }
     } else if key is "E" | " " | "1" {
       (words, chosen) = (words + key, 0)
@@ -787,9 +737,9 @@ fn Tester.search_like(edit self, edit plain: Model, edit rng: random.Rng) {
       if key == down and chosen + 1 < listed.size { chosen += 1 }
       if key == ctrl_t {
         plain.tick(row)
-        left = plain.sheet.listed(is_to_do, words)
+        remaining = plain.sheet.listed(is_to_do, words)
         nearest = listed[chosen..] + listed[..chosen].reversed()
-        chosen = nearest.filter_map(near => left.find(near)).first() else 0
+        chosen = nearest.filter_map(near => remaining.find(near)).first() else 0
       }
     }
   }
@@ -926,7 +876,7 @@ test "a bar is neither empty nor full while a branch is partly done, and needs 5
   house = add(edit outline, root, "House")
   for number in 1..=11 { _ = add(edit outline, house, "Task {number}") }
   var tester = Tester.new(outline, (columns, 24))
-  expect tester.list_after("j ".repeat(ticked))[0] == row
+  expect tester.lines_after("j ".repeat(ticked))[0] == row
 }
 
 test "a heading that's too wide loses the start of its trail" {
