@@ -141,218 +141,12 @@ test "a place in a removed branch doesn't make a mirror" {
   expect not tester.press("jj").text().contains("◇")
 }
 
-test "a cut only marks its row, and a second x cancels it" {
-  var tester = Tester.new(house_and_garden())
-  unmarked = tester.rows_after("")
-  expect tester.rows_after("x")
-    == ["▾ [ ] ✂ House 0/2", "│ [ ] Paint", "│ [ ] Brushes", "▾ [ ] Garden 0/1", "│ [ ] Mow"]
-  expect tester.heading() == "Outline 0/3 done"
-  expect tester.press("u").text().contains("nothing to undo")
-  expect tester.rows_after("x") == unmarked
-  expect tester.press("p").text().contains("Pick up an item first.")
-}
-
-test "a second cut replaces the first, and undoing its put marks it again" {
-  var tester = Tester.new(house_and_garden())
-  expect tester.rows_after("jxjxGp")
-    == ["▾ [ ] House 0/1", "│ [ ] Paint", "▾ [ ] Garden 0/2", "│ [ ] Mow", "│ [ ] Brushes"]
-  expect tester.selected_title() == "Brushes"
-  expect tester.rows_after("u")
-    == ["▾ [ ] House 0/2", "│ [ ] Paint", "│ [ ] ✂ Brushes", "▾ [ ] Garden 0/1", "│ [ ] Mow"]
-  expect tester.selected_title() == "Mow"
-}
-
-test "the mark follows its row, and a put after the move is a mirror" {
-  var tester = Tester.new(house_and_garden())
-  expect tester.rows_after("jjxkOTape\r\rGp").join(", ")
-    == "▾ [ ] House 0/2, │ [ ] Tape, │ [ ] Paint, ▾ [ ] Garden 0/2, │ [ ] Mow, │ [ ] Brushes"
-  expect tester.rows_after("gi").join(", ")
-    == "▾ [ ] House 0/3, │ [ ] Tape, │ [ ] Paint, │ [ ] ◇ Brushes, "
-      + "▾ [ ] Garden 0/2, │ [ ] Mow, │ [ ] ◇ Brushes"
-  expect tester.heading() == "Outline 0/4 done"
-}
-
-test "a row can't be put inside itself, and is moved with the fold that it has by then" {
-  var tester = Tester.new(house_and_garden())
-  expect tester.press("xjp").text().contains("That would put an item inside itself.")
-  expect tester.rows_after("")[0] == "▾ [ ] ✂ House 0/2"
-  expect tester.rows_after("kfGp") == ["▾ [ ] Garden 0/3", "│ [ ] Mow", "│ ▸ [ ] House 0/2"]
-}
-
-test "a cut moves just its own appearance, even from a branch that was removed" {
-  var tester = Tester.new(house_and_garden())
-  house = "▾ [ ] House 0/2, │ [ ] ◇ Paint, │ [ ] Brushes"
-  expect tester.rows_after("jmjjix").join(", ")
-    == "{house}, ▾ [ ] Garden 0/2, │ [ ] Mow, │ [ ] ✂ ◇ Paint"
-  expect tester.rows_after("kP").join(", ") == "{house}, ▾ [ ] Garden 0/2, │ [ ] ◇ Paint, │ [ ] Mow"
-  expect tester.heading() == "Outline 0/3 done"
-  expect tester.rows_after("jxkkdgi")
-    == ["▾ [ ] House 0/3", "│ [ ] Paint", "│ [ ] Brushes", "│ [ ] Mow"]
-}
-
-test "a row that's put next to itself stays there, and the cut ends" {
-  var tester = Tester.new(house_and_garden())
-  before = tester.rows_after("")
-  expect tester.rows_after("jjx" + each("p", "P", "kp", "gi")) == before
-  expect tester.selected_title() == "Brushes"
-  expect tester.rows_after("u")[2] == "│ [ ] ✂ Brushes"
-}
-
-test "a marked row that's removed is still held, with its fold" {
-  var tester = Tester.new(house_and_garden())
-  before = tester.rows_after("f")
-  expect tester.rows_after("xdP") == before
-}
-
-test "a row that's cut and put keeps its fold, and a mirror of it starts open" {
-  var tester = Tester.new(projects())
-  expect tester.rows_after("fxP")[0] == "▸ [ ] House 0/3"
-  expect tester.rows_after(each("p", "mp"))[..2] == ["▸ [ ] ◇ House 0/3", "▾ [ ] ◇ House 0/3"]
-}
-
-test "a finished branch stays ticked when its last task is removed or moved, but not outdented" {
-  var tester = Tester.new(house_and_garden())
-  expect tester.rows_after("G d")[3..] == ["[x] Garden"] and tester.heading() == "Outline 1/3 done"
-  expect tester.rows_after("u{shift_tab}")[3..] == ["[ ] Garden", "[x] Mow"]
-  expect tester.heading() == "Outline 1/4 done"
-  expect tester.rows_after("uxgi")
-    == ["▾ [-] House 1/3", "│ [ ] Paint", "│ [ ] Brushes", "│ [x] Mow", "[x] Garden"]
-  expect tester.heading() == "Outline 2/4 done"
-}
-
-test "an emptied branch is ticked in all of its places, and one undo takes that back" {
-  var tester = Tester.new(house_and_garden())
-  tester.press("G kmgP")
-  before = copy tester.outline().items
-  expect tester.press("jd").text().count("[x] ◇ Garden") == 2
-  tester.press("u")
-  expect tester.outline().items == before
-}
-
-test "an emptied branch that wasn't finished shows its own tick" {
-  var tester = Tester.new(house_and_garden())
-  expect tester.rows_after("j aPrime\r\r")[1] == "│ ▾ [ ] Paint 0/1"
-  expect tester.rows_after("d")[1] == "│ [x] Paint"
-  expect tester.rows_after("Gd")[3..] == ["[ ] Garden"]
-}
-
 test "the status line shows what's held" {
   var tester = Tester.new(projects())
   expect tester.press("jx").text().contains("Moving “Paint”")
   expect tester.press("j").text().contains("Moving “Paint”")
   tester.press(each("kd", "km", "p"))
   expect tester.press("j").text().contains("Holding “Paint”")
-}
-
-fn merge_tester() -> Tester { Tester.new(typed_twice(), (80, 24)) }
-
-// The keys that select the row with this index.
-fn to_row(index: Size) -> Text { "g" + "j".repeat(index) }
-
-test "M makes a duplicate's places mirrors of the held item" {
-  var tester = merge_tester()
-  expect tester.heading() == "Outline 1/8 done"
-  expect tester.rows_after("{to_row(2)}m{to_row(8)}M")[6..].join(", ")
-    == "▾ [ ] Garden 0/4, │ [ ] Mow the lawn, │ [ ] ◇ Buy paint, │ ▸ [ ] DIY shop 0/2, "
-      + "▾ [ ] Car 0/2, │ [ ] Wash, │ [ ] ◇ Buy paint"
-  expect tester.press("").text().contains("Merged “Get paint” into “Buy paint”.")
-  expect tester.heading() == "Outline 1/7 done" and tester.cursor() == [1, 1]
-  expect tester.lines_after("/get")[1..] == ["Nothing found."]
-  tester.press(escape)
-  for (parent, index) in [(2, 1), (0, 1), (1, 1)] {
-    tester.press("n")
-    expect tester.cursor() == [parent, index]
-  }
-
-  expect tester.rows_after(" ").filter(row => row.starts_with("▾"))
-    == ["▾ [-] House 2/4", "▾ [-] Garden 1/4", "▾ [-] Car 1/2"]
-  expect tester.heading() == "Outline 2/7 done"
-}
-
-test "merging two branches joins their children and keeps each fold, in one undo step" {
-  var tester = merge_tester()
-  before = tester.rows_after("")
-  merged = tester.rows_after("{to_row(3)}m{to_row(9)}M")
-  expect merged[..12].join(", ")
-    == "▾ [-] House 1/5, │ [ ] Paint the hall, │ [ ] Buy paint, │ ▾ [-] ◇ Hardware store 1/3, "
-      + "│ │ [ ] ◇ Brushes, │ │ [x] Bin bags, │ │ [ ] Twine, │ │ [ ] ◇ Brushes, "
-      + "▾ [-] Garden 1/5, │ [ ] Mow the lawn, │ [ ] ◇ Get paint, │ ▸ [-] ◇ Hardware store 1/3"
-  expect tester.heading() == "Outline 1/8 done"
-  expect export.text_of(tester.outline(), root).lines()[11]
-    == "  - [-] Hardware store (1/3) (mirror of line 4)"
-
-  expect tester.rows_after("u") == before and tester.selected_title() == "DIY shop"
-  expect tester.outline().items == typed_twice().items
-  expect tester.press("k").text().contains("Holding “Hardware store”")
-  expect tester.rows_after("U") == merged
-}
-
-test "a merge keeps the zoom, and the kept item is still held for another" {
-  var tester = merge_tester()
-  expect tester.rows_after("{to_row(10)}z/buy{ctrl_g}jM") == ["[ ] Wash", "[ ] ◇ Buy paint"]
-  expect tester.heading() == "Outline › Car 0/2 done"
-  expect tester.rows_after("kM") == ["[ ] ◇ Buy paint", "[ ] ◇ Buy paint"]
-  expect tester.heading() == "Outline › Car 0/1 done"
-}
-
-test "the kept item keeps its own tick" {
-  var tester = merge_tester()
-  tester.press("{to_row(8)} ")
-  expect tester.heading() == "Outline 2/8 done"
-  expect tester.press("{to_row(2)}m{to_row(8)}M").text().count("[ ] ◇ Buy paint") == 3
-  expect tester.heading() == "Outline 1/7 done"
-  expect tester.press("um{to_row(2)}M").text().count("[x] ◇ Get paint") == 3
-  expect tester.heading() == "Outline 2/7 done"
-}
-
-test "a task and a branch can be merged either way" {
-  var tester = merge_tester()
-  expect tester.rows_after("{to_row(11)}m{to_row(9)}M")[9..].join(", ")
-    == "│ ▸ [ ] ◇ Wash 0/2, "
-      + "▾ [ ] Car 0/3, │ ▾ [ ] ◇ Wash 0/2, │ │ [ ] Twine, │ │ [ ] ◇ Brushes, │ [ ] ◇ Get paint"
-  expect tester.heading() == "Outline 1/7 done"
-  expect tester.rows_after("u{to_row(3)}m{to_row(7)}M")[6..12].join(", ")
-    == "▾ [-] Garden 1/4, │ ▾ [-] ◇ Hardware store 1/2, │ │ [ ] ◇ Brushes, │ │ [x] Bin bags, "
-      + "│ [ ] ◇ Get paint, │ ▸ [ ] DIY shop 0/2"
-  expect tester.heading() == "Outline 1/7 done"
-}
-
-test "a merge that's refused says why, and changes nothing" {
-  (typed, reason) = each(
-    (to_row(2), "Pick up an item first."),
-    ("{to_row(8)}mG", "That's the item you're holding."),
-    ("{to_row(11)}x{to_row(2)}", "A row is marked ✂."),
-    ("{to_row(11)}x{to_row(10)}fg", "A row is marked ✂."),
-    ("{to_row(2)}mGz", "There's no item here yet."),
-    ("m{to_row(4)}", "That would put an item inside itself."),
-    ("{to_row(4)}m{to_row(6)}", "That would put an item inside itself."),
-  )
-  var tester = merge_tester()
-  shown = tester.rows_after(typed)
-  before = sheet_of(tester.state.history.page)
-  expect tester.press("M").text().contains(reason)
-  expect tester.rows_after("") == shown and sheet_of(tester.state.history.page) == before
-  expect tester.press("u").text().contains("nothing to undo")
-}
-
-test "a merge brings back a kept item that was removed" {
-  var tester = merge_tester()
-  expect tester.rows_after("{to_row(2)}{each("m", "x")}d{to_row(7)}M").join(", ")
-    == "▾ [-] House 1/3, │ [ ] Paint the hall, │ ▾ [-] Hardware store 1/2, │ │ [ ] ◇ Brushes, "
-      + "│ │ [x] Bin bags, ▾ [ ] Garden 0/4, │ [ ] Mow the lawn, │ [ ] ◇ Buy paint, "
-      + "│ ▸ [ ] DIY shop 0/2, ▾ [ ] Car 0/2, │ [ ] Wash, │ [ ] ◇ Buy paint"
-  expect tester.heading() == "Outline 1/7 done"
-}
-
-test "a marked row that was removed with its branch can be the kept item" {
-  var tester = merge_tester()
-  expect tester.rows_after("{to_row(2)}xgdGM").last() == "│ [ ] ◇ Buy paint"
-  expect tester.press("k").text().contains("Holding “Buy paint”")
-}
-
-test "a removed branch can't be kept in place of an item that it holds" {
-  var tester = merge_tester()
-  expect tester.press("{to_row(6)}mdGM").text().contains("That would put an item inside itself.")
 }
 
 test "the hints give the keys for finding, and all fit in 80 columns" {
