@@ -13,12 +13,23 @@ pub const end = "\x1b[F"
 pub const page_up = "\x1b[5~"
 pub const page_down = "\x1b[6~"
 
+// Some terminals send the arrows in this form.
+pub const application_down = "\x1bOB"
+
 pub const alt_up = "\x1b[1;3A"
 pub const alt_down = "\x1b[1;3B"
+pub const alt_right = "\x1b[1;3C"
+pub const alt_left = "\x1b[1;3D"
+pub const ctrl_right = "\x1b[1;5C"
+pub const ctrl_left = "\x1b[1;5D"
 
+pub const ctrl_a = "\x01"
+pub const ctrl_c = "\x03"
 pub const ctrl_g = "\x07"
 pub const ctrl_r = "\x12"
 pub const ctrl_t = "\x14"
 pub const ctrl_u = "\x15"
+pub const ctrl_w = "\x17"
+pub const ctrl_z = "\x1a"
 
 pub fn pasted(text: Str) -> Text { "\x1b[200~{text}\x1b[201~" }

@@ -4,9 +4,24 @@ import extra/tui
 import server/scenarios {
   HostProcess, becomes_true, main_host, read_file, run_command, start_command, wait, write_file,
 }
+import ./key_codes {
+  alt_down, alt_left, alt_right, application_down, ctrl_a, ctrl_c, ctrl_g, ctrl_left, ctrl_right,
+  ctrl_t, ctrl_u, ctrl_w, ctrl_z, delete, down, escape, pasted, shift_tab, up,
+}
 import ./mirrors
 import ./outline { root }
-import ./samples { id_of, typed_twice }
+import ./samples { house_and_garden, id_of, typed_twice }
+
+// None of these files is laid out as a save would write it, so a test can tell if it was rewritten.
+const only_paint = `{"top":[{"id":1}],"items":[{"id":1,"title":"Paint"}]}`
+
+const paint_and_mow =
+  `{"top":[{"id":1},{"id":2}],"items":[{"id":1,"title":"Buy paint"},{"id":2,"title":"Mow"}]}`
+
+const two_projects = `{"top":[{"id":1},{"id":2}],"items":[{"id":1,"title":"House","children":[{"id":2}]},{"id":2,"title":"Mow"}]}`
+
+// A save would drop the blank line.
+fn file_with(outline: Outline) -> Text { saved.encode(outline) + "\n" }
 
 fn screen(program: HostProcess) -> Text {
   var pane = tui.Pane.new(80, 24, 0)
@@ -52,7 +67,7 @@ test "merges are saved, and the file has neither duplicate" with scenarios {
   scenarios.run(main, autostart: false, () => {
     write_file("plan.json", saved.encode(typed_twice()))
     first = open()
-    first.type_text("Ghz/buy\x07jMkMq")
+    first.type_text("Ghz/buy{ctrl_g}jMkMq")
     expect first.wait_for_exit(2s) == 0
 
     press(open(), "", "1/6 done")
@@ -65,8 +80,7 @@ test "merges are saved, and the file has neither duplicate" with scenarios {
 
 test "refused merges leave the file byte for byte as it was" with scenarios {
   scenarios.run(main, autostart: false, () => {
-    // A save would drop the blank line.
-    contents = saved.encode(typed_twice()) + "\n"
+    contents = file_with(typed_twice())
     write_file("plan.json", contents)
     program = open()
     press(program, "jjM", "Pick up an item first.")
@@ -86,7 +100,7 @@ test "the work is saved however the program ends" with scenarios {
     ending = each("ctrl-c", "hangup", "term", "kill")
     match ending {
       "ctrl-c" => {
-        program.type_text("\x03")
+        program.type_text(ctrl_c)
         expect program.wait_for_exit(2s) == 130
       }
       "hangup" => program.signal(:hup)
@@ -161,7 +175,7 @@ test "it says so if there's no terminal" with scenarios {
 
 test "whatever fails during a save, the file holds the old outline or the new one" with scenarios {
   scenarios.run(main, autostart: false, () => {
-    write_file("plan.json", `{"top":[{"id":1}],"items":[{"id":1,"title":"Paint"}]}`)
+    write_file("plan.json", only_paint)
     program = open()
     simulate(() => {
       program.type_text("\rMow\r\rq")
@@ -193,8 +207,6 @@ test "E exports the zoomed branch to a new file, and --export prints it all" wit
     press(program, "E", "Not exported")
   })
 }
-
-const two_projects = `{"top":[{"id":1},{"id":2}],"items":[{"id":1,"title":"House","children":[{"id":2}]},{"id":2,"title":"Mow"}]}`
 
 test "a file isn't made or rewritten until there's a change" with scenarios {
   scenarios.run(main, autostart: false, () => {
@@ -230,7 +242,7 @@ test "a change just before Ctrl-Z is in the file while the program is suspended"
   scenarios.run(main, autostart: false, () => {
     write_file("plan.json", two_projects)
     program = open()
-    program.type_text("d\x1a")
+    program.type_text("d{ctrl_z}")
     wait(1s)
     expect has_left_the_screen(program) and titles_in("plan.json") == ["Mow"]
   })
@@ -254,7 +266,7 @@ test "a title that's being typed is never saved, and nor is its indent" with sce
     program = open()
     press(program, each("Go\tlawn", "Ge\t lawn"), "lawn")
     wait(1s)
-    program.type_text("\x03")
+    program.type_text(ctrl_c)
     expect program.wait_for_exit(2s) == 130 and read_file("plan.json") == two_projects
   })
 }
@@ -339,28 +351,26 @@ test "a wrong command line exits with 2" with scenarios {
   })
 }
 
-const house_and_garden = `{"top":[{"id":1},{"id":4}],"items":[{"id":1,"title":"House","children":[{"id":2},{"id":3}]},{"id":2,"title":"Paint"},{"id":3,"title":"Brushes"},{"id":4,"title":"Garden","children":[{"id":5}]},{"id":5,"title":"Mow"}]}`
-
 test "a row that's cut and never put stays in the file, byte for byte" with scenarios {
   scenarios.run(main, autostart: false, () => {
-    write_file("plan.json", house_and_garden)
+    write_file("plan.json", file_with(house_and_garden()))
     program = open()
     program.type_text(each("x", "xGx"))
     wait(1s)
     if each(true, false) { program.type_text("q") } else { program.signal(:hup) }
     wait(1s)
-    expect has_left_the_screen(program) and read_file("plan.json") == house_and_garden
+    expect has_left_the_screen(program) and read_file("plan.json") == file_with(house_and_garden())
   })
 }
 
 test "on a new file both lists are empty, and their keys make no file" with scenarios {
   scenarios.run(main, autostart: false, () => {
     program = open()
-    press(program, "/\r\x07\x14", "Everything:")
+    press(program, "/\r{ctrl_g}{ctrl_t}", "Everything:")
     expect screen(program).contains("Nothing found.")
-    press(program, "\t\r\x07\x14", "To do:")
+    press(program, "\t\r{ctrl_g}{ctrl_t}", "To do:")
     expect screen(program).contains("Nothing found.")
-    press(program, "\x1b", "Nothing here yet")
+    press(program, escape, "Nothing here yet")
     program.type_text("q")
     expect program.wait_for_exit(2s) == 0 and read_file("plan.json") is none
   })
@@ -368,23 +378,24 @@ test "on a new file both lists are empty, and their keys make no file" with scen
 
 test "searching, and a jump that opens nothing, leave the file byte for byte" with scenarios {
   scenarios.run(main, autostart: false, () => {
-    write_file("plan.json", house_and_garden)
+    write_file("plan.json", file_with(house_and_garden()))
     program = open()
     press(program, "/PAINT\t", "1 found")
-    press(program, each("\x1b", "\r", "\x07"), "q quit")
+    press(program, each(escape, "\r", ctrl_g), "q quit")
     wait(1s)
     program.type_text("q")
-    expect program.wait_for_exit(2s) == 0 and read_file("plan.json") == house_and_garden
+    expect program.wait_for_exit(2s) == 0
+      and read_file("plan.json") == file_with(house_and_garden())
   })
 }
 
 test "a jump's folds are saved, and so is a tick while its list is still open" with scenarios {
   scenarios.run(main, autostart: false, () => {
-    write_file("plan.json", house_and_garden)
+    write_file("plan.json", file_with(house_and_garden()))
     first = open()
     first.type_text("fjf")
     wait(1s)
-    first.type_text("/mow\r/paint\x14")
+    first.type_text("/mow\r/paint{ctrl_t}")
     wait(1s)
     first.signal(:kill)
 
@@ -393,9 +404,6 @@ test "a jump's folds are saved, and so is a tick while its list is still open" w
     expect screen(second).contains("▾ [ ] Garden")
   })
 }
-
-const paint_and_mow =
-  `{"top":[{"id":1},{"id":2}],"items":[{"id":1,"title":"Buy paint"},{"id":2,"title":"Mow"}]}`
 
 // Types each run of keys at once, with this long between them, and quits.
 fn titles_after(runs: [Str], gap: Duration = 30ms) -> List<Text> {
@@ -414,16 +422,18 @@ fn titles_after(runs: [Str], gap: Duration = 30ms) -> List<Text> {
 
 test "Esc cancels a title even if another key is right behind it" with scenarios {
   scenarios.run(main, autostart: false, () => {
-    expect titles_after(["e\x15Bu\x1b", "j", "oMilk\r\x1b"]) == ["Buy paint", "Mow", "Milk"]
-    expect titles_after(["e\x15Bu", "\x1bj", "oMilk\r\x1b"]) == ["Buy paint", "Mow", "Milk"]
-    expect titles_after(["e\x15Bu", "\x1b\r", "Milk\r\r"]) == ["Buy paint", "Milk", "Mow"]
+    expect titles_after(["e{ctrl_u}Bu{escape}", "j", "oMilk\r{escape}"])
+      == ["Buy paint", "Mow", "Milk"]
+    expect titles_after(["e{ctrl_u}Bu", "{escape}j", "oMilk\r{escape}"])
+      == ["Buy paint", "Mow", "Milk"]
+    expect titles_after(["e{ctrl_u}Bu", "{escape}\r", "Milk\r\r"]) == ["Buy paint", "Milk", "Mow"]
   })
 }
 
 test "Esc and a key that comes with it are two keys, in the outline, a list or help"
     with scenarios {
   scenarios.run(main, autostart: false, () => {
-    (opening, together) = (each("", "/buy", "?"), each("\x1bj", "\x1b\x1b[B"))
+    (opening, together) = (each("", "/buy", "?"), each("{escape}j", "{escape}{down}"))
     expect titles_after([opening, together, "e!\r"]) == ["Buy paint", "Mow!"]
     expect titles_after([opening, together, "d"]) == ["Buy paint"]
   })
@@ -431,16 +441,16 @@ test "Esc and a key that comes with it are two keys, in the outline, a list or h
 
 test "Alt with an arrow moves a row if it's sent as one sequence" with scenarios {
   scenarios.run(main, autostart: false, () => {
-    expect titles_after(["\x1b[1;3B"]) == ["Mow", "Buy paint"]
+    expect titles_after([alt_down]) == ["Mow", "Buy paint"]
   })
 }
 
 test "Ctrl-W, and Ctrl or Alt with an arrow, edit a title by words" with scenarios {
   scenarios.run(main, autostart: false, () => {
-    expect titles_after(["e\x17X\r"])[0] == "Buy X"
-    held = each(5, 3)  // Ctrl, or Alt
-    expect titles_after(["e\x1b[1;{held}DX\r"])[0] == "Buy Xpaint"
-    expect titles_after(["e\x01\x1b[1;{held}CX\r"])[0] == "BuyX paint"
+    expect titles_after(["e{ctrl_w}X\r"])[0] == "Buy X"
+    (word_left, word_right) = each((ctrl_left, ctrl_right), (alt_left, alt_right))
+    expect titles_after(["e{word_left}X\r"])[0] == "Buy Xpaint"
+    expect titles_after(["e{ctrl_a}{word_right}X\r"])[0] == "BuyX paint"
   })
 }
 
@@ -448,9 +458,9 @@ test "Ctrl-W, and Ctrl or Alt with an arrow, edit a title by words" with scenari
 // gap.
 fn after_escape(opening: Str, gap: Duration, keys: [u8]) -> (Text, Text?) {
   main_host().edit_disk(disk => disk.files.clear())
-  write_file("plan.json", house_and_garden)
+  write_file("plan.json", file_with(house_and_garden()))
   program = open()
-  program.type_text("jmkz{opening}\x1b")
+  program.type_text("jmkz{opening}{escape}")
   wait(gap)
   program.type_bytes(keys)
   wait(2s)
@@ -459,13 +469,13 @@ fn after_escape(opening: Str, gap: Duration, keys: [u8]) -> (Text, Text?) {
   (shown, read_file("plan.json"))
 }
 
-const openings: List<Text> = ["", "e\x15Bu", "oBu", "/bru", "?"]
+const openings: List<Text> = ["", "e{ctrl_u}Bu", "oBu", "/bru", "?"]
 
 test "Esc and any key but [ or O do the same together as they do far apart" with scenarios {
   set_time_limit(120s)
 
   single = List.filled_by(128, code => "{Char(u8(code))}").filter(key => key is not "[" | "O")
-  keys = single + ["é", "\x1b[A", "\x1bOB", "\x1b[1;3B", "\x1b[3~", "\x1b[Z", "\x1b[200~d\x1b[201~"]
+  keys = single + ["é", up, application_down, alt_down, delete, shift_tab, pasted("d")]
   (opening, key) = (each(openings), each(keys))
   scenarios.run(main, autostart: false, () => {
     expect after_escape(opening, 0s, key) == after_escape(opening, 1s, key)
