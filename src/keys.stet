@@ -1,9 +1,11 @@
-// What each key does.
-import extra/tui { Keystroke }
-import ./app { Action }
+// What each key does, in the outline, a list, a title and the help.
+import extra/term_ui as ui
+import extra/tui { Event, Keystroke }
+import ./app { Action, App }
 
 pub data Binding { keys: Text, action: Action, help: Text }
 
+// The help is made from these two tables.
 pub const bindings: List<Binding> = [
   Binding { keys: "up k", action: :go(:up), help: "previous row" },
   Binding { keys: "down j", action: :go(:down), help: "next row" },
@@ -54,17 +56,65 @@ pub const list_bindings: List<Binding> = [
   Binding { keys: "esc", action: :in_list(:close), help: "close the list" },
 ]
 
-pub fn action_for(among: [Binding], stroke: Keystroke) -> Action? {
+// Takes the keys for whatever is open. The rest go on to the input for a title or a list's words,
+// or to the event loop.
+pub fn listen(edit state: App) {
+  ui.intercept_keys(event => handle(edit state, event))
+
+  // Esc with keys such as `]1` right behind it is read as a terminal's reply, which isn't a key and
+  // so can't be intercepted. This program asks the terminal nothing, so the Esc still counts.
+  ui.on_event(event => is_reply(event) and handle(edit state, :key(:escape, :plain)))
+}
+
+fn is_reply(event: Event) -> Bool { event is :unknown([0x1b, 'P' | ']' | '_', ..]) }
+
+// This and the next three return whether they took the key.
+fn handle(edit state: App, event: Event) -> Bool {
+  if state.is_showing_help { return handle_in_help(edit state, event) }
+  if state.typing is not none { return handle_in_title(edit state, event) }
+  if state.search is not none { return handle_among(list_bindings, edit state, event) }
+  handle_among(bindings, edit state, event)
+}
+
+fn handle_in_help(edit state: App, event: Event) -> Bool {
+  if event is not :key(:escape | :char('?' | 'q'), :plain) { return false }
+  state.is_showing_help = false
+  true
+}
+
+fn handle_in_title(edit state: App, event: Event) -> Bool {
+  match event {
+    :key(:enter, :plain) => state.finish_typing()
+    :key(:escape, :plain) => state.cancel_typing()
+    :key(:tab, :plain) => state.act(:change(:indent))
+    :key(:tab, :shift) => state.act(:change(:outdent))
+    else => return false
+  }
+
+  true
+}
+
+fn handle_among(among: [Binding], edit state: App, event: Event) -> Bool {
+  stroke = Keystroke.from_event(event) else return false
+  state.act(action_for(among, stroke) else return false)
+  true
+}
+
+fn action_for(among: [Binding], stroke: Keystroke) -> Action? {
   among.first_where(
     binding => binding.keys.words().any(name => Keystroke.read(name) == stroke)
   )?.action
 }
 
-test "every key has a valid name and one meaning" {
-  among = each(bindings, list_bindings)
-  for binding in among {
-    for name in binding.keys.words() {
-      expect Keystroke.read(name) is some(stroke) and action_for(among, stroke) == binding.action
-    }
+// The screen's last line.
+pub fn hints(state: App) -> Str {
+  if state.typing is not none {
+    return "enter keep · tab indent · shift+tab outdent · esc cancel"
   }
+
+  if state.search is not none {
+    return "tab other list · enter go · ctrl+g pick up · ctrl+t tick · esc close"
+  }
+
+  "? keys · / find · n next · enter add · space tick · m mirror · u undo · q quit"
 }

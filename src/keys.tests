@@ -1,9 +1,18 @@
-// The keys for typing a title, the help and the hints.
+// The tables of keys, the keys for typing a title, the help and the hints.
 import ./export
 import ./key_codes { ctrl_u, escape, shift_tab }
 import ./outline { Outline, root }
 import ./samples { projects, side_by_side }
 import ./tester { Tester }
+
+test "every key has a valid name and one meaning" {
+  among = each(bindings, list_bindings)
+  for binding in among {
+    for name in binding.keys.words() {
+      expect Keystroke.read(name) is some(stroke) and action_for(among, stroke) == binding.action
+    }
+  }
+}
 
 test "a nested list is typed in one go" {
   var tester = Tester.new(Outline.new())

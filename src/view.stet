@@ -4,7 +4,7 @@ part list_view
 
 import unicode
 import extra/term_ui as ui
-import extra/tui { Event, Keystroke, Run, Style }
+import extra/tui { Run, Style }
 import ./app { App }
 import ./keys
 import ./message
@@ -24,8 +24,8 @@ const bar_cells = 10
 const min_columns_for_bars = 50
 
 pub fn show(edit state: App, edit tally: Tally) {
-  ui.intercept_keys(event => handle_key(edit state, event))
-  if is_escape_disguised() { _ = handle_key(edit state, :key(:escape, :plain)) }
+  // While the help is open, only its dialog gets all of the input, so it listens there.
+  if not state.is_showing_help { keys.listen(edit state) }
   if state.has_quit { ui.quit() }
   tally.follow(state.shown_page().outline)
 
@@ -44,55 +44,10 @@ pub fn show(edit state: App, edit tally: Tally) {
     }
 
     if state.search is none { status_line(state, tally) }
-    ui.label(hints(state), style: muted)
+    ui.label(keys.hints(state), style: muted)
   })
 
   if state.is_showing_help { help_dialog(edit state) }
-}
-
-// Returns false to leave the key to the input for a title or a list's words, or to the event loop.
-fn handle_key(edit state: App, event: Event) -> Bool {
-  if state.is_showing_help { return false }
-  if state.typing is none {
-    stroke = Keystroke.from_event(event) else return false
-    bindings = if state.search is none { keys.bindings[..] } else { keys.list_bindings[..] }
-    state.act(keys.action_for(bindings, stroke) else return false)
-    return true
-  }
-
-  match event {
-    :key(:enter, :plain) => state.finish_typing()
-    :key(:escape, :plain) => state.cancel_typing()
-    :key(:tab, :plain) => state.act(:change(:indent))
-    :key(:tab, :shift) => state.act(:change(:outdent))
-    else => return false
-  }
-
-  true
-}
-
-// Esc with keys such as `]1` right behind it is read as a terminal's reply. This program asks the
-// terminal nothing, so the Esc still counts.
-fn is_escape_disguised() -> Bool {
-  var is_found = false
-  ui.on_event(event => {
-    is_found = event is :unknown([0x1b, 'P' | ']' | '_', ..])
-    is_found
-  })
-
-  is_found
-}
-
-fn hints(state: App) -> Str {
-  if state.typing is not none {
-    return "enter keep · tab indent · shift+tab outdent · esc cancel"
-  }
-
-  if state.search is not none {
-    return "tab other list · enter go · ctrl+g pick up · ctrl+t tick · esc close"
-  }
-
-  "? keys · / find · n next · enter add · space tick · m mirror · u undo · q quit"
 }
 
 fn status_line(state: App, tally: Tally) {
@@ -132,12 +87,7 @@ fn help_dialog(edit state: App) {
       help_column(lines[half..])
     })
 
-    if ui.is_pressed(:escape)
-        or is_escape_disguised()
-        or ui.is_pressed(:char('?'))
-        or ui.is_pressed(:char('q')) {
-      state.is_showing_help = false
-    }
+    keys.listen(edit state)
   })
 }
 
