@@ -9,6 +9,7 @@ import screen_io { ScreenIo }
 import tasks
 import terminal
 import extra/term_ui as ui
+import extra/tui { Event }
 import ./app { App }
 import ./export
 import ./message
@@ -49,31 +50,53 @@ claim never uses export.text_of except [export_if_wanted, print_export]
 const time_to_stop = 5s
 const save_delay = 500ms
 
-// `save_by` is none if there has been no key since a save succeeded.
+// A key sets `save_by`, and a save that succeeds clears it. It takes two clocks to keep to that. If
+// the keys stop, only a timer can wake the program. But while keys are waiting, the event loop
+// fires no timer, so each key checks the deadline too.
 type State { app: App, tally: Tally, stored: Stored, save_by: MonotonicTime? = none }
 
-// Saves soon after any key, and keeps trying if that fails. This has to come before the view, which
-// takes the keys.
-fn autosave(path: Path, edit state: State) {
-  ui.intercept_keys(event => {
-    // While keys are waiting, the event loop fires no timer and notices no signal.
-    if state.save_by is some(deadline) and Clock.monotonic() >= deadline {
-      save_now(path, edit state)
-      _ = tasks.sleep(0s)
-    }
-
-    // After a signal, the time that's left is for the last save, and not for those keys.
-    if tasks.is_canceled() { ui.quit() }
-    if state.save_by is none { state.save_by = Clock.monotonic() + save_delay }
-
-    // Ctrl-Z suspends the program, and its timers too.
-    if event is :key(:char('z'), :ctrl) { save_now(path, edit state) }
-    false
-  })
-
+fn save_on_timer(path: Path, edit state: State) {
   if state.save_by is not none and ui.every("save", save_delay) { save_now(path, edit state) }
 }
 
+// Sees each key and passes it on. This has to come before the view, which takes the keys.
+fn watch_keys(path: Path, edit state: State) {
+  ui.intercept_keys(event => {
+    save_if_overdue(path, edit state)
+    quit_if_signaled()
+    plan_save(edit state)
+    save_if_suspending(path, edit state, event)
+    false
+  })
+}
+
+fn save_if_overdue(path: Path, edit state: State) {
+  deadline = state.save_by else return
+  if Clock.monotonic() < deadline { return }
+  save_now(path, edit state)
+  let_signals_arrive()
+}
+
+// A signal only arrives when the program waits, and the event loop doesn't wait while it has keys
+// to handle. This is a wait that takes no time.
+fn let_signals_arrive() { _ = tasks.sleep(0s) }
+
+// The time that's left after a signal is for the last save, so the keys that are waiting are
+// dropped.
+fn quit_if_signaled() {
+  if tasks.is_canceled() { ui.quit() }
+}
+
+fn plan_save(edit state: State) {
+  if state.save_by is none { state.save_by = Clock.monotonic() + save_delay }
+}
+
+// Ctrl-Z suspends the program, and then neither clock would get it to save.
+fn save_if_suspending(path: Path, edit state: State, event: Event) {
+  if event is :key(:char('z'), :ctrl) { save_now(path, edit state) }
+}
+
+// If the save fails, the screen says so and it's tried again after the usual delay.
 fn save_now(path: Path, edit state: State) {
   state.stored.save(path, state.app.history.page.outline) catch e {
     state.app.save_problem = if e.reason is :changed {
@@ -113,7 +136,8 @@ fn run_on_screen(path: Path, edit state: State) -> ui.Ending {
   options = ui.Options { uses_mouse: false, uses_alt: false }
   (ending, received) = terminal.full_screen(time_to_stop, screen => with ScreenIo = screen.io() {
     ui.run(edit state, options, (edit draft, edit provider) => with ui.View = edit provider {
-      autosave(path, edit draft)
+      watch_keys(path, edit draft)
+      save_on_timer(path, edit draft)
       view.show(edit draft.app, edit draft.tally)
       export_if_wanted(path, edit draft)
     })
