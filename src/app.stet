@@ -1,15 +1,11 @@
 // The state of the interface, and what the user can do to it.
 import ./history { History }
-import ./message { Message, Part }
+import ./message { Message }
 import ./outline { Id, Link, Outline, contents_survive, root, title_of }
 import ./page { Edit, Held, Motion, Page, Spot }
 import ./rows { Route }
 import ./search { Search }
 import ./shared_list
-
-const how_to_put = "Press p to put it below a row, P above it, or i inside it."
-const picked_up = "Picked up. {how_to_put}"
-const how_to_undo = Part.words(". Press u to undo.")
 
 pub type Action =
   | go(Motion)
@@ -138,7 +134,7 @@ pub fn App.act(edit self, action: Action) {
   claim @is_after(old self, action)
 
   @message.clear()
-  @try_action(action) catch refusal { @message = message.of(refusal.message) }
+  @try_action(action) catch refusal { @message = message.refused(refusal) }
 }
 
 fn App.try_action(edit self, action: Action) {
@@ -157,7 +153,7 @@ fn App.try_action(edit self, action: Action) {
       typing.draft = typing.draft.edited(change)
     } else {
       edited = @history.page.edited(change)
-      @message = describe(change, @history.page)
+      @message = message.edited(change, @history.page)
       @history.record(edited)
     }
     :type_new(spot) => @typing = Typing {
@@ -175,20 +171,14 @@ fn App.try_action(edit self, action: Action) {
     }
     :hold => {
       @history.hold_selected()
-      @message = message.of(picked_up)
+      @message = message.picked_up()
     }
     :cut => {
       @history.toggle_cut()
-      @message = if @history.page.held_link() is some(link) {
-        message.of("Moving {@history.page.name_of(link.item)}. {how_to_put}")
-      } else {
-        message.of("The cut is canceled.")
-      }
+      @message = message.cut_toggled(@history.page)
     }
-    :undo =>
-      @message = message.of(if @history.undo() { "Undone." } else { "There's nothing to undo." })
-    :redo =>
-      @message = message.of(if @history.redo() { "Redone." } else { "There's nothing to redo." })
+    :undo => @message = message.undone(@history.undo())
+    :redo => @message = message.redone(@history.redo())
     :export => @wants_export = true
     :show_help => @is_showing_help = true
     :quit => @has_quit = true
@@ -213,7 +203,7 @@ fn App.act_in_list(edit self, take search: Search, action: ListAction) -> Search
     }
     :hold => if search.chosen_item() is some(id) {
       @history.hold(id)
-      @message = message.of(picked_up)
+      @message = message.picked_up()
       return none
     }
     :tick => if search.chosen_item() is some(id) {
@@ -236,23 +226,6 @@ pub fn App.set_words(edit self, words: Str) {
   if @search is some(search) and search.words != words {
     @search = search.changed(search.scope, words)
   }
-}
-
-// Most edits speak for themselves, but one that takes something off the screen doesn't.
-fn describe(change: Edit, before: Page) -> Message {
-  proved require before.allows(change)
-
-  claim never panics
-
-  if change is :merge and before.held_link() is some(kept) {
-    duplicate = before.name_of(rows.item_at(before.outline, before.cursor))
-    return [:words("Merged "), duplicate, :words(" into "), before.name_of(kept.item), how_to_undo]
-  }
-
-  if change is not :remove { return [] }
-  parent = before.name_of(rows.place_at(before.outline, before.cursor).parent)
-  removed = before.name_of(rows.item_at(before.outline, before.cursor))
-  [:words("Removed "), removed, :words(" from "), parent, how_to_undo]
 }
 
 // Keeps the title unless it's blank. After a new item it begins the next, so that a list can be

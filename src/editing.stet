@@ -22,17 +22,16 @@ pub type Edit =
   | put_held(Spot)
   | merge  // the selected item into the held one
 
-pub table Refusal  | message: Str {
-  nothing_selected | "There's no item here yet."
-  nothing_held     | "Pick up an item first."
-  nothing_above    | "It's already first in its branch."
-  nothing_below    | "It's already last in its branch."
-  outermost        | "It's already at the outermost level on this screen."
-  inside_itself    | "That would put an item inside itself."
-  still_cut        | "A row is marked ✂. To merge, pick up the item to keep with m."
-  same_item        | "That's the item you're holding. Press M on its duplicate."
-  only_place       | "It has no other place."
-}
+pub type Refusal =
+  | nothing_selected
+  | nothing_held
+  | nothing_above
+  | nothing_below
+  | outermost
+  | inside_itself
+  | still_cut
+  | same_item
+  | only_place
 
 // This works on a copy, so a move that's refused halfway loses nothing.
 pub fn Page.edited(self, change: Edit) -> Page {

@@ -79,7 +79,7 @@ test "a line that's too wide loses its farthest branches first, and then the end
 test "words are kept in a window of any size" (size: (Columns, Lines), is_unsaved: Bool) {
   var tester = Tester.new(three_projects(), size)
   if is_unsaved {
-    tester.state.save_problem = "Another program changed the file."
+    tester.state.save_problem = "Not saved. Another program changed the file."
   }
 
   tester.press("/pa\tint{down}")

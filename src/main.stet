@@ -99,12 +99,7 @@ fn save_if_suspending(path: Path, edit state: State, event: Event) {
 // If the save fails, the screen says so and it's tried again after the usual delay.
 fn save_now(path: Path, edit state: State) {
   state.stored.save(path, state.app.history.page.outline) catch e {
-    state.app.save_problem = if e.reason is :changed {
-      "Another program changed the file. Quit to keep yours in a new one."
-    } else {
-      "{e}"
-    }
-
+    state.app.save_problem = message.not_saved(e)
     state.save_by = Clock.monotonic() + save_delay
     return
   }
@@ -126,8 +121,9 @@ fn export_if_wanted(path: Path, edit state: State) {
   // A signal stops this, which leaves time to rescue the work if the save failed.
   page = state.app.history.page
   text = cores.compute(() => export.text_of(page.outline, page.zoomed_item())) else return
-  outcome = "Exported to {storage.save_export(text)}" catch e { "Not exported. {e}" }
-  state.app.message = message.of(outcome)
+  state.app.message = message.exported(storage.save_export(text)) catch e {
+    message.not_exported(e)
+  }
 }
 
 // Takes over the terminal, runs the view until it ends, and then puts the terminal back.

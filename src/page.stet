@@ -2,7 +2,6 @@
 part editing, edit_rules, proofs/page
 
 import ./first_rows { FirstRows }
-import ./message { Part }
 import ./mirrors
 import ./outline {
   Id, Item, Link, Outline, Place, Title, contains_chain, contains_child, contents_survive,
@@ -46,11 +45,6 @@ pub fn Page.zoomed_item(self) -> Id { item_at(@outline, @zoomed_route()) }
 
 pub fn Page.selected(self) -> Id? {
   if @cursor.size > @zoom { item_at(@outline, @cursor) } else { none }
-}
-
-// What a message calls an item.
-pub fn Page.name_of(self, id: Id) -> Part {
-  if id == root { :words("the top level") } else { :title(@outline.items.at(id).title) }
 }
 
 pub fn Page.held_link(self) -> Link? {

@@ -67,7 +67,7 @@ test "keys do the same in a window of any size, even if that changes in the midd
 ) {
   var small = Tester.new(projects(), first), large = Tester.new(projects(), (80, 24))
   if is_unsaved {
-    small.state.save_problem = "Another program changed the file."
+    small.state.save_problem = "Not saved. Another program changed the file."
   }
 
   var typed: List<Text> = ["?", escape, "oMi", "\t", "lk\r\r"]

@@ -40,7 +40,7 @@ pub fn show(edit state: App, edit tally: Tally) {
     }
 
     if state.save_problem is some(problem) {
-      ui.text("Not saved. {problem}", style: Style { color: :red, bold: true })
+      ui.text(problem, style: Style { color: :red, bold: true })
     }
 
     if state.search is none { status_line(state, tally) }
@@ -60,10 +60,7 @@ fn status_line(state: App, tally: Tally) {
   page = state.shown_page()
   ui.row(gap: 2, () => {
     ui.label(other_places(page, tally), style: mirror_style, width: :fill)
-    if page.held_link() is some(link) {
-      verb = if page.held is some(:cut(_)) { "Moving" } else { "Holding" }
-      ui.label("{verb} {page.name_of(link.item)}", width: :at_most(30))
-    }
+    if message.held(page) is some(held) { ui.label(held, width: :at_most(30)) }
   })
 }
 
@@ -71,9 +68,7 @@ fn other_places(page: Page, tally: Tally) -> Text {
   id = page.selected() else return ""
   here = rows.place_at(page.outline, page.cursor)
   others = tally.places_of(id).filter(place => place != here)
-  if others.is_empty() { return "" }
-  names = others.map(place => "{page.name_of(place.parent)}")
-  "◇ Also in {names.join(", ")}"
+  if others.is_empty() { "" } else { message.also_in(page.outline, others) }
 }
 
 fn help_dialog(edit state: App) {
