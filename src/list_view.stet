@@ -52,13 +52,8 @@ fn list_line(search: Search, edit tally: Tally, at: Size, columns: Size) {
 // Names the branches above a row, in at most `room` columns. The nearest matter most.
 fn branches_above(outline: Outline, row: [Size], room: Int) -> Text {
   if room <= 0 { return "" }
-  var id = root, branches = List<Id>()
-  for index in rows.parent_of(row) {
-    id = outline.items.at(id).children[index].item
-    branches.push(id)
-  }
+  branches = rows.items_along(outline, rows.parent_of(row))
 
   // Each branch takes at least a column, so no more than these could be seen.
-  titles = branches.last_items(room + 1).map(branch => copy outline.items.at(branch).title)
-  unicode.truncate_start(titles.join(" › "), room)
+  unicode.truncate_start(trail_of(outline, branches.last_items(room + 1)), room)
 }

@@ -59,6 +59,17 @@ pub fn item_at(outline: Outline, route: [Size]) -> Id {
   id
 }
 
+// Returns the item at each step of a route.
+pub fn items_along(outline: Outline, route: [Size]) -> List<Id> {
+  var id = root, ids = List<Id>()
+  for index in route {
+    id = outline.items.at(id).children[index].item
+    ids.push(id)
+  }
+
+  ids
+}
+
 pub fn parent_of(route: [Size]) -> [Size] { route[..route.size - 1] }
 
 // Which of its parent's children a row is.

@@ -98,12 +98,7 @@ fn help_column(lines: [List<Run>]) {
 }
 
 fn heading(page: Page, edit tally: Tally) {
-  var id = root, trail = "Outline"
-  for index in page.zoomed_route() {
-    id = page.outline.items.at(id).children[index].item
-    trail.add(" › {page.outline.items.at(id).title}")
-  }
-
+  trail = trail_of(page.outline, [root] + rows.items_along(page.outline, page.zoomed_route()))
   ui.row(gap: 1, () => {
     // If the trail is too long, its end matters most.
     ui.with_size(height: :fixed(1), (columns, _) => {
@@ -111,8 +106,15 @@ fn heading(page: Page, edit tally: Tally) {
       ui.label(trail, style: Style { bold: true }, first_column: hidden)
     })
 
-    ui.label("{tally.progress_of(id)} done", style: Style { bold: true })
+    ui.label("{tally.progress_of(page.zoomed_item())} done", style: Style { bold: true })
   })
+}
+
+// Names branches that are each inside the one before.
+fn trail_of(outline: Outline, branches: [Id]) -> Text {
+  branches
+    .map(id => if id == root { "Outline" } else { outline.items.at(id).title[..] })
+    .join(" › ")
 }
 
 fn outline_rows(edit state: App, edit tally: Tally, columns: Size, height: Size) {
