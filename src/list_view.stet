@@ -36,11 +36,8 @@ fn list_line(search: Search, edit tally: Tally, at: Size, columns: Size) {
   require at < search.lines.value.size
 
   (outline, id) = (search.rows.outline, search.lines.value[at])
-  item = outline.items.at(id)
-  work = tally.progress_of(id)
-  var runs: List<Run> = [checkbox(work)]
-  if tally.is_mirrored(id) { runs.push(mirror_mark()) }
-  runs.push(Run { text: item.title, style: title_style(item, work, at == search.chosen) })
+  entry = entry_for(id, edit tally, is_selected: at == search.chosen)
+  var runs = entry.marks + [entry.title]
 
   // The branches get what the title leaves.
   room = columns - runs.sum(run => tui.display_width(run.text)) - trail_gap.size

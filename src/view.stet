@@ -1,6 +1,6 @@
 // The screen: a heading, the rows of the outline, a status line and a line of hints. While a list
 // is open, it takes the place of the rows and the status line.
-part list_view
+part outline_view, list_view
 
 import unicode
 import extra/term_ui as ui
@@ -8,7 +8,7 @@ import extra/tui { Run, Style }
 import ./app { App }
 import ./keys
 import ./message
-import ./outline { Id, Item, Outline, root }
+import ./outline { Id, Outline, root }
 import ./page { Held, Page }
 import ./progress { Progress }
 import ./rows
@@ -18,10 +18,6 @@ import ./tally { Tally }
 const muted = Style { dim: true }
 const mirror_style = Style { color: :magenta }
 const cut_style = Style { color: :yellow }
-const bar_cells = 10
-
-// Below this width there's only room for the numbers.
-const min_columns_for_bars = 50
 
 pub fn show(edit state: App, edit tally: Tally) {
   // While the help is open, only its dialog gets all of the input, so it listens there.
@@ -117,69 +113,23 @@ fn trail_of(outline: Outline, branches: [Id]) -> Text {
     .join(" › ")
 }
 
-fn outline_rows(edit state: App, edit tally: Tally, columns: Size, height: Size) {
-  page = state.shown_page()
+// How an item looks, in a row of the outline or a line of a list. The marks go before the title.
+type Entry { marks: List<Run>, title: Run }
 
-  // The selected row is laid out even if there's no room to see it, since it holds the input that
-  // takes a title's letters.
-  shown = rows.window(page.outline, page.zoom, page.cursor, state.top, max(height, 1))
-  if page.selected() is none {
-    ui.text("Nothing here yet. Press Enter to add an item.", style: muted)
+fn entry_for(id: Id, edit tally: Tally, is_selected: Bool, is_cut: Bool = false) -> Entry {
+  work = tally.progress_of(id)
+  var marks: List<Run> = [checkbox(work)]
+  if is_cut { marks.push(Run { text: "✂ ", style: cut_style }) }
+  if tally.is_mirrored(id) { marks.push(Run { text: "◇ ", style: mirror_style }) }
+
+  item = tally.outline.items.at(id)
+  style = Style {
+    bold: not item.children.is_empty(),
+    dim: work.is_complete(),
+    reverse: is_selected,
   }
 
-  // Deep rows slide left, so that the selected one starts in the first third of the screen.
-  first_level = max(page.zoom + 1, page.cursor.size - columns / 6)
-  for route in shown {
-    outline_row(edit state, edit tally, route, route.size - first_level, columns)
-  }
-
-  if shown.first() is some(first) { state.top = first }
-  state.height = height
-}
-
-// `level` is negative for a row that has slid off the left edge.
-fn outline_row(edit state: App, edit tally: Tally, route: [Size], level: Int, columns: Size) {
-  proved require rows.is_route(state.shown_page().outline, route)
-
-  claim identical(state.shown_page(), (old state).shown_page())
-
-  page = state.shown_page()
-  link = rows.link_at(page.outline, route)
-  item = page.outline.items.at(link.item)
-  work = tally.progress_of(link.item)
-  is_branch = not item.children.is_empty()
-  is_selected = route == page.cursor
-  arrow = if not is_branch { " " } else if link.is_folded { "▸" } else { "▾" }
-  style = title_style(item, work, is_selected)
-  var margin: List<Run> = [
-    Run { text: if level < 0 { "‹" } else { "│ ".repeat(level) }, style: muted },
-    Run { text: "{arrow} " },
-    checkbox(work),
-  ]
-
-  if page.held == Held.cut(rows.place_at(page.outline, route)) {
-    margin.push(Run { text: "✂ ", style: cut_style })
-  }
-
-  if tally.is_mirrored(link.item) { margin.push(mirror_mark()) }
-
-  title = copy item.title
-  ui.row(height: :fixed(1), () => {
-    ui.styled_text(margin, wraps: false, width: :fit)
-    if is_selected and edit state.typing is some(typing) {
-      _ = ui.text_input("title", edit typing.text)
-    } else {
-      ui.styled_text([Run { text: title, style }], wraps: false, width: :fill)
-    }
-
-    if is_branch {
-      ui.styled_text(meter(work, columns), wraps: false, width: :fit)
-    }
-  })
-}
-
-fn title_style(item: Item, work: Progress, is_selected: Bool) -> Style {
-  Style { bold: not item.children.is_empty(), dim: work.is_complete(), reverse: is_selected }
+  Entry { marks, title: Run { text: item.title, style } }
 }
 
 fn checkbox(work: Progress) -> Run {
@@ -187,19 +137,4 @@ fn checkbox(work: Progress) -> Run {
     text: "{work.checkbox()} ",
     style: Style { color: if work.done > 0 { :green } else { :usual } },
   }
-}
-
-fn mirror_mark() -> Run { Run { text: "◇ ", style: mirror_style } }
-
-fn meter(work: Progress, columns: Size) -> List<Run> {
-  count = Run { text: " {work}" }
-  if columns < min_columns_for_bars { return [count] }
-
-  // The bar is empty only if nothing is done, and full only if everything is.
-  filled = if work.done == 0 { 0 } else { max(work.done * bar_cells / work.total, 1) }
-  [
-    count,
-    Run { text: " {"━".repeat(filled)}", style: Style { color: :green } },
-    Run { text: "─".repeat(bar_cells - filled), style: muted },
-  ]
 }
