@@ -35,7 +35,7 @@ fn list_lines(edit state: App, edit tally: Tally, columns: Size, height: Size) {
 fn list_line(search: Search, edit tally: Tally, at: Size, columns: Size) {
   require at < search.lines.value.size
 
-  (outline, id) = (search.rows.outline, search.lines.value[at])
+  (outline, id) = (search.item_rows.outline, search.lines.value[at])
   entry = entry_for(id, edit tally, is_selected: at == search.chosen)
   var runs = entry.marks + [entry.title]
 

@@ -20,7 +20,7 @@ pub fn Scope.other(self) -> Scope {
 // The view runs several times for each key, and copies the app's state, so the lines are worked out
 // only when they change, and are shared.
 pub type Search {
-  pub readonly rows: Frozen<FirstRows>,
+  pub readonly item_rows: Frozen<FirstRows>,
   pub readonly scope: Scope,
   pub readonly words: Text,
   pub readonly lines: Frozen<List<Id>>,
@@ -29,7 +29,7 @@ pub type Search {
   // **A list shows each matching item exactly once,** and nothing else.
   claim @lines.value.all_distinct(id => id)
   claim every id: Id {
-    @lines.value.has(id) == is_match(@rows.value, @scope, @words, id)
+    @lines.value.has(id) == is_match(@item_rows.value, @scope, @words, id)
   }
   claim @chosen < max(@lines.value.size, 1)
 
@@ -45,7 +45,7 @@ spec fn is_match(first: FirstRows, scope: Scope, words: Str, id: Id) -> Bool {
 
 // Whether the list was made from this page's outline and zoom.
 pub spec fn Search.is_about(self, page: Page) -> Bool {
-  identical(@rows.outline, page.outline) and @rows.zoomed == page.zoomed_route()
+  identical(@item_rows.outline, page.outline) and @item_rows.zoomed == page.zoomed_route()
 }
 
 pub fn Search.new(page: Page, scope: Scope, words: Str) -> Search {
@@ -54,16 +54,21 @@ pub fn Search.new(page: Page, scope: Scope, words: Str) -> Search {
   claim result.chosen == 0
 
   first = Frozen.of(FirstRows.new(page.outline, page.zoomed_route()))
-  Search { lines: Frozen.of(matches(first.value, scope, words)), rows: first, scope, words }
+  Search { lines: Frozen.of(matches(first.value, scope, words)), item_rows: first, scope, words }
 }
 
 // Returns another list from the same page, with its first line chosen.
 pub fn Search.changed(self, scope: Scope, words: Str) -> Search {
   claim never panics
-  claim identical(result.rows, @rows) and result.scope == scope and result.words == words
+  claim identical(result.item_rows, @item_rows) and result.scope == scope and result.words == words
   claim result.chosen == 0
 
-  Search { rows: @rows, scope, words, lines: Frozen.of(matches(@rows.value, scope, words)) }
+  Search {
+    item_rows: @item_rows,
+    scope,
+    words,
+    lines: Frozen.of(matches(@item_rows.value, scope, words)),
+  }
 }
 
 fn matches(first: FirstRows, scope: Scope, words: Str) -> List<Id> {
@@ -118,12 +123,12 @@ pub fn Search.row_of(self, id: Id) -> Route {
   proved require @lines.value.has(id)
 
   claim never panics
-  claim rows.is_route(@rows.outline, result) and not result.is_empty()
-  claim item_of(@rows.outline, result) == id
+  claim rows.is_route(@item_rows.outline, result) and not result.is_empty()
+  claim item_of(@item_rows.outline, result) == id
 
-  proof rows.route_stays_inside(@rows.outline, @rows.zoomed, 0)
-  proof contains_chain(@rows.outline, root, item_of(@rows.outline, @rows.zoomed), id)
-  @rows.value.route_to(@rows.places[id])
+  proof rows.route_stays_inside(@item_rows.outline, @item_rows.zoomed, 0)
+  proof contains_chain(@item_rows.outline, root, item_of(@item_rows.outline, @item_rows.zoomed), id)
+  @item_rows.value.route_to(@item_rows.places[id])
 }
 
 // **With no words, To do has as many lines as the heading has tasks left.**
