@@ -1,5 +1,5 @@
 // An outline, and where the user is in it.
-part editing, edit_rules, proofs/page
+part editing, edit_rules, proofs/editing, proofs/edit_rules
 
 import ./first_rows { FirstRows }
 import ./mirrors
