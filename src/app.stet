@@ -1,7 +1,7 @@
 // The state of the interface, and what the user can do to it.
 import ./history { History }
 import ./message { Message }
-import ./outline { Id, Link, Outline, contents_survive, root, title_of }
+import ./outline { Id, Link, Outline, all_contents_survive, root, title_of }
 import ./page { Edit, Held, Motion, Page, Spot }
 import ./rows { Route }
 import ./search { Search }
@@ -304,6 +304,6 @@ pub proof fn only_removing_or_merging_takes_an_item_out(
   if action is :change(change) and before.typing is none and was.allows(change) {
     if not now.outline.contains(root, id) { page.edits_lose_nothing(was, change, now, id) }
   } else {
-    contents_survive(was.outline, now.outline, -1, root, id)
+    all_contents_survive(was.outline, now.outline, root, id)
   }
 }

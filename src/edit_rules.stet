@@ -358,7 +358,7 @@ pub proof fn removing_reopens_nothing(page: Page, after: Page, branch: Id) {
     if after.outline.contains(branch, id) { page.outline.contains(branch, id) }
   } by {
     if branch < after.outline.items.size {
-      contents_survive(after.outline, page.outline, -1, branch, id)
+      all_contents_survive(after.outline, page.outline, branch, id)
     }
   }
 

@@ -4,8 +4,9 @@ part editing, edit_rules, proofs/editing, proofs/edit_rules
 import ./first_rows { FirstRows }
 import ./mirrors
 import ./outline {
-  Id, Item, Link, Outline, Place, Title, contains_chain, contains_child, contents_survive,
-  merge_keeps_contents, no_item_is_inside_itself, redirected, root, unlinked_is_nowhere,
+  Id, Item, Link, Outline, Place, Title, all_contents_survive, contains_chain, contains_child,
+  contents_survive, merge_keeps_contents, no_item_is_inside_itself, redirected, root,
+  unlinked_is_nowhere,
 }
 import ./progress
 import ./rows {

@@ -1,5 +1,5 @@
 // How much of a branch's work is done. A task is an item with nothing under it.
-import ./outline { Id, Item, Outline, contents_survive, root }
+import ./outline { Id, Item, Outline, all_contents_survive, root }
 
 pub data Progress { done: Int, total: Int }
 
@@ -129,8 +129,8 @@ pub proof fn folds_change_no_count(before: Outline, after: Outline, work: Progre
   ids = range_list(0, before.items.size)
   prove every id in ids { before.contains(top, id) == after.contains(top, id) } by {
     if 0 <= top < before.items.size {
-      contents_survive(before, after, -1, top, id)
-      contents_survive(after, before, -1, top, id)
+      all_contents_survive(before, after, top, id)
+      all_contents_survive(after, before, top, id)
     }
   }
 

@@ -192,6 +192,19 @@ pub proof fn contents_survive(
   }
 }
 
+// If a change drops no link, a branch loses nothing.
+pub proof fn all_contents_survive(before: Outline, after: Outline, outer: Int, inner: Int) {
+  require before.items.size <= after.items.size and 0 <= outer < before.items.size
+  require every parent, links in before.links() {
+    every link in links { after.links()[parent].any(kept => kept.item == link.item) }
+  }
+
+  claim if before.contains(outer, inner) { after.contains(outer, inner) }
+
+  no_item = -1
+  contents_survive(before, after, no_item, outer, inner)
+}
+
 pub proof fn copy_has_contents(
   copied: Outline,
   original: Outline,
