@@ -30,7 +30,7 @@ pub spec fn is_finished(outline: Outline, top: Int) -> Bool {
   }
 }
 
-// Whether these are the totals that `of` has to give.
+// Whether these are a branch's totals. It goes through the items, and not their appearances.
 pub spec fn is_count_of(work: Progress, outline: Outline, top: Int) -> Bool {
   ids = range_list(0, outline.items.size)
   work.total == ids.count(id => is_task_in(outline, top, id))
@@ -44,10 +44,8 @@ pub fn is_task(outline: Outline, id: Id) -> Bool {
 pub fn of(outline: Outline, top: Id) -> Progress {
   require top < outline.items.size
 
-  // **Each distinct task counts once,** since these go through the items and not their appearances.
-  spec ids = range_list(0, outline.items.size)
-  claim result.total == ids.count(id => is_task_in(outline, top, id))
-  claim result.done == ids.count(id => is_done_in(outline, top, id))
+  // **Each distinct task counts once.**
+  claim is_count_of(result, outline, top)
 
   // Nobody is shown more than 100%.
   claim 0 <= result.done <= result.total
@@ -55,6 +53,7 @@ pub fn of(outline: Outline, top: Id) -> Progress {
   // A branch is shown as done just when it has no work left.
   claim result.is_complete() == is_finished(outline, top)
 
+  spec ids = range_list(0, outline.items.size)
   members = outline.branch(top).into_list()
   var done = 0, total = 0
   for at, member in members {
