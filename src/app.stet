@@ -266,9 +266,14 @@ pub fn App.cancel_typing(edit self) {
   @typing = none
 }
 
-// **Undo takes back an edit exactly,** wherever the user has gone since, and redo makes it again.
-// This is only here to be proved.
-pub fn undo_takes_back_an_edit(take app: App, change: Edit, motions: [Motion]) -> ProofOnly<Bool> {
+// **The actions for undo and redo take back an edit and make it again, exactly.** history.stet
+// proves that a step can be undone. This adds redo, and that the actions really do record and undo
+// one step. It's only here to be proved.
+pub fn undo_and_redo_actions_are_exact(
+  take app: App,
+  change: Edit,
+  motions: [Motion],
+) -> ProofOnly<Bool> {
   proved require app.typing is none and app.history.page.allows(change)
 
   claim result

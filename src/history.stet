@@ -125,9 +125,10 @@ pub fn History.redo(edit self) -> Bool {
   true
 }
 
-// **Undo restores the exact page,** whatever the edit was and wherever the user has gone since.
-// This is only here to be proved.
-pub fn undo_restores_the_page(
+// **Undo restores the exact page,** wherever the user has gone since. This covers a step to any
+// page at all, and so a typed title and a tick in a list, which app.stet's claim about undo leaves
+// out. It's only here to be proved.
+pub fn undo_takes_back_any_step(
   take history: History,
   edited: Page,
   motions: [Motion],
