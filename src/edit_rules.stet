@@ -403,6 +403,10 @@ pub fn cut_and_put_moves_the_row(page: Page, motions: [Motion], spot: Spot) -> P
   holding.toggle_cut()
   for motion in motions { holding.go(motion) }
   after = holding.edited(:put_held(spot))
+
+  // The mark stays on its place whatever is folded, and the put takes the link that's there.
+  prove holding.held == Held.cut(place_of(page.outline, page.cursor))
+  prove after.selected_link() == link_in(holding.outline, place_of(page.outline, page.cursor))
   proof_only(
     after.selected_link().item == page.selected_link().item
       and after.selected_link() == link_in(holding.outline, place_of(page.outline, page.cursor))
