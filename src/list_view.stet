@@ -36,8 +36,10 @@ fn list_line(search: Search, edit tally: Tally, at: Size, columns: Size) {
   require at < search.lines.value.size
 
   (outline, id) = (search.item_rows.outline, search.lines.value[at])
-  entry = entry_for(id, edit tally, is_selected: at == search.chosen)
-  var runs = entry.marks + [entry.title]
+  work = tally.progress_of(id)
+  var runs = List<Run>()
+  add_marks(edit runs, work, tally.is_mirrored(id))
+  runs.push(title_run(outline.items.at(id), work, at == search.chosen))
 
   // The branches get what the title leaves.
   room = columns - runs.sum(run => tui.display_width(run.text)) - trail_gap.size

@@ -33,16 +33,23 @@ fn outline_row(edit state: App, edit tally: Tally, route: [Size], level: Int, co
 
   page = state.shown_page()
   link = rows.link_at(page.outline, route)
-  is_branch = not page.outline.items.at(link.item).children.is_empty()
+  item = page.outline.items.at(link.item)
+  work = tally.progress_of(link.item)
+  is_branch = not item.children.is_empty()
   is_selected = route == page.cursor
   is_cut = page.held == Held.cut(rows.place_at(page.outline, route))
-  entry = entry_for(link.item, edit tally, is_selected, is_cut)
-  margin = [indent(level), fold_arrow(is_branch, link.is_folded)] + entry.marks
+
+  var margin = List<Run>()
+  margin.reserve(5)  // the indent, the arrow and up to three marks
+  margin.push(indent(level))
+  margin.push(fold_arrow(is_branch, link.is_folded))
+  add_marks(edit margin, work, tally.is_mirrored(link.item), is_cut)
+  title = [title_run(item, work, is_selected)]
   ui.row(height: :fixed(1), () => {
     ui.styled_text(margin, wraps: false, width: :fit)
-    title_or_input(edit state, entry.title, is_selected)
+    title_or_input(edit state, title, is_selected)
     if is_branch {
-      ui.styled_text(meter(tally.progress_of(link.item), columns), wraps: false, width: :fit)
+      ui.styled_text(meter(work, columns), wraps: false, width: :fit)
     }
   })
 }
@@ -56,11 +63,11 @@ fn fold_arrow(is_branch: Bool, is_folded: Bool) -> Run {
   Run { text: if not is_branch { "  " } else if is_folded { "▸ " } else { "▾ " } }
 }
 
-fn title_or_input(edit state: App, title: Run, is_selected: Bool) {
+fn title_or_input(edit state: App, title: [Run], is_selected: Bool) {
   if is_selected and edit state.typing is some(typing) {
     _ = ui.text_input("title", edit typing.text)
   } else {
-    ui.styled_text([title], wraps: false, width: :fill)
+    ui.styled_text(title, wraps: false, width: :fill)
   }
 }
 

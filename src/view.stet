@@ -8,7 +8,7 @@ import extra/tui { Run, Style }
 import ./app { App }
 import ./keys
 import ./message
-import ./outline { Id, Outline, root }
+import ./outline { Id, Item, Outline, root }
 import ./page { Held, Page }
 import ./progress { Progress }
 import ./rows
@@ -94,7 +94,14 @@ fn help_column(lines: [List<Run>]) {
 }
 
 fn heading(page: Page, edit tally: Tally) {
-  trail = trail_of(page.outline, [root] + rows.items_along(page.outline, page.zoomed_route()))
+  branches = rows.items_along(page.outline, page.zoomed_route())
+  trail = if branches.is_empty() {
+    "Outline"
+  } else {
+    "Outline › {trail_of(page.outline, branches)}"
+  }
+
+  work = tally.progress_of(branches.last() else root)
   ui.row(gap: 1, () => {
     // If the trail is too long, its end matters most.
     ui.with_size(height: :fixed(1), (columns, _) => {
@@ -102,34 +109,32 @@ fn heading(page: Page, edit tally: Tally) {
       ui.label(trail, style: Style { bold: true }, first_column: hidden)
     })
 
-    ui.label("{tally.progress_of(page.zoomed_item())} done", style: Style { bold: true })
+    ui.label("{work} done", style: Style { bold: true })
   })
 }
 
 // Names branches that are each inside the one before.
 fn trail_of(outline: Outline, branches: [Id]) -> Text {
-  branches
-    .map(id => if id == root { "Outline" } else { outline.items.at(id).title[..] })
-    .join(" › ")
-}
-
-// How an item looks, in a row of the outline or a line of a list. The marks go before the title.
-type Entry { marks: List<Run>, title: Run }
-
-fn entry_for(id: Id, edit tally: Tally, is_selected: Bool, is_cut: Bool = false) -> Entry {
-  work = tally.progress_of(id)
-  var marks: List<Run> = [checkbox(work)]
-  if is_cut { marks.push(Run { text: "✂ ", style: cut_style }) }
-  if tally.is_mirrored(id) { marks.push(Run { text: "◇ ", style: mirror_style }) }
-
-  item = tally.outline.items.at(id)
-  style = Style {
-    bold: not item.children.is_empty(),
-    dim: work.is_complete(),
-    reverse: is_selected,
+  var trail = ""
+  for at, id in branches {
+    if at > 0 { trail.add(" › ") }
+    trail.add(outline.items.at(id).title)
   }
 
-  Entry { marks, title: Run { text: item.title, style } }
+  trail
+}
+
+// These go before an item's title, in a row of the outline or a line of a list.
+fn add_marks(edit runs: List<Run>, work: Progress, is_mirrored: Bool, is_cut: Bool = false) {
+  runs.push(checkbox(work))
+  if is_cut { runs.push(Run { text: "✂ ", style: cut_style }) }
+  if is_mirrored { runs.push(Run { text: "◇ ", style: mirror_style }) }
+}
+
+fn title_run(item: Item, work: Progress, is_selected: Bool) -> Run {
+  is_branch = not item.children.is_empty()
+  style = Style { bold: is_branch, dim: work.is_complete(), reverse: is_selected }
+  Run { text: item.title, style }
 }
 
 fn checkbox(work: Progress) -> Run {
