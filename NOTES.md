@@ -26,8 +26,8 @@
 - An item can't be outdented out of the zoomed branch, and moving up or down stops at the ends of its branch.
 - After a removal, the cursor goes to the next sibling, or else the one before, or else the parent.
 - A title is one line. It's trimmed, and each control character or direction mark becomes a space.
-- Esc, a blank title or the end of the program, as by Ctrl-C or a closed terminal, discards a title that's being typed, along with any indenting done meanwhile. Half of an edit shouldn't replace a good title.
-- Each edit is one undo step. A title and the indenting done while it's typed are one step together, or none if they change nothing. Folding, zooming, picking up, cutting, searching and jumping aren't steps, and don't end redoing, but undo and redo put back the folds, the cursor, the zoom and what was held at that edit. Undo has no limit.
+- A blank title or the end of the program, as by Ctrl-C or a closed terminal, discards a title that's being typed. Like Esc, it does so along with any indenting done meanwhile. Half of an edit shouldn't replace a good title.
+- Folding, zooming, picking up, cutting, searching and jumping aren't undo steps, and don't end redoing, but undo and redo put back the folds, the cursor, the zoom and what was held at that edit. Undo has no limit.
 - Moving the cursor and typing a title keep up with 30 keys a second, even with 20 branches of 100,000 tasks on the screen.
 
 ### Cuts and merges
@@ -42,7 +42,7 @@
 - Words match an item's own title, even inside a longer word. Nothing is a wildcard. `STRASSE` finds Straße. Accents count, but not whether one was typed as one character or two.
 - An item's row is its first in the zoomed branch, as if nothing were folded, or else its first in the whole outline. The zoomed item has no row in its own branch. A list has the items with a row in the zoomed branch first, and each group is in the order of its rows.
 - A line names the branches above its row, from the top level down. If it's too wide, they're shortened from the far end, and the title is shortened only once they're gone.
-- Changing the words or the list chooses the first line. Ctrl-T ticks by the same rule as Space, and neither it nor Ctrl-G moves the cursor or the zoom. If Ctrl-T takes the item off the list, the next line is chosen, or else the one before. With nothing found, Enter, Ctrl-G and Ctrl-T do nothing.
+- Changing the words or the list chooses the first line. Ctrl-T is the same edit as Space, and neither it nor Ctrl-G moves the cursor or the zoom. If Ctrl-T takes the item off the list, the next line is chosen, or else the one before. With nothing found, Enter, Ctrl-G and Ctrl-T do nothing.
 - A jump opens just the folds that hide its row, and keeps what's held or cut. If that row isn't in the zoomed branch, it ends the whole zoom.
 - `n` jumps through an item's places in the order of their first rows in the whole outline, whatever the zoom, and from the last round to the first. A place's row is chosen as an item's is.
 

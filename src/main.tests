@@ -51,6 +51,37 @@ fn titles_in(path: Str) -> List<Text> {
   outline.items.at(root).children.map(link => copy outline.items.at(link.item).title)
 }
 
+test "the example in README.md runs as shown" with scenarios {
+  scenarios.run(main, autostart: false, () => {
+    program = open()
+    program.type_text("\rHouse\r\tPaint the hall\rBuy brushes\r")
+    program.type_text("{shift_tab}Garden\r\tMow the lawn\r\r")
+    press(program, "kkmGp ", "1/3 done")
+    expect screen(program).lines()[..8].map(line => line.trim_end()) == [
+      " Outline                                                               1/3 done",
+      " ──────────────────────────────────────────────────────────────────────────────",
+      " ▾ [-] House                                                     1/2 ━━━━━─────",
+      " │   [ ] Paint the hall",
+      " │   [x] ◇ Buy brushes",
+      " ▾ [-] Garden                                                    1/2 ━━━━━─────",
+      " │   [ ] Mow the lawn",
+      " │   [x] ◇ Buy brushes",
+    ]
+
+    program.type_text("q")
+    expect program.wait_for_exit(2s) == 0
+    expect run_command("plan.json --export").stdout == """
+      - [-] House (1/2)
+        - [ ] Paint the hall
+        - [x] Buy brushes
+      - [-] Garden (1/2)
+        - [ ] Mow the lawn
+        - [x] Buy brushes (mirror of line 3)
+
+      """
+  })
+}
+
 test "a mirror is still live after a restart" with scenarios {
   scenarios.run(main, autostart: false, () => {
     first = open()
