@@ -26,7 +26,7 @@
 - An item can't be outdented out of the zoomed branch, and moving up or down stops at the ends of its branch.
 - After a removal, the cursor goes to the next sibling, or else the one before, or else the parent.
 - A title is one line. It's trimmed, and each control character or direction mark becomes a space.
-- A blank title or the end of the program, as by Ctrl-C or a closed terminal, discards a title that's being typed. Like Esc, it does so along with any indenting done meanwhile. Half of an edit shouldn't replace a good title.
+- Esc, a blank title or the end of the program, as by Ctrl-C or a closed terminal, discards a title that's being typed, along with any indenting done meanwhile. Half of an edit shouldn't replace a good title.
 - Folding, zooming, picking up, cutting, searching and jumping aren't undo steps, and don't end redoing, but undo and redo put back the folds, the cursor, the zoom and what was held at that edit. Undo has no limit.
 - Moving the cursor and typing a title keep up with 30 keys a second, even with 20 branches of 100,000 tasks on the screen.
 
